@@ -1,0 +1,52 @@
+import json { Json }
+import ./slots { minutes_in_slot, slots_in_hour }
+import ./week { Level, Week }
+
+pub table MachineSize | label: Str {
+  two_core            | "2-core"
+  four_core           | "4-core"
+  eight_core          | "8-core"
+  sixteen_core        | "16-core"
+}
+
+pub MachineSize is Json
+
+pub type Name = Text where not it.is_blank(), "can't be blank"
+pub type MachineCount = Int where 1 <= it <= 999, "must be a whole number from 1 to 999"
+
+pub type StartupMinutes = Int
+  where 0 <= it <= 240 and it % minutes_in_slot == 0,
+    "must be quarters of an hour, up to 240 minutes"
+
+// The machines that a system runs on at one level.
+pub data Machines { count: MachineCount, size: MachineSize }
+pub Machines is Json
+
+pub fn Machines.label(self) -> Text { "{@count} × {@size.label}" }
+
+// What the form for a system asks for.
+pub data Details {
+  name: Name,
+  team: Name,
+  small: Machines,
+  full: Machines,
+  startup_minutes: StartupMinutes,
+}
+
+pub Details is Json
+
+pub fn Details.machines_at(self, level: Level) -> Machines? {
+  match level {
+    :off => none
+    :small => @small
+    :full => @full
+  }
+}
+
+// `needs` has the ids of the systems that must be up whenever this one is on.
+pub data System { key id: Int, details: Details, needs: List<Int>, week: Week }
+pub System is Json
+
+pub fn System.startup_slots(self) -> Int { @details.startup_minutes / minutes_in_slot }
+
+pub fn System.painted_at(self, slot: Int) -> Level { @week[slot / slots_in_hour] }
