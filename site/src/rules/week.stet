@@ -20,7 +20,11 @@ pub table Level | rank: Int | label: Str {
 
 pub Level is Json
 
-pub fn Level.covers(self, other: Level) -> Bool { @rank >= other.rank }
+pub fn Level.covers(self, other: Level) -> Bool {
+  claim result == (self == other or self == :full or other == :off)
+
+  @rank >= other.rank
+}
 
 // One hour of one day.
 pub data Cell { day: Day, hour: Hour }
