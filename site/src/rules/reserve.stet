@@ -1,0 +1,99 @@
+// How many machines of one size to reserve. `demand` has the number that are on in each slot.
+import json { Json }
+import ./money { Rate }
+
+// What a machine costs for an hour. A reserved one is billed even while it's off.
+pub data Price { on_demand: Rate, reserved: Rate }
+pub Price is Json
+
+// What the provider charges, slot by slot, in ticks.
+pub spec fn invoice(demand: [Size], price: Price, reserved: Int) -> Int {
+  demand.sum(on => reserved * price.reserved.units + max(on - reserved, 0) * price.on_demand.units)
+}
+
+// Returns the cost of the week, in ticks.
+pub fn cost(demand: [Size], price: Price, reserved: Size) -> Int {
+  claim result == invoice(demand, price, reserved) and result >= 0
+
+  proof invoice_in_two_parts(demand, price, reserved)
+  overflow = demand.sum(on => max(on - reserved, 0))
+  reserved * demand.size * price.reserved.units + overflow * price.on_demand.units
+}
+
+// Returns the number of slots in which at least `machines` are on.
+pub fn busy_slots(demand: [Size], machines: Int) -> Int { demand.count(on => on >= machines) }
+
+// Each machine is busy for no longer than the one before it. So once one doesn't pay for its
+// reservation, no later one can.
+pub fn best_count(demand: [Size], price: Price) -> Size {
+  claim every other: Size {
+    invoice(demand, price, result) <= invoice(demand, price, other)
+  }
+
+  // A tie goes to the smaller commitment, and no machine is reserved that would never be on.
+  claim every fewer in 0..result {
+    invoice(demand, price, result) < invoice(demand, price, fewer)
+  }
+
+  claim result == 0 or demand.any(on => on >= result)
+
+  reservation = demand.size * price.reserved.units
+  var count: Size = 0
+  while busy_slots(demand, count + 1) * price.on_demand.units > reservation {
+    invariant count == 0 or demand.count(on => on >= count) * price.on_demand.units > reservation
+
+    count += 1
+  }
+
+  prove every other: Size {
+    if other >= count {
+      invoice(demand, price, count) <= invoice(demand, price, other)
+    }
+  } by {
+    if other >= count { saving_is_bounded(demand, price, count, other) }
+  }
+
+  prove every fewer in 0..count {
+    invoice(demand, price, count) < invoice(demand, price, fewer)
+  } by {
+    saving_is_bounded(demand, price, fewer, count)
+  }
+
+  count
+}
+
+proof fn invoice_in_two_parts(demand: [Size], price: Price, reserved: Int) {
+  claim invoice(demand, price, reserved)
+    == reserved * demand.size * price.reserved.units
+      + demand.sum(on => max(on - reserved, 0)) * price.on_demand.units
+
+  if demand.size > 0 { invoice_in_two_parts(demand[1..], price, reserved) }
+}
+
+// What's saved by reserving the machine with this number, which may be negative.
+spec fn saving(demand: [Size], price: Price, machine: Int) -> Int {
+  demand.count(on => on >= machine) * price.on_demand.units - demand.size * price.reserved.units
+}
+
+// Of the machines that are added between two counts, the first saves most and the last saves least.
+proof fn saving_is_bounded(demand: [Size], price: Price, low: Int, high: Int) {
+  require low <= high
+
+  spec saved = invoice(demand, price, low) - invoice(demand, price, high)
+  claim (high - low) * saving(demand, price, high) <= saved
+  claim saved <= (high - low) * saving(demand, price, low + 1)
+
+  invoice_in_two_parts(demand, price, low)
+  invoice_in_two_parts(demand, price, high)
+  overflow_is_bounded(demand, low, high)
+}
+
+proof fn overflow_is_bounded(demand: [Size], low: Int, high: Int) {
+  require low <= high
+
+  spec covered = demand.sum(on => max(on - low, 0)) - demand.sum(on => max(on - high, 0))
+  claim (high - low) * demand.count(on => on >= high) <= covered
+  claim covered <= (high - low) * demand.count(on => on >= low + 1)
+
+  if demand.size > 0 { overflow_is_bounded(demand[1..], low, high) }
+}
