@@ -1,4 +1,5 @@
 // Systems for the tests of the rules.
+import ./plan { Plan }
 import ./system { Details, Machines, StartupMinutes, System }
 import ./week { Area, Level, all_week, painted }
 
@@ -46,4 +47,15 @@ pub fn from_sketches(sketches: [Sketch]) -> List<System> {
       details: Details { ..system.details, small: sketch.small, full: sketch.full },
     }
   })
+}
+
+pub fn plan_of(systems: [System]) -> Plan {
+  var plan = Plan()
+  ids = Map.of(systems, system => (system.id, plan.add(system.details)))
+  for system in systems {
+    plan.set_week(ids[system.id], system.week)
+    for need in system.needs { _ = plan.add_need(ids[system.id], ids[need]) }
+  }
+
+  plan
 }

@@ -1,0 +1,105 @@
+// What a plan costs for a week, and who pays.
+import ./money { to_cents }
+import ./plan { Plan }
+import ./pool { Demand, Pool }
+import ./schedule { Timeline, schedule }
+import ./slots { slots_in_week }
+import ./system { MachineSize, System }
+import ./week { Level }
+
+// `timelines` has an item for each system, and `pools` one for each machine size. `teams` has each
+// team's share, in the order in which the plan first names them.
+pub type Budget {
+  pub readonly plan: Plan,
+  pub readonly timelines: List<Timeline>,
+  pub readonly pools: List<Pool>,
+  pub readonly system_cents: List<Int>,
+  pub readonly teams: Map<Text, Int>,
+  pub readonly cents: Int,
+}
+  claim @cents == @pools.sum(pool => pool.cents)
+  claim @cents == @system_cents.sum()
+  claim @cents == @teams.values().sum()
+
+pub fn Budget.new(plan: Plan) -> Budget {
+  claim result.plan == plan and result.timelines == schedule(plan.systems)
+  claim result.pools.size == MachineSize.all.size
+  claim every index, size in MachineSize.all {
+    is_pool_for(size, result.pools[index], plan, result.timelines)
+  }
+
+  timelines = schedule(plan.systems)
+  pools = MachineSize.all.map(size => {
+    uses = List.filled_by(timelines.size, at => use_of(size, plan.systems[at], timelines[at]))
+    Pool(uses, plan.price(size))
+  })
+
+  system_cents = by_system(pools, plan.systems.size)
+  teams = by_team(plan.systems, system_cents)
+  cents = pools.sum(pool => pool.cents)
+  Budget { plan, timelines, pools, system_cents, teams, cents }
+}
+
+// The pool has this size's price, and just the machines of this size that the schedule has on.
+spec fn is_pool_for(size: MachineSize, pool: Pool, plan: Plan, timelines: [Timeline]) -> Bool {
+  pool.price == plan.prices[Int(size)]
+    and pool.uses.size == plan.systems.size
+    and every at, system in plan.systems {
+      every slot in 0..slots_in_week {
+        level = timelines[at].running[slot]
+        machines = if level == :full { system.details.full } else { system.details.small }
+        pool.uses[at][slot]
+          == if level != :off and machines.size == size { machines.count } else { 0 }
+      }
+    }
+}
+
+pub fn Budget.pool(self, size: MachineSize) -> read Pool { @pools[Int(size)] }
+
+// What the same schedule would cost with nothing reserved.
+pub fn Budget.unreserved_cents(self) -> Int { @pools.sum(pool => pool.cents_with(0)) }
+
+// What it would cost to leave every system on at full size, with nothing reserved.
+pub fn Budget.always_on_cents(self) -> Int {
+  MachineSize.all.sum(size => {
+    machines = @plan.systems.sum(system => machines_of(size, system, :full))
+    to_cents(machines * slots_in_week * @plan.price(size).on_demand.units)
+  })
+}
+
+fn machines_of(size: MachineSize, system: System, level: Level) -> Size {
+  machines = system.details.machines_at(level) else return 0
+  if machines.size == size { machines.count } else { 0 }
+}
+
+fn use_of(size: MachineSize, system: System, timeline: Timeline) -> Demand {
+  timeline.running.map(level => machines_of(size, system, level))
+}
+
+fn by_system(pools: [Pool], system_count: Size) -> List<Int> {
+  proved require every pool in pools { pool.shares.size == system_count }
+  claim result.size == system_count and result.sum() == pools.sum(pool => pool.cents)
+
+  var cents = List.filled(system_count, 0)
+  for done, pool in pools {
+    invariant cents.size == system_count and cents.sum() == pools[..done].sum(each => each.cents)
+
+    spec before = cents.sum()
+    for at, share in pool.shares {
+      invariant cents.size == system_count and cents.sum() == before + pool.shares[..at].sum()
+
+      cents[at] += share
+    }
+  }
+
+  cents
+}
+
+fn by_team(systems: [System], system_cents: [Int]) -> Map<Text, Int> {
+  claim result.values().sum() == system_cents.sum()
+
+  var teams = Map<Text, Int>()
+  for at, cents in system_cents { teams.get_or_insert(systems[at].details.team, 0) += cents }
+
+  teams
+}

@@ -1,0 +1,51 @@
+import ./reserve { Price }
+import ./samples { Sketch, from_sketches, plan_of, sample }
+import ./week { Area }
+
+const every_hour = Area.of((0, 6), (0, 23))
+
+test "a team pays for its own system's supporting and startup hours" {
+  budget = Budget(plan_of([
+    sample(1, [(Area.of((0, 0), (9, 18)), :full)], needs: [2], startup: 30),
+    sample(2, startup: 15, team: "Platform"),
+  ]))
+
+  // That's 10.5 hours of two machines at $0.192, and 10.75 hours of one at $0.096.
+  expect budget.teams.map((team, cents) => "{team} {cents}") == ["Tax 403", "Platform 103"]
+  expect (budget.cents, budget.unreserved_cents(), budget.always_on_cents()) == (506, 506, 12_902)
+}
+
+test "a day system and a night system share one reservation" {
+  budget = Budget(plan_of([
+    sample(1, [(Area.of((0, 6), (0, 9)), :small)]),
+    sample(2, [(Area.of((0, 6), (10, 23)), :small)], team: "Roads"),
+  ]))
+
+  // 168 hours at $0.0605 are shared 10 to 14.
+  expect budget.pools.map(pool => pool.reserved) == [1, 0, 0, 0]
+  expect budget.teams.values() == [423, 593]
+  expect (budget.cents, budget.unreserved_cents()) == (1016, 1613)
+}
+
+test "cents that don't divide evenly still add up" {
+  budget =
+    Budget(plan_of([1, 2, 3].map(id => sample(id, [(every_hour, :small)], team: "Team {id}"))))
+  expect budget.teams.values() == [1016, 1016, 1017] and budget.cents == 3049
+}
+
+expect Budget(Plan()).cents == 0
+
+test "sharing never costs a system more than going alone on demand" (
+  sketches: List<Sketch>,
+  price: Price,
+) {
+  var plan = plan_of(from_sketches(sketches))
+  for size in MachineSize.all { plan.set_price(size, price) }
+
+  for pool in Budget(plan).pools {
+    for at, share in pool.shares {
+      // The pool's rounding and the share's can add a cent between them.
+      expect share <= to_cents(pool.uses[at].sum() * price.on_demand.units) + 1
+    }
+  }
+}

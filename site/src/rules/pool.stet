@@ -1,0 +1,79 @@
+// All the machines of one size. Reservations are shared, so a pool is priced as a whole.
+import ./money { to_cents }
+import ./reserve { Price, best_count, cost, invoice }
+import ./shares { share_out }
+import ./slots { slots_in_week }
+
+// How many machines are on in each slot of the week.
+pub type Demand = List<Size> where it.size == slots_in_week
+
+// `uses` and `shares` have an item for each system.
+pub type Pool {
+  pub readonly price: Price,
+  pub readonly uses: List<Demand>,
+  pub readonly demand: Demand,
+  pub readonly reserved: Size,
+  pub readonly cents: Int,
+  pub readonly shares: List<Int>,
+}
+  claim every slot, on in @demand { on == @uses.sum(use => use[slot]) }
+  claim @cents == invoice_cents(@demand, @price, @reserved)
+  claim every other: Size { @cents <= invoice_cents(@demand, @price, other) }
+  claim @shares.size == @uses.size and @shares.sum() == @cents
+
+spec fn invoice_cents(demand: [Size], price: Price, reserved: Int) -> Int {
+  (invoice(demand, price, reserved) + 200) / 400
+}
+
+pub fn Pool.new(take uses: List<Demand>, price: Price) -> Pool {
+  claim result.uses == uses and result.price == price
+
+  demand = stacked(uses)
+  reserved = best_count(demand, price)
+  cents = to_cents(cost(demand, price, reserved))
+  weights = uses.map(use => Size(use.sum()))
+  prove if weights.sum() <= 0 { invoice(demand, price, 0) == 0 } by {
+    if weights.sum() <= 0 { unused_pool_is_free(uses, weights, demand, price) }
+  }
+
+  Pool { price, uses, demand, reserved, cents, shares: share_out(cents, weights) }
+}
+
+// So there's never a bill with nobody to share it among.
+proof fn unused_pool_is_free(uses: [Demand], weights: [Size], demand: Demand, price: Price) {
+  require weights.size == uses.size and weights.sum() <= 0
+  require every at, use in uses { weights[at] == use.sum() }
+  require every slot, on in demand { on == uses.sum(use => use[slot]) }
+  claim invoice(demand, price, 0) == 0
+
+  all_are_zero(weights)
+  prove every at in 0..uses.size { uses[at].all(on => on == 0) } by { all_are_zero(uses[at]) }
+  prove every slot in 0..slots_in_week { demand[slot] == 0 } by {
+    sum_bounds(uses, use => use[slot], 0, 0)
+  }
+}
+
+proof fn all_are_zero(counts: [Size]) {
+  require counts.sum() <= 0
+  claim counts.all(count => count == 0)
+
+  if counts.size > 0 { all_are_zero(counts[1..]) }
+}
+
+pub fn stacked(uses: [Demand]) -> Demand {
+  List.filled_by(slots_in_week, slot => Size(uses.sum(use => use[slot])))
+}
+
+// Returns what the week would cost with some other number of reservations.
+pub fn Pool.cents_with(self, reserved: Size) -> Int {
+  claim result >= @cents
+
+  to_cents(cost(@demand, @price, reserved))
+}
+
+// The part of the cost that pays for the reservations.
+pub fn Pool.reserved_cents(self) -> Int {
+  to_cents(@reserved * slots_in_week * @price.reserved.units)
+}
+
+pub fn Pool.peak(self) -> Size { @demand.max() else 0 }
