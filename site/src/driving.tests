@@ -1,0 +1,35 @@
+// What the page tests share.
+import json
+import test_tabs { BrowserTab, css, open_tab }
+import ./rules/plan { Plan }
+import ./rules/samples { plan_of, sample }
+import ./rules/week { Area }
+
+// System 1 is at full size from 09:00 to 19:00 on Monday, and takes 30 minutes to start. It needs
+// System 2, which takes 15 and isn't painted. System 3 is small all week.
+pub fn small_plan() -> Plan {
+  plan_of([
+    sample(1, [(Area.of((0, 0), (9, 18)), :full)], needs: [2], startup: 30),
+    sample(2, startup: 15, team: "Platform"),
+    sample(3, [(Area.of((0, 6), (0, 23)), :small)]),
+  ])
+}
+
+pub fn open_with(plan: Plan) -> BrowserTab {
+  tab = open_tab("/")
+  tab.store(:local, "plan", json.encode(plan))
+  tab
+}
+
+pub fn total(tab: BrowserTab) -> Text { tab.texts(css(".paid .amount")).join("") }
+
+// Describes each rectangle of the strip that's inside `selector`, as in "painted lower 36+40".
+pub fn drawn(tab: BrowserTab, selector: Str) -> List<Text> {
+  List.filled_by(tab.count(css("{selector} rect")), at => {
+    rect = css("{selector} rect:nth-of-type({at + 1})")
+    [class, y, x, width] = ["class", "y", "x", "width"].map(
+      name => tab.attribute(rect, name) else ""
+    ) else panic("there are four")
+    "{class.cut(' ').0} {if y == "0" { "upper" } else { "lower" }} {x}+{width}"
+  })
+}

@@ -1,0 +1,43 @@
+// The week's cost, and how it comes down from that of leaving everything on.
+import ../rules/budget { Budget }
+import ../rules/money { in_dollars }
+
+const weeks_in_year = 52
+
+pub view Summary(budget: Budget) {
+  live always_on = budget.always_on_cents()
+  live unreserved = budget.unreserved_cents()
+  live by_schedule = @always_on - @unreserved
+  live by_reserving = @unreserved - budget.cents
+
+  <section class="summary" aria-label="Summary">
+    <dl>
+      <Figure tone="paid" label="Cost for a week" cents={budget.cents}>
+        "{in_dollars(budget.cents * weeks_in_year)} for {weeks_in_year} weeks"
+      </Figure>
+      <Figure tone="reserving" label="Saved by reserving" cents={@by_reserving}>
+        "{budget.pools.sum(pool => pool.reserved).with_noun("machine", "machines")} reserved"
+      </Figure>
+      <Figure tone="scheduling" label="Saved by the schedule" cents={@by_schedule}>
+        "Switching off and running small"
+      </Figure>
+      <Figure tone="whole" label="If it were all left on" cents={@always_on}>
+        "At full size, with nothing reserved"
+      </Figure>
+    </dl>
+    <div class="bar" aria-hidden="true">
+      <span class="paid" style.flex-grow="{budget.cents}"></span>
+      <span class="reserving" style.flex-grow="{@by_reserving}"></span>
+      // The schedule can lose money, if a system's small machines cost more than its full ones.
+      <span class="scheduling" style.flex-grow="{max(@by_schedule, 0)}"></span>
+    </div>
+  </section>
+}
+
+view Figure(tone: Literal, label: Str, cents: Int, children: view()) {
+  <div class={tone}>
+    <dt><span class="swatch"></span>{label}</dt>
+    <dd class="amount">{in_dollars(cents)}</dd>
+    <dd class="note">children()</dd>
+  </div>
+}
