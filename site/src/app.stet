@@ -1,10 +1,12 @@
 import icons { Icon }
 import ./rules/budget { Budget }
+import ./state/painting
 import ./state/store
 import ./views/board { Board }
+import ./views/editor { Editor }
 import ./views/summary { Summary }
 
-live budget = Budget(store.plan)
+live budget = Budget(painting.shown_plan)
 
 view Page() {
   <div class="page">
@@ -13,7 +15,12 @@ view Page() {
     </header>
     <main>
       <Summary budget={@budget}/>
-      <div class="hours"><Board budget={@budget}/></div>
+      <div class="hours">
+        <Board budget={@budget}/>
+        if @budget.plan.systems.get(store.open_at) is some(system) {
+          <Editor key={system.id} budget={@budget} at={store.open_at}/>
+        }
+      </div>
     </main>
   </div>
 }

@@ -2,7 +2,7 @@
 import json { Json }
 import ./reserve { Price }
 import ./system { Details, MachineSize, System }
-import ./week { Week, all_week }
+import ./week { Area, Level, Week, all_week, painted }
 
 // A price for each MachineSize, in order.
 type Prices = List<Price> where it.size == 4, "must have a price for each machine size"
@@ -58,6 +58,11 @@ pub fn Plan.set_details(edit self, id: Int, details: Details) {
 pub fn Plan.set_week(edit self, id: Int, week: Week) {
   at = @position(id) else return
   @systems[at].week = week
+}
+
+pub fn Plan.paint(edit self, id: Int, area: Area, level: Level) {
+  at = @position(id) else return
+  @set_week(id, painted(@systems[at].week, area, level))
 }
 
 // The systems that needed it no longer do.

@@ -12,3 +12,5 @@ pub live plan: Plan = @saved.value
 pub live open_at: Size = @plan.systems.find_where(system => system.id == @chosen_id) else 0
 
 pub fn choose(id: Int) { @chosen_id = id }
+
+pub fn change(make_change: pure fn(edit Plan)) { @saved.change(make_change) }

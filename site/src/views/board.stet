@@ -4,6 +4,7 @@ import ../rules/money { in_dollars }
 import ../rules/reasons { slots_on }
 import ../rules/slots { in_hours, slots_in_week }
 import ../rules/week { short_day_name }
+import ../state/painting
 import ../state/store
 import ./strip { Strip }
 
@@ -12,7 +13,7 @@ pub view Board(budget: Budget) {
     <header>
       <h2>"Systems"</h2>
     </header>
-    <div>
+    <div style.--cursor="{painting.cursor?.hour_of_week() else -2}">
       <div class="days" aria-hidden="true">
         for day in 0..7 { <span>{short_day_name(day)}</span> }
       </div>

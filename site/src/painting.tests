@@ -1,0 +1,117 @@
+import test_tabs { BrowserTab, css, open_blank_tab }
+import ./driving { drawn, open_with, small_plan, total }
+
+with test_tabs
+
+const grid = "Week to paint"
+
+fn middle_of(tab: BrowserTab, day: Int, hour: Int) -> (F64, F64) {
+  box = tab.bounding_box(grid)
+  (box.width * (F64(hour) + 0.5) / 24.0, box.height * (F64(day) + 0.5) / 7.0)
+}
+
+fn point(tab: BrowserTab, day: Int, hour: Int) {
+  (x, y) = middle_of(tab, day, hour)
+  tab.point_at(grid, x, y)
+}
+
+fn readout(tab: BrowserTab) -> Text { tab.texts(css(".readout")).join("") }
+
+fn day_drawn(tab: BrowserTab, day: Int) -> List<Text> { drawn(tab, ".day:nth-of-type({day + 1})") }
+
+test "a drag paints a block, wakes what's needed, and is saved" {
+  tab = open_with(small_plan())
+  tab.click("Small")
+  point(tab, 2, 13)
+  tab.pointer_down()
+  point(tab, 1, 12)
+  expect readout(tab) == "Small: Tuesday to Wednesday, 12:00 to 14:00. Escape cancels."
+
+  // That adds 2 × (2.5 + 2.75) hours at $0.096.
+  expect total(tab) == "$16.23"
+  tab.pointer_up()
+  tab.reload()
+  expect total(tab) == "$16.23"
+  expect day_drawn(tab, 1) == ["starting lower 142+2", "painted lower 144+8"]
+  expect day_drawn(tab, 3).is_empty()
+  tab.click("System 2")
+  expect day_drawn(tab, 2) == ["starting lower 237+1", "supporting lower 238+10"]
+}
+
+test "Escape takes back a drag, however it goes on" {
+  tab = open_with(small_plan())
+  point(tab, 1, 1)
+  tab.pointer_down()
+  point(tab, 3, 9)
+  expect total(tab) != "$15.23"
+  tab.press("escape")
+  point(tab, 3, 12)
+  tab.pointer_up()
+  expect total(tab) == "$15.23"
+}
+
+test "a drag that ends outside the grid paints up to its edge" {
+  tab = open_with(small_plan())
+  tab.click("Off")
+  point(tab, 0, 17)
+  tab.pointer_down()
+  point(tab, -1, -1)
+  tab.pointer_up()
+  expect day_drawn(tab, 0)[..2] == ["starting lower 70+2", "painted lower 72+4"]
+}
+
+test "a second finger is ignored, and a touch that's canceled paints nothing" {
+  tab = open_blank_tab()
+  tab.add_touch_screen()
+  tab.visit("/")
+  before = total(tab)
+  (first, second) = (middle_of(tab, 0, 2), middle_of(tab, 2, 23))
+  tab.finger_down(grid, first.0, first.1)
+  tab.finger_down(grid, second.0, second.1, finger: 2)
+  expect readout(tab) == "Full: Monday, 02:00 to 03:00. Escape cancels."
+  expect total(tab) != before
+  tab.cancel_touch()
+  expect total(tab) == before
+}
+
+test "the keys paint an hour or a block" {
+  tab = open_with(small_plan())
+  tab.click("Small")
+  tab.focus(grid)
+  for key in ["down", "down", "right", "space", "down", "shift+right", "shift+right", "enter"] {
+    tab.press(key)
+  }
+
+  expect day_drawn(tab, 1) == ["starting lower 98+2", "painted lower 100+4"]
+  expect day_drawn(tab, 2) == ["starting lower 194+2", "painted lower 196+12"]
+}
+
+test "a block that's marked and then left isn't painted" {
+  tab = open_with(small_plan())
+  tab.focus(grid)
+  for key in ["down", "shift+down"] { tab.press(key) }
+  expect total(tab) != "$15.23"
+  tab.click("System 2")
+  expect total(tab) == "$15.23"
+}
+
+test "pointing at an hour says why the system is on" {
+  tab = open_with(small_plan())
+  point(tab, 0, 9)
+  expect readout(tab) == "Monday 09:00: on at full size, as painted."
+  tab.click("System 2")
+  point(tab, 0, 8)
+  expect readout(tab)
+    == "Monday 08:00: off. 08:15: starting up. 08:30: on at small size for System 1."
+}
+
+test "a pattern replaces the week" {
+  tab = open_with(small_plan())
+  tab.click("Use a pattern")
+  tab.click("Always on, full in office hours")
+  point(tab, 0, 7)
+  expect readout(tab) == "Monday 07:00: on at small size, as painted. 07:30: growing to full size."
+  tab.click("Use a pattern")
+  tab.click("Always off")
+  expect tab.texts(css(".figures")) == ["0 h · $0.00", "0 h · $0.00", "168 h · $10.16"]
+}

@@ -1,0 +1,77 @@
+// The open system, with the tools for painting it.
+import icons { Icon }
+import widgets/menus
+import ../rules/budget { Budget }
+import ../rules/explain { explain_hour }
+import ../rules/system { Details }
+import ../rules/week { Area, Level, Pattern, day_names }
+import ../state/painting
+import ../state/store
+import ./grid { Grid }
+import ./strip { StripLegend }
+
+pub view Editor(budget: Budget, at: Size) {
+  system = budget.plan.systems[at]
+
+  <section class="panel editor" aria-label="Open system">
+    <header>
+      <hgroup>
+        <h2>{system.details.name}</h2>
+        <p>{describe_details(system.details)}</p>
+      </hgroup>
+    </header>
+    <div class="row">
+      <Brushes/>
+      <PatternMenu id={system.id}/>
+    </div>
+    <Grid system={system} timeline={budget.timelines[at]}/>
+    <StripLegend/>
+    <p class="readout" role="status">
+      if painting.stroke is some(stroke) {
+        "{painting.brush.label}: {describe_area(stroke.area)}. Escape cancels."
+      } else if painting.cursor is some(cell) {
+        {explain_hour(budget, at, cell)}
+      } else {
+        "Drag across the days and hours to paint them. Point at an hour to see why it's on."
+      }
+    </p>
+  </section>
+}
+
+view Brushes() {
+  <div class="segmented" role="group" aria-label="Brush">
+    for level in Level.all {
+      <button aria-pressed={level == painting.brush} on.click={painting.pick_brush(level)}>
+        <span class="dab dab-{level.name}"></span>{level.label}
+      </button>
+    }
+  </div>
+}
+
+view PatternMenu(id: Int) {
+  <menus.Menu class="ghost end">
+    view label() { "Use a pattern"<Icon name={icons.chevron_down}/> }
+    for pattern in Pattern.all {
+      <menus.MenuItem on.click={store.change(plan => plan.set_week(id, pattern.week()))}>
+        {pattern.label}
+      </menus.MenuItem>
+    }
+  </menus.Menu>
+}
+
+fn describe_details(details: Details) -> Text {
+  sizes = "small is {details.small.label()} · full is {details.full.label()}"
+  startup = if details.startup_minutes == 0 {
+    "at once"
+  } else {
+    "in {details.startup_minutes} min"
+  }
+
+  "{details.team} · {sizes} · starts {startup}"
+}
+
+fn describe_area(area: Area) -> Text {
+  (first, last) = (area.first(), area.last())
+  last_day = if first.day == last.day { "" } else { " to {day_names[last.day]}" }
+  "{day_names[first.day]}{last_day}, {first.hour.zero_pad(2)}:00 to {(last.hour + 1).zero_pad(2)}:00"
+}
