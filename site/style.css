@@ -14,7 +14,7 @@
   --paper: light-dark(#f8f6f1, #141312);
 }
 
-body { background: var(--paper) }
+html, body { background: var(--paper) }
 h1, h2 { font-family: var(--font-heading); letter-spacing: -0.01em }
 h2 { font-size: 1.35rem }
 

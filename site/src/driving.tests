@@ -33,3 +33,8 @@ pub fn drawn(tab: BrowserTab, selector: Str) -> List<Text> {
     "{class.cut(' ').0} {if y == "0" { "upper" } else { "lower" }} {x}+{width}"
   })
 }
+
+pub fn use_pattern(tab: BrowserTab, label: Str) {
+  tab.click("Use a pattern")
+  tab.click(label)
+}

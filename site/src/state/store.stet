@@ -1,16 +1,41 @@
-// The saved plan, and which of its systems is open.
+// The saved plan, its history, and which of its systems is open.
 import storage
+import extra/undo
 import ../rules/example { example_plan }
 import ../rules/plan { Plan, read_plan }
 
-live saved = storage.slot("plan", example_plan(), from_text: read_plan)
+// Once another tab has changed the plan, Undo would erase its work.
+live saved =
+  storage.slot("plan", example_plan(), from_text: read_plan, on.outside_change: @history.clear())
+
+var history = undo.History<Plan>.new(max_steps: 200)
 var chosen_id: Int? = none
 
 pub live plan: Plan = @saved.value
+pub live can_undo = @history.can_undo()
+pub live can_redo = @history.can_redo()
 
 // The position of the open system. If the chosen one has gone, the first takes its place.
 pub live open_at: Size = @plan.systems.find_where(system => system.id == @chosen_id) else 0
 
 pub fn choose(id: Int) { @chosen_id = id }
 
-pub fn change(make_change: pure fn(edit Plan)) { @saved.change(make_change) }
+// Makes a change as one step for Undo.
+pub fn change(make_change: pure fn(edit Plan)) {
+  @saved.read_again()
+  before = copy @plan
+  @saved.change(make_change)
+  if @plan != before { @history.record(before) }
+}
+
+pub fn step_back() {
+  @saved.read_again()
+  var current = copy @plan
+  if @history.undo(edit current) { @saved.set(current) }
+}
+
+pub fn step_forward() {
+  @saved.read_again()
+  var current = copy @plan
+  if @history.redo(edit current) { @saved.set(current) }
+}

@@ -41,7 +41,12 @@ pub view Editor(budget: Budget, at: Size) {
 view Brushes() {
   <div class="segmented" role="group" aria-label="Brush">
     for level in Level.all {
-      <button aria-pressed={level == painting.brush} on.click={painting.pick_brush(level)}>
+      <button
+        aria-pressed={level == painting.brush}
+        data-tip="Paint hours as {level.name}"
+        data-tip-keys="{level.rank + 1}"
+        on.click={painting.pick_brush(level)}
+      >
         <span class="dab dab-{level.name}"></span>{level.label}
       </button>
     }
