@@ -1,11 +1,10 @@
 import icons { Icon }
+import widgets/toasts
 import widgets/tooltips
 import ./rules/budget { Budget }
 import ./state/keys
 import ./state/painting
-import ./state/store
-import ./views/board { Board }
-import ./views/editor { Editor }
+import ./views/hours { Hours }
 import ./views/summary { Summary }
 import ./views/toolbar { Toolbar }
 
@@ -19,13 +18,9 @@ view Page() {
     </header>
     <main>
       <Summary budget={@budget}/>
-      <div class="hours">
-        <Board budget={@budget}/>
-        if @budget.plan.systems.get(store.open_at) is some(system) {
-          <Editor key={system.id} budget={@budget} at={store.open_at}/>
-        }
-      </div>
+      <Hours budget={@budget}/>
     </main>
+    <toasts.ToastList/>
     <tooltips.Tooltips/>
   </div>
 }

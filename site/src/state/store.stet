@@ -3,6 +3,7 @@ import storage
 import extra/undo
 import ../rules/example { example_plan }
 import ../rules/plan { Plan, read_plan }
+import ../rules/system { Details }
 
 // Once another tab has changed the plan, Undo would erase its work.
 live saved =
@@ -26,6 +27,12 @@ pub fn change(make_change: pure fn(edit Plan)) {
   before = copy @plan
   @saved.change(make_change)
   if @plan != before { @history.record(before) }
+}
+
+// Adds a system, and opens it.
+pub fn add(details: Details) {
+  change(it => _ = it.add(details))
+  @chosen_id = @plan.systems.last()?.id
 }
 
 pub fn step_back() {

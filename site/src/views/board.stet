@@ -1,4 +1,5 @@
 // Every system's week at a glance.
+import icons { Icon }
 import ../rules/budget { Budget }
 import ../rules/money { in_dollars }
 import ../rules/reasons { slots_on }
@@ -8,10 +9,11 @@ import ../state/painting
 import ../state/store
 import ./strip { Strip }
 
-pub view Board(budget: Budget) {
+pub view Board(budget: Budget, on.add) {
   <section class="panel board" aria-label="Systems">
     <header>
       <h2>"Systems"</h2>
+      <button class="small" on.click={on.add()}><Icon name={icons.plus}/>"Add system"</button>
     </header>
     <div style.--cursor="{painting.cursor?.hour_of_week() else -2}">
       <div class="days" aria-hidden="true">

@@ -1,4 +1,5 @@
 hgroup p { font-size: 0.8125rem }
+.actions { --gap: 0.125rem }
 .readout { min-height: 2.25rem; margin: 0; padding: 0.5rem 0.75rem; border-radius: 6px; background: var(--paper); font-size: 0.8125rem }
 
 .dab { width: 1rem; height: 1rem; border: 1px solid var(--painted); border-radius: 3px; background: var(--off) }

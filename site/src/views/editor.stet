@@ -1,14 +1,16 @@
 // The open system, with the tools for painting it.
 import icons { Icon }
 import widgets/menus
+import widgets/toasts
 import ../rules/budget { Budget }
 import ../rules/explain { explain_hour }
-import ../rules/system { Details }
+import ../rules/system { Details, System }
 import ../rules/week { Area, Level, Pattern, day_names }
 import ../state/painting
 import ../state/store
 import ./grid { Grid }
 import ./strip { StripLegend }
+import ./system_form { SystemForm }
 
 pub view Editor(budget: Budget, at: Size) {
   system = budget.plan.systems[at]
@@ -19,6 +21,7 @@ pub view Editor(budget: Budget, at: Size) {
         <h2>{system.details.name}</h2>
         <p>{describe_details(system.details)}</p>
       </hgroup>
+      <Actions system={system}/>
     </header>
     <div class="row">
       <Brushes/>
@@ -36,6 +39,28 @@ pub view Editor(budget: Budget, at: Size) {
       }
     </p>
   </section>
+}
+
+view Actions(system: System) {
+  var is_editing = false
+
+  fn remove() {
+    id = system.id
+    toasts.show("Removed {system.details.name}. Undo brings it back.")
+    store.change(plan => plan.remove(id))
+  }
+
+  <div class="row actions">
+    <button class="ghost small" on.click={@is_editing = true}>
+      <Icon name={icons.pencil}/>"Edit"
+    </button>
+    <button class="ghost small" on.click={remove()}>
+      <Icon name={icons.trash_2}/>"Remove"
+    </button>
+  </div>
+  if @is_editing {
+    <SystemForm key={system.id} system={system} on.close={@is_editing = false}/>
+  }
 }
 
 view Brushes() {

@@ -1,0 +1,67 @@
+import test_tabs { BrowserTab, css }
+import ./driving { open_with, small_plan, total, use_pattern }
+import ./rules/plan { Plan }
+
+with test_tabs
+
+fn listed(tab: BrowserTab) -> List<Text> { tab.texts(css(".system .title")) }
+
+test "a first system is added and painted" {
+  tab = open_with(Plan())
+  expect tab.is_visible("There are no systems yet") and total(tab) == "$0.00"
+  tab.click("Add system")
+  tab.type("Name", " Grants ")
+  tab.type("Team that pays", "Arts")
+  tab.type("Machines when small", "2")
+  tab.type("Their size when small", "2-core")
+  tab.type("Machines when full", "3")
+  tab.type("Their size when full", "8-core")
+  tab.type("Startup time", "60 minutes")
+  tab.click("Save")
+  expect listed(tab) == ["Grants Arts"]
+  expect tab.is_visible("Arts · small is 2 × 2-core · full is 3 × 8-core · starts in 60 min")
+
+  // That's 55 hours of three machines at $0.384.
+  use_pattern(tab, "Office hours, 08:00 to 18:00")
+  expect total(tab) == "$63.36"
+}
+
+test "the form says what's missing, and joins a team however it's spelled" {
+  tab = open_with(small_plan())
+  tab.click("Add system")
+  tab.type("Machines when full", "")
+  steps = [
+    ("Give the system a name.", "Name", "system 2"),
+    ("Another system has that name.", "Name", "Grants"),
+    ("Say which team pays for it.", "Team that pays", "PLATFORM "),
+    ("Each size needs from 1 to 999 machines.", "Machines when full", "2"),
+  ]
+  for (advice, field, entry) in steps {
+    tab.click("Save")
+    expect tab.texts(css("form .alert")) == [advice]
+    tab.type(field, entry)
+  }
+
+  tab.click("Save")
+  expect listed(tab)[3..] == ["Grants Platform"]
+  expect tab.texts(css(".editor h2")) == ["Grants"]
+}
+
+test "an edit keeps the week, and one that's canceled is forgotten" {
+  tab = open_with(small_plan())
+  tab.click("Edit")
+  tab.type("Name", "Half typed")
+  tab.click("Cancel")
+  tab.click("Edit")
+  tab.type("Machines when full", "4")
+  tab.click("Save")
+  expect listed(tab)[0] == "System 1 Tax" and tab.texts(css(".figures"))[0] == "10.5 h · $8.06"
+}
+
+test "a double click removes one system, and Undo brings it back with its needs" {
+  tab = open_with(small_plan())
+  tab.double_click("Remove")
+  expect listed(tab) == ["System 2 Platform", "System 3 Tax"] and total(tab) == "$10.16"
+  tab.click("Undo")
+  expect total(tab) == "$15.23"
+}

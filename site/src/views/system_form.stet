@@ -1,0 +1,113 @@
+// The dialog for adding a system, or changing one.
+import text_search
+import widgets/combobox
+import widgets/dialog
+import ../rules/names { read_name, same_name }
+import ../rules/slots { minutes_in_slot }
+import ../rules/system {
+  Details, MachineCount, MachineSize, Machines, Name, StartupMinutes, System,
+}
+import ../state/store
+
+// `system` is none for a new one.
+pub view SystemForm(system: System?, on.close) {
+  var name: Text = system?.details.name else ""
+  var team: Text = system?.details.team else ""
+  var small_count: MachineCount? = system?.details.small.count else 1
+  var small_size: MachineSize = system?.details.small.size else MachineSize.four_core
+  var full_count: MachineCount? = system?.details.full.count else 4
+  var full_size: MachineSize = system?.details.full.size else MachineSize.four_core
+  var startup_minutes: StartupMinutes = system?.details.startup_minutes else 15
+  var problem = ""
+
+  live title = if system is none { "Add a system" } else { "Edit the system" }
+  live others = store.plan.systems.filter(other => other.id != system?.id)
+  live teams = Set.of(@others.map(other => other.details.team)).keys()
+
+  fn entered() -> Details {
+    own_name = read_name(@name) else fail Problem.no_name
+    if same_name(@others.map(other => other.details.name), @name) is not none { fail Problem.taken }
+    Details {
+      name: own_name,
+      // A team that was spelled two ways would get two bills.
+      team: same_name(@teams, @team) else read_name(@team) else fail Problem.no_team,
+      small: Machines { count: @small_count else fail Problem.no_count, size: @small_size },
+      full: Machines { count: @full_count else fail Problem.no_count, size: @full_size },
+      startup_minutes: @startup_minutes,
+    }
+  }
+
+  fn save() {
+    details = entered() catch found {
+      @problem = found.advice
+      return
+    }
+
+    if system?.id is some(id) {
+      store.change(plan => plan.set_details(id, details))
+    } else {
+      store.add(details)
+    }
+
+    on.close()
+  }
+
+  // A stray click outside mustn't lose what's been typed.
+  <dialog.AlertDialog aria-label={@title} on.close={on.close()}>
+    <form on.submit={save()} on.input={@problem = ""}>
+      <h2>{@title}</h2>
+      <label>"Name" <input autofocus autocomplete="off" value={edit @name}/></label>
+      <TeamField team={edit @team} known={@teams}/>
+      <MachinesField level="small" count={edit @small_count} size={edit @small_size}/>
+      <MachinesField level="full" count={edit @full_count} size={edit @full_size}/>
+      <label>
+        "Startup time"
+        <select value={edit @startup_minutes}>
+          for minutes in 0..=240 by minutes_in_slot {
+            <option value="{minutes}">"{minutes} minutes"</option>
+          }
+        </select>
+      </label>
+      if not @problem.is_empty() { <p class="alert danger" role="alert">{@problem}</p> }
+      <footer>
+        <button type="button" on.click={on.close()}>"Cancel"</button>
+        <button class="primary">"Save"</button>
+      </footer>
+    </form>
+  </dialog.AlertDialog>
+}
+
+table Problem | advice: Str {
+  no_name     | "Give the system a name."
+  taken       | "Another system has that name."
+  no_team     | "Say which team pays for it."
+  no_count    | "Each size needs from 1 to 999 machines."
+}
+
+view TeamField(edit team: Text, known: [Name]) {
+  <div class="field">
+    <label for="team">"Team that pays"</label>
+    <combobox.Combobox
+      id="team"
+      text={@team}
+      options={known.filter(name => text_search.contains(name, @team))}
+      no_options=""
+      on.input={@team = value}
+      on.pick={@team = value}
+    >
+      view row(name) { {name} }
+    </combobox.Combobox>
+  </div>
+}
+
+view MachinesField(level: Str, edit count: MachineCount?, edit size: MachineSize) {
+  <div class="machines">
+    <label>"Machines when {level}" <input inputmode="numeric" value={edit @count}/></label>
+    <label>
+      "Their size"
+      <select aria-label="Their size when {level}" value={edit @size}>
+        for choice in MachineSize.all { <option value={choice.name}>{choice.label}</option> }
+      </select>
+    </label>
+  </div>
+}
