@@ -9,6 +9,7 @@ import ../rules/week { Area, Level, Pattern, day_names }
 import ../state/painting
 import ../state/store
 import ./grid { Grid }
+import ./needs { Needs }
 import ./strip { StripLegend }
 import ./system_form { SystemForm }
 
@@ -38,6 +39,7 @@ pub view Editor(budget: Budget, at: Size) {
         "Drag across the days and hours to paint them. Point at an hour to see why it's on."
       }
     </p>
+    <Needs system={system}/>
   </section>
 }
 

@@ -1,0 +1,40 @@
+import test_tabs { BrowserTab, css, role }
+import ./driving { open_with, small_plan, total }
+
+with test_tabs
+
+fn pick_need(tab: BrowserTab, name: Str) {
+  tab.type("Needs running", name)
+  tab.click(role(:option, name))
+}
+
+test "a need keeps a system on, and so all that it needs in turn" {
+  tab = open_with(small_plan())
+  tab.click("System 3")
+  pick_need(tab, "System 1")
+  expect tab.texts(css(".figures")).all(figures => figures.starts_with("168 h"))
+  tab.click("Undo")
+  expect total(tab) == "$15.23" and tab.count(css(".chip")) == 0
+}
+
+test "a system that's no longer needed is switched off" {
+  tab = open_with(small_plan())
+  tab.click(css(".chip-remove"))
+  expect tab.texts(css(".figures"))[1] == "0 h · $0.00"
+}
+
+test "a circle is refused, with the reason" {
+  tab = open_with(small_plan())
+  tab.click(css(".system:nth-of-type(2)"))
+  pick_need(tab, "System 1")
+  expect tab.is_visible("System 1 already relies on System 2, so neither could start first.")
+  expect total(tab) == "$15.23" and tab.count(css(".chip")) == 0
+}
+
+test "a system links to those that need it" {
+  tab = open_with(small_plan())
+  tab.click(css(".system:nth-of-type(2)"))
+  expect tab.texts(css(".users button")) == ["System 1"]
+  tab.click("Open System 1")
+  expect tab.texts(css(".editor h2")) == ["System 1"]
+}
