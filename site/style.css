@@ -40,6 +40,16 @@ h2 { font-size: 1.35rem }
 .supporting { --color: var(--supporting) }
 .starting { --color: var(--starting) }
 
+/* The systems or teams in a chart. */
+.series-0 { --color: #3f8fc9 }
+.series-1 { --color: #ee9a4d }
+.series-2 { --color: #5bb98c }
+.series-3 { --color: #d8698a }
+.series-4 { --color: #8e7fd6 }
+.series-5 { --color: #d9c044 }
+.series-6 { --color: #55c1cf }
+.series-7 { --color: #a58263 }
+
 @media (max-width: 40rem) {
   .panel { padding: 0.875rem 0.75rem }
 }

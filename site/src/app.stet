@@ -1,13 +1,21 @@
 import icons { Icon }
+import widgets/tabs
 import widgets/toasts
 import widgets/tooltips
 import ./rules/budget { Budget }
 import ./state/keys
 import ./state/painting
 import ./views/hours { Hours }
+import ./views/reservations { Reservations }
 import ./views/summary { Summary }
 import ./views/toolbar { Toolbar }
 
+table Screen   | label: Str {
+  hours        | "Paint the hours"
+  reservations | "Reserve machines"
+}
+
+var screen = Screen.hours
 live budget = Budget(painting.shown_plan)
 
 view Page() {
@@ -18,7 +26,22 @@ view Page() {
     </header>
     <main>
       <Summary budget={@budget}/>
-      <Hours budget={@budget}/>
+      <tabs.Tabs
+        id="screens"
+        class="screens"
+        aria-label="Steps"
+        items={Screen.all}
+        selected={@screen}
+        on.select={@screen = value}
+      >
+        view label(each) { {each.label} }
+      </tabs.Tabs>
+      <tabs.Panel id="screens" class="screen">
+        match @screen {
+          :hours => <Hours budget={@budget}/>
+          :reservations => <Reservations budget={@budget}/>
+        }
+      </tabs.Panel>
     </main>
     <toasts.ToastList/>
     <tooltips.Tooltips/>

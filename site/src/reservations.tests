@@ -1,0 +1,61 @@
+import test_tabs { BrowserTab, css }
+import ./driving { open_with, small_plan, total }
+
+with test_tabs
+
+fn open_reservations() -> BrowserTab {
+  tab = open_with(small_plan())
+  tab.click("Reserve machines")
+  tab
+}
+
+fn set_price(tab: BrowserTab, kind: Str, price: Str) {
+  tab.type("{kind}, $ an hour", price)
+  tab.press("tab")
+}
+
+test "each size has its number, its peak and its cost, and the number is explained" {
+  tab = open_reservations()
+  expect tab.texts(css(".size"))[..3] == [
+    "2-core Reserve 1 Peak of 2 · $11.20",
+    "4-core Reserve 0 Peak of 2 · $4.03",
+    "8-core Reserve 0 Peak of 0 · $0.00",
+  ]
+  expect tab.has_text(css(".advice"), "more than 105.75 of the week's 168 hours")
+  expect tab.has_text(
+    css(".advice"),
+    "Machine 1 is busy for 168, but machine 2 would be busy for 10.75.",
+  )
+  tab.click(css(".size b", text: "4-core"))
+  expect tab.has_text(css(".advice"), "Here machine 1 would be busy for 10.5.")
+  tab.click(css(".size b", text: "8-core"))
+  expect tab.is_visible("No system runs on this size.")
+}
+
+test "the chart stacks each system on those before it" {
+  tab = open_reservations()
+  expect tab.texts(css(".demand .legend li")) == ["System 2", "System 3"]
+  expect tab.attribute(css("path.series-0"), "d") == "M0 0 H33 V1 H76 V0 H672 V0 Z"
+  expect tab.attribute(css("path.series-1"), "d") == "M0 0 H0 V1 H33 V2 H76 V1 H672 V0 Z"
+  expect tab.attribute(css(".demand svg"), "viewBox") == "0 -3 672 3"
+  expect tab.texts(css(".tick")) == ["0", "1", "2", "3"]
+  (line, plot) = (tab.bounding_box(css(".demand .reserved")), tab.bounding_box(css(".plot")))
+  expect (line.height * 3.0 - plot.height).abs() < 1.0
+}
+
+test "a new price changes the advice, for that size alone" {
+  tab = open_reservations()
+  set_price(tab, "Reserved", "0.005")
+  expect tab.is_visible("Reserve 2 × 2-core") and total(tab) == "$5.71"
+  set_price(tab, "On demand", "0")
+  expect tab.is_visible("Reserve 0 × 2-core") and total(tab) == "$4.03"
+  expect tab.is_visible("At these prices, a reservation never saves anything.")
+}
+
+test "what isn't a price is turned down" {
+  tab = open_reservations()
+  for entry in ["-1", "cheap", "", "1001"] {
+    set_price(tab, "Reserved", entry)
+    expect total(tab) == "$15.23" and tab.value("Reserved, $ an hour") == "0.0605"
+  }
+}

@@ -1,0 +1,18 @@
+.reservations { display: grid; grid-template-columns: 15rem minmax(0, 1fr); align-items: start; gap: 1rem }
+.sizes { display: grid; gap: 0.5rem; margin: 0; border: 0; box-shadow: none; overflow: visible }
+.sizes :global([role=tab]) { display: block; height: auto; margin: 0; padding: 0.875rem 1rem; border: 1px solid var(--border); border-radius: 12px; background: var(--card); color: var(--foreground); box-shadow: none }
+.sizes :global([role=tab][aria-selected=true]) { border-color: var(--painted); box-shadow: inset 0 0 0 1px var(--painted) }
+.size { display: flex; flex-wrap: wrap; justify-content: space-between; gap: 0.25rem; text-align: start }
+.size small { width: 100%; font-weight: 400; color: var(--muted-foreground) }
+.size-panel { margin: 0; padding: 0 }
+
+h3 { margin: 0; font-size: 0.875rem }
+.pool > header > hgroup { flex-basis: 18rem }
+.advice { max-width: 36rem }
+.prices { display: grid; grid-template-columns: repeat(2, minmax(0, 9.5rem)); gap: 0.75rem }
+.prices label { font-size: 0.8125rem }
+
+@media (max-width: 52rem) {
+  .reservations { grid-template-columns: minmax(0, 1fr) }
+  .sizes { grid-template-columns: repeat(2, minmax(0, 1fr)) }
+}

@@ -1,0 +1,78 @@
+// The screen that says how many machines of each size to reserve, and why.
+import widgets/tabs
+import ../rules/advice { advice }
+import ../rules/budget { Budget }
+import ../rules/money { in_dollars }
+import ../rules/reserve { Price }
+import ../rules/system { MachineSize }
+import ../state/store
+import ./demand_chart { DemandChart }
+
+pub view Reservations(budget: Budget) {
+  var size = MachineSize.all.max_by(each => budget.pool(each).reserved) else MachineSize.two_core
+
+  <div class="reservations">
+    <tabs.Tabs
+      id="sizes"
+      class="sizes"
+      aria-label="Machine sizes"
+      is_vertical={true}
+      items={MachineSize.all}
+      selected={@size}
+      on.select={@size = value}
+    >
+      view label(each) {
+        pool = budget.pool(each)
+        <span class="size">
+          <b>{each.label}</b>" "
+          <span class="badge" class.primary={pool.reserved > 0}>"Reserve {pool.reserved}"</span>" "
+          <small>"Peak of {pool.peak()} · {in_dollars(pool.cents)}"</small>
+        </span>
+      }
+    </tabs.Tabs>
+    <tabs.Panel id="sizes" class="size-panel">
+      <PoolDetails key={@size} budget={budget} size={@size}/>
+    </tabs.Panel>
+  </div>
+}
+
+view PoolDetails(budget: Budget, size: MachineSize) {
+  pool = budget.pool(size)
+
+  <section class="panel pool">
+    <header>
+      <hgroup>
+        <h2>"Reserve {pool.reserved} × {size.label}"</h2>
+        <p class="advice">{advice(pool)}</p>
+      </hgroup>
+      <Prices size={size} price={pool.price}/>
+    </header>
+    if pool.peak() > 0 {
+      <h3>"Machines that are on through the week"</h3>
+      <DemandChart pool={pool} systems={budget.plan.systems} reserved={pool.reserved}/>
+    }
+  </section>
+}
+
+view Prices(size: MachineSize, price: Price) {
+  <div class="prices">
+    <label>
+      "On demand, $ an hour"
+      <input
+        inputmode="decimal"
+        value={price.on_demand}
+        on.change={save(size, Price { ..price, on_demand: value })}
+      />
+    </label>
+    <label>
+      "Reserved, $ an hour"
+      <input
+        inputmode="decimal"
+        value={price.reserved}
+        on.change={save(size, Price { ..price, reserved: value })}
+      />
+    </label>
+  </div>
+}
+
+fn save(size: MachineSize, price: Price) { store.change(plan => plan.set_price(size, price)) }
