@@ -1,5 +1,6 @@
 import test_tabs { BrowserTab, css }
 import ./driving { open_with, small_plan, total }
+import ./rules/system { Details, Machines }
 
 with test_tabs
 
@@ -58,4 +59,29 @@ test "what isn't a price is turned down" {
     set_price(tab, "Reserved", entry)
     expect total(tab) == "$15.23" and tab.value("Reserved, $ an hour") == "0.0605"
   }
+}
+
+test "another number can be tried, without changing the budget" {
+  tab = open_reservations()
+  expect tab.texts(css(".curve small")) == ["$17.16", "$11.20", "$20.33", "$30.49"]
+  heights = tab.bounding_boxes(css(".column")).map(box => box.height.round())
+  expect heights == [45.0, 29.0, 53.0, 80.0]
+  tab.click("Try 2, for $20.33")
+  expect tab.is_visible("Reserving 2 would cost $9.13 more a week, so the budget keeps 1.")
+  expect tab.is_visible("2 reserved") and total(tab) == "$15.23"
+}
+
+test "a large pool shows the numbers around its best" {
+  var plan = small_plan()
+  plan.set_details(3, Details {
+    ..plan.systems[2].details,
+    small: Machines { count: 999, size: :two_core },
+  })
+
+  tab = open_with(plan)
+  tab.click("Reserve machines")
+
+  // With System 2's machine the peak is 1,000, and the bars go one past it.
+  expect tab.texts(css(".curve b")) == List.filled_by(13, at => "{989 + at}")
+  expect tab.texts(css(".best b")) == ["999"]
 }

@@ -6,6 +6,7 @@ import ../rules/money { in_dollars }
 import ../rules/reserve { Price }
 import ../rules/system { MachineSize }
 import ../state/store
+import ./cost_curve { CostCurve }
 import ./demand_chart { DemandChart }
 
 pub view Reservations(budget: Budget) {
@@ -37,7 +38,10 @@ pub view Reservations(budget: Budget) {
 }
 
 view PoolDetails(budget: Budget, size: MachineSize) {
+  var tried: Size? = none
+
   pool = budget.pool(size)
+  shown = @tried else pool.reserved
 
   <section class="panel pool">
     <header>
@@ -49,7 +53,13 @@ view PoolDetails(budget: Budget, size: MachineSize) {
     </header>
     if pool.peak() > 0 {
       <h3>"Machines that are on through the week"</h3>
-      <DemandChart pool={pool} systems={budget.plan.systems} reserved={pool.reserved}/>
+      <DemandChart pool={pool} systems={budget.plan.systems} reserved={shown}/>
+      <h3>"The week's cost for each number of reservations"</h3>
+      <CostCurve
+        pool={pool}
+        tried={shown}
+        on.try_count={@tried = if value == pool.reserved { none } else { value }}
+      />
     }
   </section>
 }
