@@ -53,3 +53,9 @@ h2 { font-size: 1.35rem }
 @media (max-width: 40rem) {
   .panel { padding: 0.875rem 0.75rem }
 }
+
+@media print {
+  html, body { background: none; print-color-adjust: exact }
+  .panel { display: block; padding: 1.25rem 0 0; border: 0 }
+  hgroup { break-inside: avoid; break-after: avoid }
+}

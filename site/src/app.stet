@@ -6,6 +6,7 @@ import ./rules/budget { Budget }
 import ./state/keys
 import ./state/painting
 import ./views/hours { Hours }
+import ./views/report { Report }
 import ./views/reservations { Reservations }
 import ./views/summary { Summary }
 import ./views/toolbar { Toolbar }
@@ -13,6 +14,7 @@ import ./views/toolbar { Toolbar }
 table Screen   | label: Str {
   hours        | "Paint the hours"
   reservations | "Reserve machines"
+  report | "Costs and start times"
 }
 
 var screen = Screen.hours
@@ -40,6 +42,7 @@ view Page() {
         match @screen {
           :hours => <Hours budget={@budget}/>
           :reservations => <Reservations budget={@budget}/>
+          :report => <Report budget={@budget}/>
         }
       </tabs.Panel>
     </main>

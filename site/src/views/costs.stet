@@ -1,0 +1,101 @@
+// The report's tables of costs.
+import extra/data_table { column }
+import ../rules/budget { Budget }
+import ../rules/money { in_dollars }
+import ../rules/slots { in_hours }
+import ../rules/statement { size_costs, system_costs, team_costs }
+
+pub view TeamCosts(budget: Budget) {
+  live columns = [
+    column("team", "Team"),
+    column("part", "Part of the total", cell_class: "wide-only", has_data: false),
+    column("systems", "Systems"),
+    column("cents", "Share"),
+  ]
+  live table = data_table.table(team_costs(budget), row => row.team, @columns, is_paged: false)
+
+  <section class="panel teams">
+    <hgroup>
+      <h2>"Each team's share"</h2>
+      <p>"Each machine size's bill is shared by the machine-hours that were used."</p>
+    </hgroup>
+    <data_table.Table table={@table} label="Teams" empty="No team has a system yet.">
+      view cell(row, field) {
+        match field {
+          "part" => <progress
+            aria-label="{row.team}'s part"
+            value={row.cents}
+            max={max(budget.cents, 1)}
+          ></progress>
+          "cents" => "{in_dollars(row.cents)}"
+          else => "{@table.cell_text(row, field)}"
+        }
+      }
+    </data_table.Table>
+    <Total cents={budget.cents}/>
+  </section>
+}
+
+pub view SizeCosts(budget: Budget) {
+  live columns = [
+    column("size", "Size"),
+    column("reserved", "Reserve"),
+    column("reserved_cents", "Reservations"),
+    column("on_demand_cents", "On demand"),
+    column("cents", "Cost"),
+  ]
+  live table = data_table.table(size_costs(budget), row => row.size, @columns, is_paged: false)
+
+  <section class="panel machines">
+    <hgroup>
+      <h2>"What to reserve"</h2>
+      <p>"Reserved machines are billed around the clock, and the rest while they're on."</p>
+    </hgroup>
+    <data_table.Table table={@table} label="Machine sizes">
+      view cell(row, field) {
+        match field {
+          "reserved_cents" => "{in_dollars(row.reserved_cents)}"
+          "on_demand_cents" => "{in_dollars(row.on_demand_cents)}"
+          "cents" => "{in_dollars(row.cents)}"
+          else => "{@table.cell_text(row, field)}"
+        }
+      }
+    </data_table.Table>
+    <Total cents={budget.cents}/>
+  </section>
+}
+
+pub view SystemCosts(budget: Budget) {
+  live columns = [
+    column("name", "System"),
+    column("team", "Team"),
+    column("painted_slots", "Hours painted"),
+    column("added_slots", "Hours added"),
+    column("off_slots", "Hours off"),
+    column("cents", "Cost"),
+  ]
+  live table = data_table.table(system_costs(budget), row => "{row.id}", @columns, is_paged: false)
+
+  <section class="panel systems">
+    <hgroup>
+      <h2>"Each system's week"</h2>
+      <p>"The added hours are for starting up, and for supporting other systems."</p>
+    </hgroup>
+    <data_table.Table table={@table} label="Systems" empty="There are no systems yet.">
+      view cell(row, field) {
+        match field {
+          "painted_slots" => "{in_hours(row.painted_slots)}"
+          "added_slots" => "{in_hours(row.added_slots)}"
+          "off_slots" => "{in_hours(row.off_slots)}"
+          "cents" => "{in_dollars(row.cents)}"
+          else => "{@table.cell_text(row, field)}"
+        }
+      }
+    </data_table.Table>
+    <Total cents={budget.cents}/>
+  </section>
+}
+
+view Total(cents: Int) {
+  <p class="total">"Total for a week " <span>{in_dollars(cents)}</span></p>
+}

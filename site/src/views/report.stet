@@ -1,0 +1,17 @@
+// The screen to print.
+import icons { Icon }
+import ../rules/budget { Budget }
+import ./costs { SizeCosts, SystemCosts, TeamCosts }
+
+pub view Report(budget: Budget) {
+  <div class="report">
+    <div class="row buttons">
+      <button class="primary" on.click={Window.print()}><Icon name={icons.printer}/>"Print"</button>
+    </div>
+    <div class="pair">
+      <TeamCosts budget={budget}/>
+      <SizeCosts budget={budget}/>
+    </div>
+    <SystemCosts budget={budget}/>
+  </div>
+}
