@@ -19,6 +19,7 @@ h1, h2 { font-family: var(--font-heading); letter-spacing: -0.01em }
 h2 { font-size: 1.35rem }
 
 .panel {
+  --background: var(--card);
   display: grid;
   grid-template-columns: minmax(0, 1fr);
   align-content: start;
@@ -35,6 +36,11 @@ h2 { font-size: 1.35rem }
 .legend { display: flex; flex-wrap: wrap; gap: 0.25rem 1rem; margin: 0; padding: 0; list-style: none; font-size: 0.8125rem; color: var(--muted-foreground) }
 .legend li { margin: 0 }
 .swatch { display: inline-block; width: 0.7em; height: 0.7em; margin-inline-end: 0.45em; border-radius: 2px; background: var(--color) }
+
+/* A picture of a level. */
+.dab { width: 1rem; height: 1rem; border: 1px solid var(--painted); border-radius: 3px; background: var(--off) }
+.dab-small { background: linear-gradient(var(--off) 50%, var(--painted) 0) }
+.dab-full { background: var(--painted) }
 
 .painted { --color: var(--painted) }
 .supporting { --color: var(--supporting) }
@@ -57,5 +63,5 @@ h2 { font-size: 1.35rem }
 @media print {
   html, body { background: none; print-color-adjust: exact }
   .panel { display: block; padding: 1.25rem 0 0; border: 0 }
-  hgroup { break-inside: avoid; break-after: avoid }
+  hgroup { margin-bottom: 0.5rem; break-inside: avoid; break-after: avoid }
 }

@@ -14,7 +14,7 @@ import ./views/toolbar { Toolbar }
 table Screen   | label: Str {
   hours        | "Paint the hours"
   reservations | "Reserve machines"
-  report | "Costs and start times"
+  report       | "Costs and start times"
 }
 
 var screen = Screen.hours

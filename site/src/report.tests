@@ -1,6 +1,9 @@
-import test_tabs { BrowserTab, css }
+import test_tabs { BrowserTab, css, role }
 import ./driving { open_with, small_plan }
+import ./rules/budget { Budget }
+import ./rules/example { example_plan }
 import ./rules/plan { Plan }
+import ./rules/timetable { timetable }
 
 with test_tabs
 
@@ -34,4 +37,36 @@ test "an empty plan has an empty report" {
   tab = open_report(Plan())
   expect tab.is_visible("No team has a system yet.")
   expect tab.texts(css(".total span")) == ["$0.00", "$0.00", "$0.00"]
+}
+
+test "the start times allow for each system's startup, and can be shown for one day" {
+  tab = open_report(small_plan())
+  monday: List<Text> = [
+    "08:15 | Mon | System 2 | Start small | 1 × 2-core | 08:30",
+    "08:30 | Mon | System 1 | Start full | 2 × 4-core | 09:00",
+    "19:00 | Mon | System 1 | Switch off |  | ",
+    "19:00 | Mon | System 2 | Switch off |  | ",
+  ]
+  expect rows(tab, "times") == monday
+  expect tab.texts(css(".steady")) == ["Small all week: System 3"]
+  tab.type("Day", "Tuesday")
+  expect tab.is_visible("There's nothing to start or stop.")
+  tab.type("Day", "Monday")
+  expect rows(tab, "times") == monday
+}
+
+test "the start times say what has to be on from the day before" {
+  tab = open_report(example_plan())
+  expect tab.texts(css(".carried")) == ["Already on as Monday begins: Records database"]
+  tab.type("Day", "Saturday")
+  expect tab.count(css(".carried")) == 0
+}
+
+test "the printout has every step, and no buttons or tabs" {
+  tab = open_report(example_plan())
+  tab.click("Print")
+  tab.set_printing(true)
+  expect rows(tab, "times").size == timetable(Budget(example_plan())).size
+  expect tab.is_visible("Each team's share")
+  expect not tab.is_visible("Print") and not tab.is_visible(role(:tab, "Costs and start times"))
 }

@@ -16,7 +16,14 @@ pub fn team_costs(budget: Budget) -> List<TeamCost> {
   })
 }
 
-pub data SizeCost { size: Text, reserved: Int, reserved_cents: Int, on_demand_cents: Int, cents: Int }
+pub data SizeCost {
+  size: Text,
+  reserved: Int,
+  reserved_cents: Int,
+  on_demand_cents: Int,
+  cents: Int,
+}
+
 pub SizeCost is fields.Fields
 
 pub fn size_costs(budget: Budget) -> List<SizeCost> {
@@ -33,7 +40,16 @@ pub fn size_costs(budget: Budget) -> List<SizeCost> {
 }
 
 // The added slots are those in which a system is on only to support another, or to start up.
-pub data SystemCost { id: Int, name: Text, team: Text, painted_slots: Int, added_slots: Int, off_slots: Int, cents: Int }
+pub data SystemCost {
+  id: Int,
+  name: Text,
+  team: Text,
+  painted_slots: Int,
+  added_slots: Int,
+  off_slots: Int,
+  cents: Int,
+}
+
 pub SystemCost is fields.Fields
 
 pub fn system_costs(budget: Budget) -> List<SystemCost> {

@@ -1,2 +1,6 @@
-.total { display: flex; justify-content: space-between; margin: 0; padding: 0.5rem 0.75rem 0; border-top: 2px solid var(--foreground); font-weight: 700; font-variant-numeric: tabular-nums }
-progress { width: 100%; min-width: 8rem }
+.total { display: flex; justify-content: space-between; margin: 0; font-weight: 700; font-variant-numeric: tabular-nums }
+progress { width: 100% }
+
+@media print {
+  .total { padding: 0.5rem 0.375rem 0; break-before: avoid }
+}

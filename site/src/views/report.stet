@@ -2,6 +2,7 @@
 import icons { Icon }
 import ../rules/budget { Budget }
 import ./costs { SizeCosts, SystemCosts, TeamCosts }
+import ./start_times { StartTimes }
 
 pub view Report(budget: Budget) {
   <div class="report">
@@ -13,5 +14,6 @@ pub view Report(budget: Budget) {
       <SizeCosts budget={budget}/>
     </div>
     <SystemCosts budget={budget}/>
+    <StartTimes budget={budget}/>
   </div>
 }

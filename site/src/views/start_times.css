@@ -1,0 +1,3 @@
+select { width: auto }
+.step { display: flex; align-items: center; gap: 0.5rem }
+.carried, .steady { margin: 0 }
