@@ -6,6 +6,7 @@ import ./rules/budget { Budget }
 import ./state/keys
 import ./state/painting
 import ./views/hours { Hours }
+import ./views/plan_menu { ExampleNotice }
 import ./views/report { Report }
 import ./views/reservations { Reservations }
 import ./views/summary { Summary }
@@ -24,6 +25,7 @@ view Page() {
   <div class="page" on.keydown={keys.press(event)}>
     <header>
       <h1><Icon name={icons.server}/>"Server Hours Budget"</h1>
+      <div class="notice"><ExampleNotice/></div>
       <Toolbar/>
     </header>
     <main>

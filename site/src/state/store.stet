@@ -13,6 +13,8 @@ var history = undo.History<Plan>.new(max_steps: 200)
 var chosen_id: Int? = none
 
 pub live plan: Plan = @saved.value
+pub live is_unreadable = @saved.is_unreadable
+pub live is_example = @plan == example_plan()
 pub live can_undo = @history.can_undo()
 pub live can_redo = @history.can_redo()
 

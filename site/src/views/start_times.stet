@@ -34,7 +34,9 @@ pub view StartTimes(budget: Budget) {
     first_day = @day else 0
     carried = on_before(budget, first_day)
     if not carried.is_empty() {
-      <p class="carried"><b>"Already on as {day_names[first_day]} begins: "</b>{carried.join(", ")}</p>
+      <p class="carried">
+        <b>"Already on as {day_names[first_day]} begins: "</b>{carried.join(", ")}
+      </p>
     }
     <data_table.Table
       table={@table}

@@ -1,5 +1,6 @@
 import icons { Icon }
 import ../state/store
+import ./plan_menu { PlanMenu }
 
 pub view Toolbar() {
   <div class="row toolbar">
@@ -23,5 +24,6 @@ pub view Toolbar() {
     >
       <Icon name={icons.redo_2}/>
     </button>
+    <PlanMenu/>
   </div>
 }

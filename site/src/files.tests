@@ -1,0 +1,61 @@
+import test_tabs { BrowserTab, css, open_tab }
+import ./driving { open_with, small_plan, total }
+
+with test_tabs
+
+fn pick(tab: BrowserTab, item: Str) {
+  tab.click("Plan")
+  tab.click(item)
+}
+
+fn open_file(tab: BrowserTab, contents: [u8]) {
+  pick(tab, "Open a file…")
+  tab.add_file("plan.json", "application/json", contents)
+  tab.drop_files(css(".drop-zone"), ["plan.json"])
+}
+
+test "a plan that's saved as a file opens in another browser" {
+  tab = open_with(small_plan())
+  pick(tab, "Save as a file")
+  other = open_tab("/", browser: "colleague")
+  open_file(other, tab.downloads()[0].body)
+  expect total(other) == "$15.23" and other.count(css("dialog")) == 0
+}
+
+test "a file that isn't a plan changes nothing" {
+  tab = open_with(small_plan())
+  open_file(tab, each("", "name,team", `{}`).bytes)
+  expect tab.has_text(css("dialog .alert"), "Nothing has changed.") and total(tab) == "$15.23"
+}
+
+test "the example is marked as made up, and can be left and loaded again" {
+  tab = open_tab("/")
+  tab.click("Start your own")
+  expect total(tab) == "$0.00" and not tab.is_visible("Start your own")
+  pick(tab, "Load the example")
+  expect tab.count(css(".system")) == 8
+}
+
+test "starting an empty plan can be undone" {
+  tab = open_with(small_plan())
+  pick(tab, "Start an empty plan")
+  expect total(tab) == "$0.00"
+  tab.click("Undo")
+  expect total(tab) == "$15.23"
+}
+
+test "a saved plan that's damaged is reported, and isn't erased" {
+  tab = open_tab("/")
+  tab.store(:local, "plan", "damaged")
+  tab.reload()
+  expect tab.has_text(css(".alert"), "couldn't be read")
+  pick(tab, "Start an empty plan")
+  expect tab.stored(:local, "plan.unread") == "damaged"
+}
+
+test "a change that can't be saved is reported" {
+  tab = open_with(small_plan())
+  tab.set_storage_full(true)
+  pick(tab, "Load the example")
+  expect tab.is_visible("Your changes couldn't be saved on this device.")
+}

@@ -1,0 +1,86 @@
+// Saving the plan as a file, and replacing it with another.
+import browser
+import icons { Icon }
+import json
+import uploads
+import widgets/dialog
+import widgets/menus
+import widgets/toasts
+import ../rules/example { example_plan }
+import ../rules/plan { Plan, read_plan }
+import ../state/store
+
+pub view PlanMenu() {
+  var is_opening = false
+
+  <menus.Menu class="ghost">
+    view label() { "Plan"<Icon name={icons.chevron_down}/> }
+    <menus.MenuItem on.click={download()}>"Save as a file"</menus.MenuItem>
+    <menus.MenuItem on.click={@is_opening = true}>"Open a file…"</menus.MenuItem>
+    <menus.MenuItem on.click={start_empty()}>"Start an empty plan"</menus.MenuItem>
+    <menus.MenuItem on.click={switch_to(example_plan(), "Loaded the example.")}>
+      "Load the example"
+    </menus.MenuItem>
+  </menus.Menu>
+  if @is_opening { <OpenDialog on.close={@is_opening = false}/> }
+}
+
+// Says so when what's showing isn't the person's own plan.
+pub view ExampleNotice() {
+  if store.is_unreadable {
+    <p class="alert warning" role="alert">
+      "The plan that's saved in this browser couldn't be read, so this is the example."
+    </p>
+  } else if store.is_example {
+    <p class="example muted">
+      "This department and its prices are made up. "
+      <button class="link" on.click={start_empty()}>"Start your own"</button>
+    </p>
+  }
+}
+
+view OpenDialog(on.close) {
+  var problem = ""
+
+  action open(file: File) {
+    skip if running
+
+    text = await Files.read_text(file)
+    if read_plan(text else "") is some(plan) {
+      switch_to(plan, "Opened the plan.")
+      await on.close()
+    } else {
+      @problem = "That file isn't a plan from this page, or it's damaged. Nothing has changed."
+    }
+  }
+
+  <dialog.Dialog aria-label="Open a plan" on.close={on.close()}>
+    <div class="stack">
+      <h2>"Open a plan"</h2>
+      <uploads.DropZone class="empty" on.files={for file in value { open(file) }}>
+        <p>"Drop a file that this page saved. It takes the place of the present plan."</p>
+        <uploads.FileButton
+          accept=".json"
+          multiple={false}
+          on.files={for file in value { open(file) }}
+        >
+          "Choose a file"
+        </uploads.FileButton>
+      </uploads.DropZone>
+      if not @problem.is_empty() { <p class="alert danger" role="alert">{@problem}</p> }
+      <div class="row"><button class="end" on.click={on.close()}>"Cancel"</button></div>
+    </div>
+  </dialog.Dialog>
+}
+
+fn download() {
+  Files.download(File([json.encode(store.plan)], "server-hours-plan.json"))
+}
+
+fn start_empty() { switch_to(Plan(), "Started an empty plan.") }
+
+fn switch_to(plan: Plan, news: Str) {
+  if plan == store.plan { return }
+  store.change(current => current = copy plan)
+  toasts.show("{news} Undo brings back the last one.")
+}
