@@ -2,7 +2,6 @@ import icons { Icon }
 import widgets/tabs
 import widgets/toasts
 import widgets/tooltips
-import ./rules/budget { Budget }
 import ./state/keys
 import ./state/painting
 import ./views/hours { Hours }
@@ -19,7 +18,6 @@ table Screen   | label: Str {
 }
 
 var screen = Screen.hours
-live budget = Budget(painting.shown_plan)
 
 view Page() {
   <div class="page" on.keydown={keys.press(event)}>
@@ -29,7 +27,7 @@ view Page() {
       <Toolbar/>
     </header>
     <main>
-      <Summary budget={@budget}/>
+      <Summary budget={painting.budget}/>
       <tabs.Tabs
         id="screens"
         class="screens"
@@ -42,9 +40,9 @@ view Page() {
       </tabs.Tabs>
       <tabs.Panel id="screens" class="screen">
         match @screen {
-          :hours => <Hours budget={@budget}/>
-          :reservations => <Reservations budget={@budget}/>
-          :report => <Report budget={@budget}/>
+          :hours => <Hours budget={painting.budget}/>
+          :reservations => <Reservations budget={painting.budget}/>
+          :report => <Report budget={painting.budget}/>
         }
       </tabs.Panel>
     </main>

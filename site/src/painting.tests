@@ -25,9 +25,10 @@ test "a drag paints a block, wakes what's needed, and is saved" {
   point(tab, 2, 13)
   tab.pointer_down()
   point(tab, 1, 12)
-  expect readout(tab) == "Small: Tuesday to Wednesday, 12:00 to 14:00. Escape cancels."
 
-  // That adds 2 × (2.5 + 2.75) hours at $0.096.
+  // That adds 2 × (2.5 + 2.75) hours at $0.096, which takes the 2-core bill from $11.20 to $12.20.
+  expect readout(tab)
+    == "Small: Tuesday to Wednesday, 12:00 to 14:00. It adds $1.00 a week. Escape cancels."
   expect total(tab) == "$16.23"
   tab.pointer_up()
   tab.reload()
@@ -56,6 +57,7 @@ test "a drag that ends outside the grid paints up to its edge" {
   point(tab, 0, 17)
   tab.pointer_down()
   point(tab, -1, -1)
+  expect tab.is_visible("It saves $4.32 a week.")
   tab.pointer_up()
   expect day_drawn(tab, 0)[..2] == ["starting lower 70+2", "painted lower 72+4"]
 }
@@ -68,7 +70,9 @@ test "a second finger is ignored, and a touch that's canceled paints nothing" {
   (first, second) = (middle_of(tab, 0, 2), middle_of(tab, 2, 23))
   tab.finger_down(grid, first.0, first.1)
   tab.finger_down(grid, second.0, second.1, finger: 2)
-  expect readout(tab) == "Full: Monday, 02:00 to 03:00. Escape cancels."
+
+  // That's 12 more hours of 4-core machines, and 5.25 of 2-core ones for the sign-in system.
+  expect readout(tab) == "Full: Monday, 02:00 to 03:00. It adds $2.80 a week. Escape cancels."
   expect total(tab) != before
   tab.cancel_touch()
   expect total(tab) == before

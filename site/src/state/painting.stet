@@ -1,5 +1,6 @@
 // The brush, and the stroke that's under way. A stroke shows everywhere as it's made, but is only
 // saved when it's finished.
+import ../rules/budget { Budget }
 import ../rules/plan { Plan }
 import ../rules/week { Area, Cell, Level }
 import ./store
@@ -10,11 +11,20 @@ pub var brush = Level.full
 pub var cursor: Cell? = none
 pub var stroke: Stroke? = none
 
-pub live shown_plan = with_stroke(store.plan, @stroke, @brush)
+live saved_budget = Budget(store.plan)
 
-fn with_stroke(take plan: Plan, pending: Stroke?, level: Level) -> Plan {
-  if pending is some(made) { plan.paint(made.id, made.area, level) }
-  plan
+pub live budget = if @stroke is some(made) {
+  budget_with(store.plan, made, @brush)
+} else {
+  @saved_budget
+}
+
+// What the stroke adds to the week's cost, with all that it sets off in other systems.
+pub live stroke_cents = @budget.cents - @saved_budget.cents
+
+fn budget_with(take plan: Plan, made: Stroke, level: Level) -> Budget {
+  plan.paint(made.id, made.area, level)
+  Budget(plan)
 }
 
 pub fn pick_brush(level: Level) { @brush = level }

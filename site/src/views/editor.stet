@@ -4,6 +4,7 @@ import widgets/menus
 import widgets/toasts
 import ../rules/budget { Budget }
 import ../rules/explain { explain_hour }
+import ../rules/money { in_dollars }
 import ../rules/system { Details, System }
 import ../rules/week { Area, Level, Pattern, day_names }
 import ../state/painting
@@ -32,7 +33,9 @@ pub view Editor(budget: Budget, at: Size) {
     <StripLegend/>
     <p class="readout" role="status">
       if painting.stroke is some(stroke) {
-        "{painting.brush.label}: {describe_area(stroke.area)}. Escape cancels."
+        "{painting.brush.label}: {describe_area(stroke.area)}. "
+        <b>{describe_change(painting.stroke_cents)}</b>
+        " Escape cancels."
       } else if painting.cursor is some(cell) {
         {explain_hour(budget, at, cell)}
       } else {
@@ -100,6 +103,11 @@ fn describe_details(details: Details) -> Text {
   }
 
   "{details.team} · {sizes} · starts {startup}"
+}
+
+fn describe_change(cents: Int) -> Text {
+  if cents == 0 { return "It costs the same." }
+  "It {if cents > 0 { "adds" } else { "saves" }} {in_dollars(cents.abs())} a week."
 }
 
 fn describe_area(area: Area) -> Text {
