@@ -33,10 +33,10 @@ test "each size has its number, its peak and its cost, and the number is explain
   expect tab.is_visible("No system runs on this size.")
 }
 
-test "the chart stacks each system on those before it" {
+test "the chart stacks each system on those that are on for longer" {
   tab = open_reservations()
-  expect tab.texts(css(".demand .legend li")) == ["System 2", "System 3"]
-  expect tab.attribute(css("path.series-0"), "d") == "M0 0 H33 V1 H76 V0 H672 V0 Z"
+  expect tab.texts(css(".demand .legend li")) == ["System 3", "System 2"]
+  expect tab.attribute(css("path.series-0"), "d") == "M0 0 H0 V1 H672 V0 Z"
   expect tab.attribute(css("path.series-1"), "d") == "M0 0 H0 V1 H33 V2 H76 V1 H672 V0 Z"
   expect tab.attribute(css(".demand svg"), "viewBox") == "0 -3 672 3"
   expect tab.texts(css(".tick")) == ["0", "1", "2", "3"]
@@ -46,7 +46,9 @@ test "the chart stacks each system on those before it" {
 
 test "a new price changes the advice, for that size alone" {
   tab = open_reservations()
+  expect tab.count(css(".prices small")) == 1
   set_price(tab, "Reserved", "0.005")
+  expect tab.count(css(".prices small")) == 0
   expect tab.is_visible("Reserve 2 × 2-core") and total(tab) == "$5.71"
   set_price(tab, "On demand", "0")
   expect tab.is_visible("Reserve 0 × 2-core") and total(tab) == "$4.03"

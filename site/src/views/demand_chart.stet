@@ -51,7 +51,8 @@ fn percent(part: Int, whole: Int) -> F64 { F64(part) * 100.0 / F64(whole) }
 fn layers_of(pool: Pool, systems: [System]) -> List<Layer> {
   var layers = List<Layer>()
   var heights = List.filled(slots_in_week, 0)
-  for at, use in pool.uses {
+  for at in steadiest_first(pool.uses) {
+    use = pool.uses[at]
     if use.all(on => on == 0) { continue }
     for slot, on in use { heights[slot] += on }
     layers.push(Layer {
@@ -62,6 +63,11 @@ fn layers_of(pool: Pool, systems: [System]) -> List<Layer> {
   }
 
   layers
+}
+
+// The systems that are on longest go at the bottom, since they're what fills the reservations.
+fn steadiest_first(uses: [Demand]) -> List<Int> {
+  List.filled_by(uses.size, at => at).sorted_by(at => uses[at].count(on => on == 0))
 }
 
 fn outline_of(heights: [Int]) -> Text {

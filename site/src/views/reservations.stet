@@ -3,6 +3,7 @@ import widgets/tabs
 import ../rules/advice { advice }
 import ../rules/budget { Budget }
 import ../rules/money { in_dollars }
+import ../rules/plan { Plan }
 import ../rules/reserve { Price }
 import ../rules/system { MachineSize }
 import ../state/store
@@ -82,6 +83,7 @@ view Prices(size: MachineSize, price: Price) {
         on.change={save(size, Price { ..price, reserved: value })}
       />
     </label>
+    if price == Plan().price(size) { <small class="muted">"These are sample prices, so enter your provider's."</small> }
   </div>
 }
 
