@@ -8,6 +8,10 @@ main { display: grid; grid-template-columns: minmax(0, 1fr); gap: 1rem }
   .notice { order: 1; width: 100% }
 }
 
+@media (max-width: 28rem) {
+  .screens :global([role=tab]) { flex: 1; height: auto; padding-block: 0.375rem; white-space: normal }
+}
+
 @media print {
   .screens { display: none }
 }

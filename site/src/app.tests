@@ -1,5 +1,9 @@
-import test_tabs { css, open_tab }
-import ./driving { drawn, open_with, small_plan }
+import test_tabs { css, open_tab, wait }
+import ./driving { drawn, open_with, small_plan, total }
+import ./rules/reserve { Price }
+import ./rules/samples { plan_of, sample }
+import ./rules/system { Details, Machines }
+import ./rules/week { Area }
 
 with test_tabs
 
@@ -24,4 +28,39 @@ test "the board draws painted, supporting and startup time" {
     == ["starting lower 34+2", "painted lower 36+40", "starting upper 34+2", "painted upper 36+40"]
   expect drawn(tab, ".system:nth-of-type(2)") == ["starting lower 33+1", "supporting lower 34+42"]
   expect drawn(tab, ".system:nth-of-type(3)") == ["painted lower 0+672"]
+}
+
+test "every screen fits a phone, and picking a system brings its grid into view" {
+  tab = open_tab("/")
+  tab.resize(360, 740)
+  tab.click("Payment run test")
+  wait(1s)
+  grid = tab.bounding_box("Week to paint")
+  expect 0.0 <= grid.y <= 740.0 - grid.height
+  for screen in ["Reserve machines", "Costs and start times", "Paint the hours"] {
+    tab.click(screen)
+    expect not tab.overflows_horizontally(css("html"))
+    expect not tab.overflows_horizontally(css(".screens"))
+  }
+}
+
+test "the most machines at the highest price are priced exactly" {
+  var plan = plan_of(List.filled_by(12, id => sample(id, [(Area.of((0, 6), (0, 23)), :full)])))
+  for system in copy plan.systems {
+    plan.set_details(system.id, Details {
+      ..system.details,
+      full: Machines { count: 999, size: :four_core },
+    })
+  }
+
+  // That's 12 × 999 × 168 hours at $999.9999.
+  plan.set_price(:four_core, Price { on_demand: 1000, reserved: 999.9999 })
+  expect total(open_with(plan)) == "$2,013,983,798.60"
+}
+
+test "random use never breaks the page" {
+  set_time_limit(120s)
+  tab = open_with(small_plan())
+  tab.click(each("Paint the hours", "Reserve machines", "Costs and start times"))
+  tab.run_random_steps(80)
 }

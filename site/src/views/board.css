@@ -15,5 +15,4 @@
 /* The lines between days. */
 .week::after { content: ""; position: absolute; inset: 0; background: linear-gradient(to left, var(--card) 1px, transparent 0) 0 0 / calc(100% / 7) 100% }
 
-/* The hour that's pointed at in the editor. */
-.week::before { content: ""; position: absolute; inset-block: 0; left: calc(var(--cursor) * 100% / 168); width: calc(100% / 168); background: var(--foreground); opacity: 0.7 }
+.marker { position: absolute; inset-block: 0; width: calc(100% / 168); background: var(--foreground); opacity: 0.7 }

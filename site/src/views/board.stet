@@ -4,7 +4,7 @@ import ../rules/budget { Budget }
 import ../rules/money { in_dollars }
 import ../rules/reasons { slots_on }
 import ../rules/slots { in_hours, slots_in_week }
-import ../rules/week { short_day_name }
+import ../rules/week { hours_in_week, short_day_name }
 import ../state/painting
 import ../state/store
 import ./strip { Strip }
@@ -15,7 +15,7 @@ pub view Board(budget: Budget, on.add) {
       <h2>"Systems"</h2>
       <button class="small" on.click={on.add()}><Icon name={icons.plus}/>"Add system"</button>
     </header>
-    <div style.--cursor="{painting.cursor?.hour_of_week() else -2}">
+    <div>
       <div class="days" aria-hidden="true">
         for day in 0..7 { <span>{short_day_name(day)}</span> }
       </div>
@@ -25,7 +25,7 @@ pub view Board(budget: Budget, on.add) {
           class="plain system"
           aria-label={system.details.name}
           aria-current={at == store.open_at}
-          on.click={store.choose(system.id)}
+          on.click={open(system.id)}
         >
           <span class="title">
             <b>{system.details.name}</b>" "<small>{system.details.team}</small>
@@ -35,9 +35,24 @@ pub view Board(budget: Budget, on.add) {
           </span>
           <span class="week">
             <Strip system={system} timeline={timeline} from={0} slots={slots_in_week}/>
+            <Marker/>
           </span>
         </button>
       }
     </div>
   </section>
+}
+
+// Marks the hour that's pointed at in the editor.
+view Marker() {
+  cell = painting.cursor else return
+
+  <span class="marker" style.left="{F64(cell.hour_of_week()) * 100.0 / F64(hours_in_week)}%"></span>
+}
+
+fn open(id: Int) {
+  store.choose(id)
+
+  // At this width, hours.css puts the editor below the board.
+  if Window.matches_media("(max-width: 60rem)") { Window.scroll_into_view("editor") }
 }

@@ -17,13 +17,11 @@ import ./system_form { SystemForm }
 pub view Editor(budget: Budget, at: Size) {
   system = budget.plan.systems[at]
 
-  <section class="panel editor" aria-label="Open system">
+  <section id="editor" class="panel editor" aria-label="Open system">
     <header>
-      <hgroup>
-        <h2>{system.details.name}</h2>
-        <p>{describe_details(system.details)}</p>
-      </hgroup>
+      <h2>{system.details.name}</h2>
       <Actions system={system}/>
+      <p class="muted">{describe_details(system.details)}</p>
     </header>
     <div class="row">
       <Brushes/>

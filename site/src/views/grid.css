@@ -9,3 +9,6 @@
 .day::after { content: ""; position: absolute; inset: 0; background: repeating-linear-gradient(to left, var(--card) 0 1px, transparent 1px calc(100% / 24)); opacity: 0.7 }
 
 .outline { position: absolute; inset: 0; border: 2px solid var(--foreground); border-radius: 4px; pointer-events: none }
+
+.keys { display: none; grid-column: 2 }
+.surface:focus-visible + .keys { display: block }

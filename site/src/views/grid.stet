@@ -31,6 +31,9 @@ pub view Grid(system: System, timeline: Timeline) {
         <Outline area={Area { from: cell, to: cell }}/>
       }
     </Surface>
+    <span id="grid-keys" class="keys">
+      "The arrows move, Shift and the arrows mark a block, and Space paints."
+    </span>
   </div>
 }
 
@@ -47,7 +50,7 @@ view Surface(id: Int, children: view()) {
     class="surface"
     role="application"
     aria-label="Week to paint"
-    aria-description="The arrows move, Shift and the arrows mark a block, and Space paints."
+    aria-describedby="grid-keys"
     tabindex="0"
     on.pointerdown={
       if event.button != 0 or @held is not none { return }

@@ -83,7 +83,9 @@ view Prices(size: MachineSize, price: Price) {
         on.change={save(size, Price { ..price, reserved: value })}
       />
     </label>
-    if price == Plan().price(size) { <small class="muted">"These are sample prices, so enter your provider's."</small> }
+    if price == Plan().price(size) {
+      <small class="muted">"These are sample prices, so enter your provider's."</small>
+    }
   </div>
 }
 
