@@ -6,6 +6,9 @@
   --font-heading: "Iowan Old Style", Charter, Georgia, "Liberation Serif", serif;
   --radius: 8px;
 
+  /* Tables and fields sit on panels, so they take that color. */
+  --background: var(--card);
+
   /* Why a system is on. */
   --painted: light-dark(#14807a, #3bb5ac);
   --supporting: light-dark(#a596ea, #7d6bd6);
@@ -19,7 +22,6 @@ h1, h2 { font-family: var(--font-heading); letter-spacing: -0.01em }
 h2 { font-size: 1.35rem }
 
 .panel {
-  --background: var(--card);
   display: grid;
   grid-template-columns: minmax(0, 1fr);
   align-content: start;

@@ -3,7 +3,9 @@ import ./driving { open_with, small_plan }
 import ./rules/budget { Budget }
 import ./rules/example { example_plan }
 import ./rules/plan { Plan }
+import ./rules/samples { plan_of, sample }
 import ./rules/timetable { timetable }
+import ./rules/week { Area }
 
 with test_tabs
 
@@ -69,4 +71,13 @@ test "the printout has every step, and no buttons or tabs" {
   expect rows(tab, "times").size == timetable(Budget(example_plan())).size
   expect tab.is_visible("Each team's share")
   expect not tab.is_visible("Print") and not tab.is_visible(role(:tab, "Costs and start times"))
+}
+
+test "a large department's printout isn't cut short" {
+  hours = Area.of((0, 4), (8, 17))
+  team = "Directorate for Rural Payments and Inspections"
+  tab = open_report(plan_of(List.filled_by(60, id => sample(id, [(hours, :full)], team: team))))
+  tab.set_printing(true)
+  expect tab.count(css(".times .step")) == 120
+  expect tab.count(css(".systems td", text: team)) == 60
 }

@@ -7,7 +7,7 @@ import ../rules/statement { size_costs, system_costs, team_costs }
 
 pub view TeamCosts(budget: Budget) {
   live columns = [
-    column("team", "Team"),
+    column("team", "Team", cell_class: "wrap"),
     column("part", "Part of the total", cell_class: "wide-only", has_data: false),
     column("systems", "Systems"),
     column("cents", "Share"),
@@ -44,7 +44,7 @@ pub view SizeCosts(budget: Budget) {
     column("on_demand_cents", "On demand"),
     column("cents", "Cost"),
   ]
-  live table = data_table.table(size_costs(budget), row => row.size, @columns, is_paged: false)
+  live table = data_table.table(size_costs(budget), row => row.size, @columns)
 
   <section class="panel machines">
     <hgroup>
@@ -67,8 +67,8 @@ pub view SizeCosts(budget: Budget) {
 
 pub view SystemCosts(budget: Budget) {
   live columns = [
-    column("name", "System"),
-    column("team", "Team"),
+    column("name", "System", cell_class: "wrap"),
+    column("team", "Team", cell_class: "wrap"),
     column("painted_slots", "Hours painted"),
     column("added_slots", "Hours added"),
     column("off_slots", "Hours off"),

@@ -12,8 +12,8 @@ pub view StartTimes(budget: Budget) {
   // These can't be sorted, since the steps are only safe in the order that they're given.
   live columns = [
     column("time", "Time", sortable: false),
-    column("when", "Days", has_data: false),
-    column("system", "System", sortable: false),
+    column("when", "Days", cell_class: "wrap", has_data: false),
+    column("system", "System", sortable: false, cell_class: "wrap"),
     column("action", "Step", sortable: false),
     column("machines", "Machines", sortable: false),
     column("ready_by", "Ready by", sortable: false),
