@@ -29,9 +29,11 @@ pub Plan is Json
 
 pub fn Plan.new() -> Plan { Plan { systems: [], prices: usual_prices } }
 
-// Returns none for anything but a plan that this page could have made.
+// Returns none unless the text is a plan that keeps its type's rules, and has no need that's listed
+// twice or goes round in a circle.
 pub fn read_plan(text: Str) -> Plan? {
   plan = try json.try_decode<Plan>(text)
+  if plan.systems.any(system => Set.of(system.needs).size < system.needs.size) { return none }
   if plan.systems.any(system => plan.all_needs(system.id).has(system.id)) { return none }
   plan
 }

@@ -40,6 +40,7 @@ test "a damaged plan isn't read" {
   (good, bad) = each(
     (`"needs":[]`, `"needs":[1]`),
     (`"needs":[]`, `"needs":[9]`),
+    (`"needs":[3]`, `"needs":[3,3]`),
     (`"id":1`, `"id":3`),
     (`["off",`, `[`),
     (`"count":1`, `"count":0`),
