@@ -20,9 +20,28 @@ pub type Budget {
   claim @cents == @pools.sum(pool => pool.cents)
   claim @cents == @system_cents.sum()
   claim @cents == @teams.values().sum()
+  // A team pays for its own systems, and for no others.
+  claim @system_cents.size == @plan.systems.size
+  claim every team: Text {
+    (@teams.get(team) else 0) == owed_by(team, @plan.systems, @system_cents, @system_cents.size)
+  }
+
+// What a team's systems cost, among the first `count`.
+spec fn owed_by(team: Str, systems: [System], cents: [Int], count: Int) -> Int {
+  require count <= systems.size and count <= cents.size
+
+  if count <= 0 { return 0 }
+  own = if systems[count - 1].details.team == team { cents[count - 1] } else { 0 }
+  owed_by(team, systems, cents, count - 1) + own
+}
 
 pub fn Budget.new(plan: Plan) -> Budget {
   claim result.plan == plan and result.timelines == schedule(plan.systems)
+  claim every pool in result.pools { pool.shares.size == plan.systems.size }
+  claim every at, cents in result.system_cents {
+    cents == result.pools.sum(pool => pool.shares[at])
+  }
+
   claim result.pools.size == MachineSize.all.size
   claim every index, size in MachineSize.all {
     is_pool_for(size, result.pools[index], plan, result.timelines)
@@ -79,10 +98,14 @@ fn use_of(size: MachineSize, system: System, timeline: Timeline) -> Demand {
 fn by_system(pools: [Pool], system_count: Size) -> List<Int> {
   proved require every pool in pools { pool.shares.size == system_count }
   claim result.size == system_count and result.sum() == pools.sum(pool => pool.cents)
+  claim every at in 0..system_count { result[at] == pools.sum(pool => pool.shares[at]) }
 
   var cents = List.filled(system_count, 0)
   for done, pool in pools {
     invariant cents.size == system_count and cents.sum() == pools[..done].sum(each => each.cents)
+    invariant every at in 0..system_count {
+      cents[at] == pools[..done].sum(each => each.shares[at])
+    }
 
     spec before = cents.sum()
     for at, share in pool.shares {
@@ -96,10 +119,20 @@ fn by_system(pools: [Pool], system_count: Size) -> List<Int> {
 }
 
 fn by_team(systems: [System], system_cents: [Int]) -> Map<Text, Int> {
+  require systems.size == system_cents.size
   claim result.values().sum() == system_cents.sum()
+  claim every team: Text {
+    (result.get(team) else 0) == owed_by(team, systems, system_cents, system_cents.size)
+  }
 
   var teams = Map<Text, Int>()
-  for at, cents in system_cents { teams.get_or_insert(systems[at].details.team, 0) += cents }
+  for at, cents in system_cents {
+    invariant every team: Text {
+      (teams.get(team) else 0) == owed_by(team, systems, system_cents, at)
+    }
+
+    teams.get_or_insert(systems[at].details.team, 0) += cents
+  }
 
   teams
 }

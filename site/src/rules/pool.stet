@@ -20,6 +20,8 @@ pub type Pool {
   claim @cents == invoice_cents(@demand, @price, @reserved)
   claim every other: Size { @cents <= invoice_cents(@demand, @price, other) }
   claim @shares.size == @uses.size and @shares.sum() == @cents
+  // No system is paid to run, or pays for a size that it never uses.
+  claim every at, share in @shares { share >= 0 and (@uses[at].sum() > 0 or share == 0) }
 
 spec fn invoice_cents(demand: [Size], price: Price, reserved: Int) -> Int {
   (invoice(demand, price, reserved) + 200) / 400

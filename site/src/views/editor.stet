@@ -62,7 +62,7 @@ view Actions(system: System) {
     </button>
   </div>
   if @is_editing {
-    <SystemForm key={system.id} system={system} on.close={@is_editing = false}/>
+    <SystemForm key={system.id} system={copy system} on.close={@is_editing = false}/>
   }
 }
 
