@@ -48,15 +48,19 @@ pub fn Budget.new(plan: Plan) -> Budget {
   }
 
   timelines = schedule(plan.systems)
-  pools = MachineSize.all.map(size => {
-    uses = List.filled_by(timelines.size, at => use_of(size, plan.systems[at], timelines[at]))
-    Pool(uses, plan.price(size))
-  })
-
+  pools = MachineSize.all.map(size => pool_for(size, plan, timelines))
   system_cents = by_system(pools, plan.systems.size)
   teams = by_team(plan.systems, system_cents)
   cents = pools.sum(pool => pool.cents)
   Budget { plan, timelines, pools, system_cents, teams, cents }
+}
+
+fn pool_for(size: MachineSize, plan: Plan, timelines: [Timeline]) -> Pool {
+  require timelines.size == plan.systems.size
+  claim is_pool_for(size, result, plan, timelines)
+
+  uses = List.filled_by(timelines.size, at => use_of(size, plan.systems[at], timelines[at]))
+  Pool(uses, plan.price(size))
 }
 
 // The pool has this size's price, and just the machines of this size that the schedule has on.
