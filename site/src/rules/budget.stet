@@ -111,12 +111,7 @@ fn by_system(pools: [Pool], system_count: Size) -> List<Int> {
       cents[at] == pools[..done].sum(each => each.shares[at])
     }
 
-    spec before = cents.sum()
-    for at, share in pool.shares {
-      invariant cents.size == system_count and cents.sum() == before + pool.shares[..at].sum()
-
-      cents[at] += share
-    }
+    for at, share in pool.shares { cents[at] += share }
   }
 
   cents

@@ -49,10 +49,6 @@ proof fn unused_pool_is_free(uses: [Demand], weights: [Size], demand: Demand, pr
   claim invoice(demand, price, 0) == 0
 
   all_are_zero(weights)
-  prove every at in 0..uses.size { uses[at].all(on => on == 0) } by { all_are_zero(uses[at]) }
-  prove every slot in 0..slots_in_week { demand[slot] == 0 } by {
-    sum_bounds(uses, use => use[slot], 0, 0)
-  }
 }
 
 proof fn all_are_zero(counts: [Size]) {

@@ -15,7 +15,6 @@ pub spec fn invoice(demand: [Size], price: Price, reserved: Int) -> Int {
 pub fn cost(demand: [Size], price: Price, reserved: Size) -> Int {
   claim result == invoice(demand, price, reserved) and result >= 0
 
-  proof invoice_in_two_parts(demand, price, reserved)
   overflow = demand.sum(on => max(on - reserved, 0))
   reserved * demand.size * price.reserved.units + overflow * price.on_demand.units
 }
@@ -83,7 +82,10 @@ proof fn saving_is_bounded(demand: [Size], price: Price, low: Int, high: Int) {
   claim (high - low) * saving(demand, price, high) <= saved
   claim saved <= (high - low) * saving(demand, price, low + 1)
 
+  // Each invoice is its reservations plus its overflow.
   invoice_in_two_parts(demand, price, low)
+
+  // With both of them split in that way, only the change in the overflow is left to bound.
   invoice_in_two_parts(demand, price, high)
   overflow_is_bounded(demand, low, high)
 }
