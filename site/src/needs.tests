@@ -38,3 +38,11 @@ test "a system links to those that need it" {
   tab.click("Open System 1")
   expect tab.texts(css(".editor h2")) == ["System 1"]
 }
+
+test "after a pick, the list offers every other system again" {
+  tab = open_with(small_plan())
+  tab.click("System 3")
+  pick_need(tab, "System 1")
+  tab.click("Needs running")
+  expect tab.texts(css("[role=option]")) == ["System 2"]
+}

@@ -119,3 +119,18 @@ test "a pattern replaces the week" {
   tab.click("Always off")
   expect tab.texts(css(".figures")) == ["0 h · $0.00", "0 h · $0.00", "168 h · $10.16"]
 }
+
+test "the outline surrounds the block, and the board marks the hour" {
+  tab = open_with(small_plan())
+  point(tab, 1, 6)
+  tab.pointer_down()
+  point(tab, 3, 12)
+  (whole, outline) = (tab.bounding_box(grid), tab.bounding_box(css(".outline")))
+  hours = [outline.x - whole.x, outline.width].map(length => (length * 24.0 / whole.width).round())
+  days = [outline.y - whole.y, outline.height].map(length => (length * 7.0 / whole.height).round())
+  expect hours == [6.0, 7.0] and days == [1.0, 3.0]
+
+  // Noon on Thursday is the middle of the week.
+  (strip, marker) = (tab.bounding_boxes(css(".week"))[0], tab.bounding_boxes(css(".marker"))[0])
+  expect (marker.x - strip.x - strip.width / 2.0).abs() < 1.0
+}
