@@ -35,12 +35,37 @@ h2 { font-size: 1.35rem }
 .panel > header { display: flex; flex-wrap: wrap; gap: 0.5rem 1rem; align-items: start }
 .panel > header > :first-child { flex: 1 1 10rem; min-width: 0; overflow-wrap: anywhere }
 
-.legend { display: flex; flex-wrap: wrap; gap: 0.25rem 1rem; margin: 0; padding: 0; list-style: none; font-size: 0.8125rem; color: var(--muted-foreground) }
+.legend {
+  display: flex;
+  flex-wrap: wrap;
+  gap: 0.25rem 1rem;
+  margin: 0;
+  padding: 0;
+  list-style: none;
+  font-size: 0.8125rem;
+  color: var(--muted-foreground);
+}
+
 .legend li { margin: 0 }
-.swatch { display: inline-block; width: 0.7em; height: 0.7em; margin-inline-end: 0.45em; border-radius: 2px; background: var(--color) }
+
+.swatch {
+  display: inline-block;
+  width: 0.7em;
+  height: 0.7em;
+  margin-inline-end: 0.45em;
+  border-radius: 2px;
+  background: var(--color);
+}
 
 /* A picture of a level. */
-.dab { width: 1rem; height: 1rem; border: 1px solid var(--painted); border-radius: 3px; background: var(--off) }
+.dab {
+  width: 1rem;
+  height: 1rem;
+  border: 1px solid var(--painted);
+  border-radius: 3px;
+  background: var(--off);
+}
+
 .dab-small { background: linear-gradient(var(--off) 50%, var(--painted) 0) }
 .dab-full { background: var(--painted) }
 

@@ -1,4 +1,11 @@
-.total { display: flex; justify-content: space-between; margin: 0; font-weight: 700; font-variant-numeric: tabular-nums }
+.total {
+  display: flex;
+  justify-content: space-between;
+  margin: 0;
+  font-weight: 700;
+  font-variant-numeric: tabular-nums;
+}
+
 progress { width: 100% }
 
 @media print {

@@ -1,7 +1,15 @@
 .editor > header { row-gap: 0.125rem }
 header p { width: 100%; margin: 0; font-size: 0.8125rem; overflow-wrap: anywhere }
 .actions { --gap: 0.125rem }
-.readout { min-height: 2.25rem; margin: 0; padding: 0.5rem 0.75rem; border-radius: 6px; background: var(--paper); font-size: 0.8125rem }
+
+.readout {
+  min-height: 2.25rem;
+  margin: 0;
+  padding: 0.5rem 0.75rem;
+  border-radius: 6px;
+  background: var(--paper);
+  font-size: 0.8125rem;
+}
 
 /* It stays beside a long list of systems. */
 @media (min-width: 60rem) and (min-height: 42rem) {

@@ -1,5 +1,10 @@
 .report { display: grid; grid-template-columns: minmax(0, 1fr); gap: 1rem }
-.pair { display: grid; grid-template-columns: repeat(auto-fit, minmax(min(34rem, 100%), 1fr)); gap: 1rem }
+
+.pair {
+  display: grid;
+  grid-template-columns: repeat(auto-fit, minmax(min(34rem, 100%), 1fr));
+  gap: 1rem;
+}
 
 @media print {
   .buttons { display: none }

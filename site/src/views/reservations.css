@@ -1,8 +1,37 @@
-.reservations { display: grid; grid-template-columns: 15rem minmax(0, 1fr); align-items: start; gap: 1rem }
+.reservations {
+  display: grid;
+  grid-template-columns: 15rem minmax(0, 1fr);
+  align-items: start;
+  gap: 1rem;
+}
+
 .sizes { display: grid; gap: 0.5rem; margin: 0; border: 0; box-shadow: none; overflow: visible }
-.sizes :global([role=tab]) { display: block; height: auto; margin: 0; padding: 0.875rem 1rem; border: 1px solid var(--border); border-radius: 12px; background: var(--card); color: var(--foreground); box-shadow: none }
-.sizes :global([role=tab][aria-selected=true]) { border-color: var(--painted); box-shadow: inset 0 0 0 1px var(--painted) }
-.size { display: flex; flex-wrap: wrap; justify-content: space-between; gap: 0.25rem; text-align: start }
+
+.sizes :global([role=tab]) {
+  display: block;
+  height: auto;
+  margin: 0;
+  padding: 0.875rem 1rem;
+  border: 1px solid var(--border);
+  border-radius: 12px;
+  background: var(--card);
+  color: var(--foreground);
+  box-shadow: none;
+}
+
+.sizes :global([role=tab][aria-selected=true]) {
+  border-color: var(--painted);
+  box-shadow: inset 0 0 0 1px var(--painted);
+}
+
+.size {
+  display: flex;
+  flex-wrap: wrap;
+  justify-content: space-between;
+  gap: 0.25rem;
+  text-align: start;
+}
+
 .size small { width: 100%; font-weight: 400; color: var(--muted-foreground) }
 .size-panel { margin: 0; padding: 0 }
 

@@ -1,8 +1,21 @@
 .summary { display: grid; gap: 0.75rem }
-dl { display: grid; grid-template-columns: repeat(4, auto); justify-content: space-between; gap: 0.75rem 1.5rem; margin: 0 }
+
+dl {
+  display: grid;
+  grid-template-columns: repeat(4, auto);
+  justify-content: space-between;
+  gap: 0.75rem 1.5rem;
+  margin: 0;
+}
+
 dl > div { display: block }
 dt, .note { margin: 0; font-size: 0.8125rem; font-weight: 400; color: var(--muted-foreground) }
-.amount { margin: 0; font: 400 1.75rem / 2.5rem var(--font-heading); font-variant-numeric: lining-nums tabular-nums }
+
+.amount {
+  margin: 0;
+  font: 400 1.75rem / 2.5rem var(--font-heading);
+  font-variant-numeric: lining-nums tabular-nums;
+}
 
 .paid { --color: var(--foreground) }
 .paid .amount { font-size: 2.25rem; font-weight: 700 }
@@ -12,7 +25,14 @@ dt, .note { margin: 0; font-size: 0.8125rem; font-weight: 400; color: var(--mute
 .whole .swatch { display: none }
 .whole .amount { color: var(--muted-foreground) }
 
-.bar { display: flex; height: 0.625rem; border-radius: 5px; overflow: hidden; background: var(--off) }
+.bar {
+  display: flex;
+  height: 0.625rem;
+  border-radius: 5px;
+  overflow: hidden;
+  background: var(--off);
+}
+
 .bar span { background: var(--color); transition: flex-grow 150ms }
 
 @media screen and (max-width: 46rem) {
