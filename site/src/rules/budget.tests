@@ -27,6 +27,15 @@ test "a day system and a night system share one reservation" {
   expect (budget.cents, budget.unreserved_cents()) == (1016, 1613)
 }
 
+test "a bill is split by machine-hours, and not by hours or by machines" {
+  // One machine is on for 12 hours, and four are on for one. That's 16 hours at $1.
+  uses: List<Demand> = [
+    List.filled_by(672, slot => if slot < 48 { 1 } else { 0 }),
+    List.filled_by(672, slot => if slot < 4 { 4 } else { 0 }),
+  ]
+  expect Pool(uses, Price { on_demand: 1, reserved: 1 }).shares == [1200, 400]
+}
+
 test "cents that don't divide evenly still add up" {
   budget =
     Budget(plan_of([1, 2, 3].map(id => sample(id, [(every_hour, :small)], team: "Team {id}"))))

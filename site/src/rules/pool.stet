@@ -22,6 +22,22 @@ pub type Pool {
   claim @shares.size == @uses.size and @shares.sum() == @cents
   // No system is paid to run, or pays for a size that it never uses.
   claim every at, share in @shares { share >= 0 and (@uses[at].sum() > 0 or share == 0) }
+  // The bill is split by machine-hours, to within a cent.
+  claim every at, share in @shares {
+    is_part_of(@cents, share, @uses[at].sum(), @uses.sum(use => use.sum()))
+  }
+
+// Whether `share` is less than a cent from `bill` × `used` ÷ `used_by_all`.
+pub spec fn is_part_of(bill: Int, share: Int, used: Int, used_by_all: Int) -> Bool {
+  if used == 0 { share == 0 } else { -used_by_all < share * used_by_all - bill * used < used_by_all }
+}
+
+// No system pays over a cent more than one that used at least as many machine-hours.
+pub proof fn using_less_costs_no_more(pool: Pool, light: Size, heavy: Size) {
+  require light < pool.uses.size and heavy < pool.uses.size
+  require pool.uses[light].sum() <= pool.uses[heavy].sum()
+  claim pool.shares[light] <= pool.shares[heavy] + 1
+}
 
 spec fn invoice_cents(demand: [Size], price: Price, reserved: Int) -> Int {
   (invoice(demand, price, reserved) + 200) / 400
