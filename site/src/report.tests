@@ -4,8 +4,9 @@ import ./rules/budget { Budget }
 import ./rules/example { example_plan }
 import ./rules/plan { Plan }
 import ./rules/samples { plan_of, sample }
+import ./rules/system { MachineSize, Machines }
 import ./rules/timetable { timetable }
-import ./rules/week { Area }
+import ./rules/week { Area, Level }
 
 with test_tabs
 
@@ -33,6 +34,24 @@ test "the costs are those that were worked out by hand" {
     "System 3 | Tax | 168 | 0 | 0 | $10.53",
   ]
   expect tab.texts(css(".total span")) == ["$15.23", "$15.23", "$15.23"]
+}
+
+test "each size's row has its own number to reserve, and its own price" {
+  // Each size has 1, 2, 3 or 4 machines on all week, and 9 for one hour.
+  strokes = [(Area.of((0, 6), (0, 23)), Level.small), (Area.of((0, 0), (9, 9)), Level.full)]
+  systems = MachineSize.all.map(size => {
+    var system = sample(Int(size), strokes)
+    system.details.small = Machines { count: Int(size) + 1, size }
+    system.details.full = Machines { count: 9, size }
+    system
+  })
+
+  expect rows(open_report(plan_of(systems)), "machines") == [
+    "2-core | 1 | $10.16 | $0.77 | $10.93",
+    "4-core | 2 | $40.66 | $1.34 | $42.00",
+    "8-core | 3 | $108.36 | $2.30 | $110.66",
+    "16-core | 4 | $263.42 | $3.84 | $267.26",
+  ]
 }
 
 test "an empty plan has an empty report" {

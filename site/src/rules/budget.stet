@@ -2,7 +2,7 @@
 import ./money { to_cents }
 import ./plan { Plan }
 import ./pool { Demand, Pool }
-import ./schedule { Timeline, schedule }
+import ./schedule { Timeline, meets_every_need, schedule, serves_painted_hours }
 import ./slots { slots_in_week }
 import ./system { MachineSize, System }
 import ./week { Level }
@@ -17,18 +17,29 @@ pub type Budget {
   pub readonly teams: Map<Text, Int>,
   pub readonly cents: Int,
 }
+  claim @timelines.size == @plan.systems.size and meets_every_need(@plan.systems, @timelines)
+  claim every at, system in @plan.systems { serves_painted_hours(system, @timelines[at]) }
+  claim @pools.size == MachineSize.all.size
+  claim every index, size in MachineSize.all { is_pool_for(size, @pools[index], @plan, @timelines) }
+  // A system pays its share of each size's bill.
+  claim every pool in @pools { pool.shares.size == @plan.systems.size }
+  claim @system_cents.size == @plan.systems.size
+  claim every at, cents in @system_cents { cents == @pools.sum(pool => pool.shares[at]) }
   claim @cents == @pools.sum(pool => pool.cents)
   claim @cents == @system_cents.sum()
   claim @cents == @teams.values().sum()
   // A team pays for its own systems, and for no others.
-  claim @system_cents.size == @plan.systems.size
+  claim every team: Text {
+    @teams.has(team) == @plan.systems.any(it => it.details.team == team)
+  }
   claim every team: Text {
     (@teams.get(team) else 0) == owed_by(team, @plan.systems, @system_cents, @system_cents.size)
   }
 
 // What a team's systems cost, among the first `count`.
-spec fn owed_by(team: Str, systems: [System], cents: [Int], count: Int) -> Int {
+pub spec fn owed_by(team: Str, systems: [System], cents: [Int], count: Int) -> Int {
   require count <= systems.size and count <= cents.size
+  claim if cents.all(each => each >= 0) { result >= 0 }
 
   if count <= 0 { return 0 }
   own = if systems[count - 1].details.team == team { cents[count - 1] } else { 0 }
@@ -37,15 +48,6 @@ spec fn owed_by(team: Str, systems: [System], cents: [Int], count: Int) -> Int {
 
 pub fn Budget.new(plan: Plan) -> Budget {
   claim result.plan == plan and result.timelines == schedule(plan.systems)
-  claim every pool in result.pools { pool.shares.size == plan.systems.size }
-  claim every at, cents in result.system_cents {
-    cents == result.pools.sum(pool => pool.shares[at])
-  }
-
-  claim result.pools.size == MachineSize.all.size
-  claim every index, size in MachineSize.all {
-    is_pool_for(size, result.pools[index], plan, result.timelines)
-  }
 
   timelines = schedule(plan.systems)
   pools = MachineSize.all.map(size => pool_for(size, plan, timelines))
@@ -120,6 +122,10 @@ fn by_system(pools: [Pool], system_count: Size) -> List<Int> {
 fn by_team(systems: [System], system_cents: [Int]) -> Map<Text, Int> {
   require systems.size == system_cents.size
   claim result.values().sum() == system_cents.sum()
+  claim every team: Text {
+    result.has(team) == systems.any(it => it.details.team == team)
+  }
+
   claim every team: Text {
     (result.get(team) else 0) == owed_by(team, systems, system_cents, system_cents.size)
   }

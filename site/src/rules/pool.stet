@@ -1,6 +1,6 @@
 // All the machines of one size. Reservations are shared, so a pool is priced as a whole.
 import ./money { to_cents }
-import ./reserve { Price, best_count, cost, invoice }
+import ./reserve { Price, best_count, cost, invoice, invoice_in_two_parts }
 import ./shares { share_out }
 import ./slots { slots_in_week }
 
@@ -19,6 +19,13 @@ pub type Pool {
   claim every slot, on in @demand { on == @uses.sum(use => use[slot]) }
   claim @cents == invoice_cents(@demand, @price, @reserved)
   claim every other: Size { @cents <= invoice_cents(@demand, @price, other) }
+  // That's so before rounding too, and a tie goes to the smaller number.
+  claim every other: Size {
+    invoice(@demand, @price, @reserved) <= invoice(@demand, @price, other)
+  }
+  claim every fewer in 0..@reserved {
+    invoice(@demand, @price, @reserved) < invoice(@demand, @price, fewer)
+  }
   claim @shares.size == @uses.size and @shares.sum() == @cents
   // No system is paid to run, or pays for a size that it never uses.
   claim every at, share in @shares { share >= 0 and (@uses[at].sum() > 0 or share == 0) }
@@ -29,7 +36,11 @@ pub type Pool {
 
 // Whether `share` is less than a cent from `bill` × `used` ÷ `used_by_all`.
 pub spec fn is_part_of(bill: Int, share: Int, used: Int, used_by_all: Int) -> Bool {
-  if used == 0 { share == 0 } else { -used_by_all < share * used_by_all - bill * used < used_by_all }
+  if used == 0 {
+    share == 0
+  } else {
+    -used_by_all < share * used_by_all - bill * used < used_by_all
+  }
 }
 
 // No system pays over a cent more than one that used at least as many machine-hours.
@@ -39,7 +50,7 @@ pub proof fn using_less_costs_no_more(pool: Pool, light: Size, heavy: Size) {
   claim pool.shares[light] <= pool.shares[heavy] + 1
 }
 
-spec fn invoice_cents(demand: [Size], price: Price, reserved: Int) -> Int {
+pub spec fn invoice_cents(demand: [Size], price: Price, reserved: Int) -> Int {
   (invoice(demand, price, reserved) + 200) / 400
 }
 
@@ -87,6 +98,9 @@ pub fn Pool.cents_with(self, reserved: Size) -> Int {
 
 // The part of the cost that pays for the reservations.
 pub fn Pool.reserved_cents(self) -> Int {
+  claim result <= @cents
+
+  proof invoice_in_two_parts(@demand, @price, @reserved)
   to_cents(@reserved * slots_in_week * @price.reserved.units)
 }
 

@@ -61,7 +61,7 @@ pub fn best_count(demand: [Size], price: Price) -> Size {
   count
 }
 
-proof fn invoice_in_two_parts(demand: [Size], price: Price, reserved: Int) {
+pub proof fn invoice_in_two_parts(demand: [Size], price: Price, reserved: Int) {
   claim invoice(demand, price, reserved)
     == reserved * demand.size * price.reserved.units
       + demand.sum(on => max(on - reserved, 0)) * price.on_demand.units

@@ -13,24 +13,8 @@ pub data Timeline { ready: Track, running: Track }
 // Returns a timeline for each system, in the same order.
 pub fn schedule(systems: [System]) -> List<Timeline> {
   claim result.size == systems.size
-
-  // Whenever a system is on, even just starting, all that it needs is on and has finished starting.
-  claim every user, user_system in systems {
-    every needed, needed_system in systems {
-      every slot in 0..slots_in_week {
-        if user_system.needs.has(needed_system.id) and result[user].running[slot] != :off {
-          has_started(needed_system, result[needed].running, slot, :small)
-        }
-      }
-    }
-  }
-
-  // Every painted hour is served at its size, from its first minute.
-  claim every at, system in systems {
-    every slot in 0..slots_in_week {
-      has_started(system, result[at].running, slot, system.week[slot / 4])
-    }
-  }
+  claim meets_every_need(systems, result)
+  claim every at, system in systems { serves_painted_hours(system, result[at]) }
 
   // Nothing is on, or any bigger, without a reason.
   claim every at, system in systems {
@@ -46,6 +30,26 @@ pub fn schedule(systems: [System]) -> List<Timeline> {
     next = systems.map(system => timeline_for(system, needed_slots(system.id, systems, timelines)))
     if next == timelines { return timelines }
     timelines = next
+  }
+}
+
+// Whenever a system is on, even just starting, all that it needs is on and has finished starting.
+pub spec fn meets_every_need(systems: [System], timelines: [Timeline]) -> Bool {
+  every user, user_system in systems {
+    every needed, needed_system in systems {
+      every slot in 0..slots_in_week {
+        if user_system.needs.has(needed_system.id) and timelines[user].running[slot] != :off {
+          has_started(needed_system, timelines[needed].running, slot, :small)
+        }
+      }
+    }
+  }
+}
+
+// Every painted hour is served at its size, from its first minute.
+pub spec fn serves_painted_hours(system: System, own: Timeline) -> Bool {
+  every slot in 0..slots_in_week {
+    has_started(system, own.running, slot, system.week[slot / 4])
   }
 }
 

@@ -1,9 +1,12 @@
 // The rows of the report's tables of costs.
 import fields
-import ./budget { Budget }
+import ./budget { Budget, owed_by }
+import ./pool { invoice_cents }
 import ./reasons { slots_on }
+import ./reserve { Price, invoice }
 import ./slots { slots_in_hour, slots_in_week }
 import ./system { MachineSize }
+import ./week { Level }
 
 pub data TeamCost { team: Text, systems: Int, cents: Int }
 pub TeamCost is fields.Fields
@@ -11,9 +14,25 @@ pub TeamCost is fields.Fields
 pub fn team_costs(budget: Budget) -> List<TeamCost> {
   claim result.sum(row => row.cents) == budget.cents
 
-  budget.teams.map((team, cents) => {
+  // Each team that has a system has one row, with what its own systems cost.
+  spec systems = budget.plan.systems
+  claim result.all_distinct(row => row.team)
+  claim every system in systems { result.any(row => row.team == system.details.team) }
+  claim every row in result {
+    row.cents == owed_by(row.team, systems, budget.system_cents, systems.size)
+      and row.systems == systems.count(it => it.details.team == row.team)
+      and row.systems > 0
+      and row.cents >= 0
+  }
+
+  rows = budget.teams.map((team, cents) => {
     TeamCost { team, systems: budget.plan.systems.count(it => it.details.team == team), cents }
   })
+
+  prove every team, _ in budget.teams { rows.any(row => row.team == team) }
+  prove every system in systems { budget.teams.has(system.details.team) }
+  prove budget.system_cents.all(each => each >= 0)
+  rows
 }
 
 pub data SizeCost {
@@ -27,6 +46,15 @@ pub data SizeCost {
 pub SizeCost is fields.Fields
 
 pub fn size_costs(budget: Budget) -> List<SizeCost> {
+  claim result.size == MachineSize.all.size and result.sum(row => row.cents) == budget.cents
+  claim every at, row in result {
+    demand = budget.pools[at].demand
+    price = budget.plan.prices[at]
+    row.size == MachineSize.all[at].label
+      and is_cheapest(row.reserved, demand, price)
+      and is_bill_for(row, demand, price)
+  }
+
   MachineSize.all.map(size => {
     pool = budget.pool(size)
     SizeCost {
@@ -37,6 +65,22 @@ pub fn size_costs(budget: Budget) -> List<SizeCost> {
       cents: pool.cents,
     }
   })
+}
+
+// No other number of reservations costs less, and no smaller one costs the same.
+spec fn is_cheapest(reserved: Int, demand: [Size], price: Price) -> Bool {
+  cost = invoice(demand, price, reserved)
+  reserved >= 0
+    and (every other: Size { cost <= invoice(demand, price, other) })
+    and (every fewer in 0..reserved { cost < invoice(demand, price, fewer) })
+}
+
+// The row has the cost of the number that it says to reserve, in two parts that add up.
+spec fn is_bill_for(row: SizeCost, demand: [Size], price: Price) -> Bool {
+  row.cents == invoice_cents(demand, price, row.reserved)
+    and row.reserved_cents == (row.reserved * 168 * price.reserved.units + 50) / 100
+    and row.reserved_cents + row.on_demand_cents == row.cents
+    and row.on_demand_cents >= 0
 }
 
 // The added slots are those in which a system is on only to support another, or to start up.
@@ -53,6 +97,30 @@ pub data SystemCost {
 pub SystemCost is fields.Fields
 
 pub fn system_costs(budget: Budget) -> List<SystemCost> {
+  claim result.size == budget.plan.systems.size and result.sum(row => row.cents) == budget.cents
+  claim every at, row in result {
+    system = budget.plan.systems[at]
+    row.id == system.id
+      and row.name == system.details.name
+      and row.team == system.details.team
+      and row.cents == budget.pools.sum(pool => pool.shares[at])
+  }
+
+  // The three kinds of hours make up the week.
+  claim every at, row in result {
+    row.painted_slots == 4 * budget.plan.systems[at].week.count(level => level != :off)
+      and row.off_slots == budget.timelines[at].running.count(level => level == :off)
+      and row.painted_slots + row.added_slots + row.off_slots == 168 * 4
+      and row.added_slots >= 0
+  }
+
+  prove every at, system in budget.plan.systems {
+    4 * system.week.count(level => level != :off)
+      <= budget.timelines[at].running.count(level => level != :off)
+  } by {
+    painted_slots_are_on(system.week, budget.timelines[at].running)
+  }
+
   List.filled_by(budget.plan.systems.size, at => {
     system = budget.plan.systems[at]
     on = slots_on(budget.timelines[at])
@@ -67,4 +135,12 @@ pub fn system_costs(budget: Budget) -> List<SystemCost> {
       cents: budget.system_cents[at],
     }
   })
+}
+
+proof fn painted_slots_are_on(hours: [Level], slots: [Level]) {
+  require slots.size == 4 * hours.size
+  require every slot, level in slots { level.covers(hours[slot / 4]) }
+  claim 4 * hours.count(level => level != :off) <= slots.count(level => level != :off)
+
+  if hours.size > 0 { painted_slots_are_on(hours[1..], slots[4..]) }
 }
