@@ -31,6 +31,45 @@ test "a new system doesn't inherit the users of one that was removed" {
   expect plan.systems.size == 3 and plan.systems.all(system => system.needs.is_empty())
 }
 
+// There are few ids, so that edits often name the same system.
+type Id = Int where 1 <= it <= 5
+type Edit = add | remove(Id) | add_need(Id, Id) | remove_need(Id, Id)
+
+fn leads_to(needs: [(Int, Int)], from: Int, to: Int) -> Bool {
+  from == to or needs.any(((user, need)) => user == from and leads_to(needs, need, to))
+}
+
+test "after any edits, the needs are those of a plain list of pairs" (edits: List<Edit>) {
+  var plan = chain()
+  var ids: List<Int> = [1, 2, 3]
+  var needs: List<(Int, Int)> = [(1, 2), (2, 3)]
+  for count, change in edits {
+    match change {
+      :add => ids.push(plan.add(sample(count + 4).details))
+      :remove(id) => {
+        plan.remove(id)
+        ids.retain(other => other != id)
+        needs.retain(((user, need)) => user != id and need != id)
+      }
+      :add_need(id, need) => {
+        is_allowed = ids.has(id) and ids.has(need) and not leads_to(needs, need, id)
+        expect plan.add_need(id, need) == is_allowed
+        if is_allowed and not needs.has((id, need)) { needs.push((id, need)) }
+      }
+      :remove_need(id, need) => {
+        plan.remove_need(id, need)
+        needs.retain(pair => pair != (id, need))
+      }
+    }
+
+    expect plan.systems.map(system => system.id) == ids
+    expect plan.systems.flat_map(it => it.needs.map(need => (it.id, need))).sorted()
+      == needs.sorted()
+  }
+
+  expect read_plan(json.encode(plan)) == plan
+}
+
 test "a plan reads back as it was written" {
   expect read_plan(json.encode(example_plan())) == example_plan()
 }
