@@ -1,7 +1,6 @@
 // What the page tests share.
-import json
 import test_tabs { BrowserTab, css, open_tab }
-import ./rules/plan { Plan }
+import ./rules/plan { Plan, write_plan }
 import ./rules/samples { plan_of, sample }
 import ./rules/week { Area }
 
@@ -17,7 +16,7 @@ pub fn small_plan() -> Plan {
 
 pub fn open_with(plan: Plan) -> BrowserTab {
   tab = open_tab("/")
-  tab.store(:local, "plan", json.encode(plan))
+  tab.store(:local, "plan", write_plan(plan))
   tab
 }
 

@@ -1,5 +1,9 @@
 // All that a person enters. Everything else on the page is worked out from it.
 import json { Json }
+import ./needs {
+  a_safe_need_adds_no_circle, all_needs, has_circle, has_need, has_no_circle,
+  no_new_need_no_new_circle, when_a_need_closes_a_circle, would_close_circle,
+}
 import ./reserve { Price }
 import ./system { Details, MachineSize, System }
 import ./week { Area, Level, Week, all_week, painted }
@@ -15,28 +19,56 @@ const usual_prices: Prices = [
 ]
 
 pub type Plan { pub readonly systems: List<System>, pub readonly prices: Prices }
+  claim @systems.all_distinct(system => system.id)
+  // A need that named no system would never be scheduled.
+  claim every system in @systems {
+    every need in system.needs { @systems.any(other => other.id == need) }
+  }
+  claim every system in @systems { system.needs.all_distinct(need => need) }
+  // No system in a circle could be the first to start.
+  claim has_no_circle(@systems)
+
+// What a file or the browser holds. It has just the claims that can be tested as it's read.
+pub type SavedPlan { pub readonly systems: List<System>, pub readonly prices: Prices }
   // allow(slow-guard): A department has tens of systems, so testing this as a plan is read is quick.
   claim every later in 0..@systems.size {
     every earlier in 0..later { @systems[earlier].id != @systems[later].id }
   }
-  // A need that named no system would never be scheduled.
   // allow(slow-guard): It's as quick as the one above.
   claim every system in @systems {
     every need in system.needs { @systems.any(other => other.id == need) }
   }
 
-pub Plan is Json
+pub SavedPlan is Json
 
 pub fn Plan.new() -> Plan { Plan { systems: [], prices: usual_prices } }
 
-// Returns none unless the text is a plan that keeps its type's rules, and has no need that's listed
-// twice or goes round in a circle.
-pub fn read_plan(text: Str) -> Plan? {
-  plan = try json.try_decode<Plan>(text)
-  if plan.systems.any(system => Set.of(system.needs).size < system.needs.size) { return none }
-  if plan.systems.any(system => plan.all_needs(system.id).has(system.id)) { return none }
-  plan
+pub fn Plan.saved(self) -> SavedPlan {
+  claim result.opened() == self
+
+  SavedPlan { systems: @systems, prices: @prices }
 }
+
+// Returns none if a need is listed twice, or goes round in a circle.
+pub fn SavedPlan.opened(self) -> Plan? {
+  if @systems.any(system => has_repeat(system.needs)) or has_circle(@systems) { return none }
+  Plan { systems: @systems, prices: @prices }
+}
+
+fn has_repeat(ids: [Int]) -> Bool {
+  claim result == not ids.all_distinct(id => id)
+
+  for at, id in ids {
+    if ids[..at].has(id) { return true }
+  }
+
+  false
+}
+
+pub fn write_plan(plan: Plan) -> Text { json.encode(plan.saved()) }
+
+// Returns none unless the text is a plan that keeps its type's rules.
+pub fn read_plan(text: Str) -> Plan? { (try json.try_decode<SavedPlan>(text)).opened() }
 
 pub fn Plan.position(self, id: Int) -> Size? { @systems.find_where(system => system.id == id) }
 
@@ -71,6 +103,7 @@ pub fn Plan.add(edit self, details: Details) -> Int {
   var id = 1
   while @systems.any(system => system.id == id) { id += 1 }
   @systems.push(System { id, details, needs: [], week: all_week(:off) })
+  proof no_new_need_no_new_circle(old @systems, @systems)
   id
 }
 
@@ -79,6 +112,7 @@ pub fn Plan.set_details(edit self, id: Int, details: Details) {
 
   at = @position(id) else return
   @systems[at].details = details
+  proof no_new_need_no_new_circle(old @systems, @systems)
 }
 
 pub fn Plan.set_week(edit self, id: Int, week: Week) {
@@ -86,6 +120,7 @@ pub fn Plan.set_week(edit self, id: Int, week: Week) {
 
   at = @position(id) else return
   @systems[at].week = week
+  proof no_new_need_no_new_circle(old @systems, @systems)
 }
 
 pub fn Plan.paint(edit self, id: Int, area: Area, level: Level) {
@@ -106,20 +141,34 @@ pub fn Plan.remove(edit self, id: Int) {
     @systems[at] == System { ..system, needs: system.needs.filter(need => need != id) }
   }
 
-  @systems = @systems
+  @systems = without(@systems, id)
+  proof no_new_need_no_new_circle(old @systems, @systems)
+}
+
+fn without(systems: [System], id: Int) -> List<System> {
+  claim every system in systems { system.id == id or result.any(kept => kept.id == system.id) }
+  claim every system in result {
+    every need in system.needs { need != id and has_need(systems, system.id, need) }
+  }
+
+  systems
     .filter(system => system.id != id)
     .map(system => System { ..system, needs: system.needs.filter(need => need != id) })
 }
 
 // Returns false if the need would close a circle, in which no system could be the first to start.
 pub fn Plan.add_need(edit self, id: Int, need: Int) -> Bool {
+  claim result == (@has(id) and @has(need) and not would_close_circle(old @systems, id, need))
   claim if not result { self == old self }
   claim if result { has_need(@systems, id, need) }
   claim @differs_only_by_need(old self, id, need)
 
   at = @position(id) else return false
-  if @position(need) is none or need == id or @all_needs(need).has(id) { return false }
+  below = all_needs(@systems, need)
+  proof when_a_need_closes_a_circle(@systems, id, need, below)
+  if @position(need) is none or need == id or below.has(id) { return false }
   if not @systems[at].needs.has(need) { @systems[at].needs.push(need) }
+  proof a_safe_need_adds_no_circle(old @systems, @systems, id, need)
   true
 }
 
@@ -128,10 +177,7 @@ pub fn Plan.remove_need(edit self, id: Int, need: Int) {
 
   at = @position(id) else return
   @systems[at].needs.retain(other => other != need)
-}
-
-spec fn has_need(systems: [System], id: Int, need: Int) -> Bool {
-  any system in systems { system.id == id and system.needs.has(need) }
+  proof no_new_need_no_new_circle(old @systems, @systems)
 }
 
 spec fn Plan.differs_only_by_need(self, before: Plan, id: Int, need: Int) -> Bool {
@@ -142,21 +188,4 @@ spec fn Plan.differs_only_by_need(self, before: Plan, id: Int, need: Int) -> Boo
       @systems[at] == (if system.id == id { System { ..system, needs } } else { system })
         and needs.filter(other => other != need) == system.needs.filter(other => other != need)
     }
-}
-
-// Returns the ids of what a system needs, what those need, and so on.
-pub fn Plan.all_needs(self, id: Int) -> Set<Int> {
-  var found = Set<Int>()
-  var waiting: List<Int> = [id]
-  while waiting.pop() is some(next) {
-    at = @position(next) else continue
-    for need in @systems[at].needs {
-      if not found.has(need) {
-        found.add(need)
-        waiting.push(need)
-      }
-    }
-  }
-
-  found
 }

@@ -67,15 +67,27 @@ test "after any edits, the needs are those of a plain list of pairs" (edits: Lis
       == needs.sorted()
   }
 
-  expect read_plan(json.encode(plan)) == plan
+  expect read_plan(write_plan(plan)) == plan
 }
 
 test "a plan reads back as it was written" {
-  expect read_plan(json.encode(example_plan())) == example_plan()
+  expect read_plan(write_plan(example_plan())) == example_plan()
+}
+
+test "a file from the first release is read, and written back the same" {
+  week = List.filled(168, `"small"`).join(",")
+  text = `{"systems":[{"id":7,"details":{"name":"Grants","team":"Arts",`
+    + `"small":{"count":1,"size":"two_core"},"full":{"count":2,"size":"four_core"},`
+    + `"startup_minutes":15},"needs":[],"week":[`
+    + week
+    + `]}],`
+    + `"prices":[{"on_demand":0.0960,"reserved":0.0605},{"on_demand":0.1920,"reserved":0.1210},`
+    + `{"on_demand":0.3840,"reserved":0.2150},{"on_demand":0.7680,"reserved":0.3920}]}`
+  expect read_plan(text).map(write_plan) == text
 }
 
 test "a damaged plan isn't read" {
-  text = json.encode(chain())
+  text = write_plan(chain())
   (good, bad) = each(
     (`"needs":[]`, `"needs":[1]`),
     (`"needs":[]`, `"needs":[9]`),

@@ -1,6 +1,7 @@
 // When to start, resize and stop each system.
 import fields
 import ./budget { Budget }
+import ./needs { all_needs }
 import ./schedule { Track }
 import ./slots { later, slots_in_day, slots_in_week, time_of_day }
 import ./system { System }
@@ -27,7 +28,7 @@ pub fn timetable(budget: Budget) -> List<Step> {
   var ranked = List<(Int, Step)>()
   for at, system in budget.plan.systems {
     // A system always needs more others in all than any one of those does.
-    depth = budget.plan.all_needs(system.id).size + 1
+    depth = all_needs(budget.plan.systems, system.id).size + 1
     for step in steps_of(system, budget.timelines[at].running) {
       ranked.push((if step.level == :off { -depth } else { depth }, step))
     }

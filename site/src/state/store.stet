@@ -2,17 +2,21 @@
 import storage
 import extra/undo
 import ../rules/example { example_plan }
-import ../rules/plan { Plan, read_plan }
+import ../rules/plan { Plan, SavedPlan, read_plan }
 import ../rules/system { Details }
 
 // Once another tab has changed the plan, Undo would erase its work.
-live saved =
-  storage.slot("plan", example_plan(), from_text: read_plan, on.outside_change: @history.clear())
+live saved = storage.slot(
+  "plan",
+  example_plan().saved(),
+  from_text: read_saved,
+  on.outside_change: @history.clear(),
+)
 
 var history = undo.History<Plan>.new(max_steps: 200)
 var chosen_id: Int? = none
 
-pub live plan: Plan = @saved.value
+pub live plan: Plan = opened(@saved.value)
 pub live is_unreadable = @saved.is_unreadable
 pub live is_example = @plan == example_plan()
 pub live can_undo = @history.can_undo()
@@ -21,13 +25,24 @@ pub live can_redo = @history.can_redo()
 // The position of the open system. If the chosen one has gone, the first takes its place.
 pub live open_at: Size = @plan.systems.find_where(system => system.id == @chosen_id) else 0
 
+fn read_saved(text: Str) -> SavedPlan? { read_plan(text)?.saved() }
+
+fn opened(held: SavedPlan) -> Plan {
+  held.opened() else panic("the slot only holds what Plan.saved returned, which always opens")
+}
+
 pub fn choose(id: Int) { @chosen_id = id }
 
 // Makes a change as one step for Undo.
 pub fn change(make_change: pure fn(edit Plan)) {
   @saved.read_again()
   before = copy @plan
-  @saved.change(make_change)
+  @saved.change(held => {
+    var changed = opened(held)
+    make_change(edit changed)
+    held = changed.saved()
+  })
+
   if @plan != before { @history.record(before) }
 }
 
@@ -40,11 +55,11 @@ pub fn add(details: Details) {
 pub fn step_back() {
   @saved.read_again()
   var current = copy @plan
-  if @history.undo(edit current) { @saved.set(current) }
+  if @history.undo(edit current) { @saved.set(current.saved()) }
 }
 
 pub fn step_forward() {
   @saved.read_again()
   var current = copy @plan
-  if @history.redo(edit current) { @saved.set(current) }
+  if @history.redo(edit current) { @saved.set(current.saved()) }
 }

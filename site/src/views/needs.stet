@@ -1,6 +1,7 @@
 // What the open system needs running, and what needs it.
 import text_search
 import widgets/combobox { Option }
+import ../rules/needs { all_needs }
 import ../rules/system { System }
 import ../state/store
 
@@ -24,7 +25,7 @@ pub view Needs(system: System) {
       if is_wanted == system.needs.has(need) { continue }
       if not is_wanted {
         store.change(plan => plan.remove_need(id, need))
-      } else if store.plan.all_needs(need).has(id) {
+      } else if all_needs(store.plan.systems, need).has(id) {
         @refusal = "{other.details.name} already relies on {system.details.name}, so neither could start first."
       } else {
         store.change(plan => _ = plan.add_need(id, need))

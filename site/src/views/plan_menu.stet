@@ -1,13 +1,12 @@
 // Saving the plan as a file, and replacing it with another.
 import browser
 import icons { Icon }
-import json
 import uploads
 import widgets/dialog
 import widgets/menus
 import widgets/toasts
 import ../rules/example { example_plan }
-import ../rules/plan { Plan, read_plan }
+import ../rules/plan { Plan, read_plan, write_plan }
 import ../state/store
 
 pub view PlanMenu() {
@@ -74,7 +73,7 @@ view OpenDialog(on.close) {
 }
 
 fn download() {
-  Files.download(File([json.encode(store.plan)], "server-hours-plan.json"))
+  Files.download(File([write_plan(store.plan)], "server-hours-plan.json"))
 }
 
 fn start_empty() { switch_to(Plan(), "Started an empty plan.") }
