@@ -47,7 +47,7 @@ test "every screen fits a phone, and picking a system brings its grid into view"
 test "the most machines at the highest price are priced exactly" {
   var plan = plan_of(List.filled_by(12, id => sample(id, [(Area.of((0, 6), (0, 23)), :full)])))
   for system in copy plan.systems {
-    plan.set_details(system.id, Details {
+    expect plan.set_details(system.id, Details {
       ..system.details,
       full: Machines { count: 999, size: :four_core },
     })

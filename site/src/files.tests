@@ -1,5 +1,6 @@
 import test_tabs { BrowserTab, css, open_tab }
 import ./driving { open_with, small_plan, total }
+import ./rules/plan { write_plan }
 
 with test_tabs
 
@@ -20,6 +21,39 @@ test "a plan that's saved as a file opens in another browser" {
   other = open_tab("/", browser: "colleague")
   open_file(other, tab.downloads()[0].body)
   expect total(other) == "$15.23" and other.count(css("dialog")) == 0
+  expect other.is_visible("Opened the plan. Undo brings back the last one.")
+}
+
+// Two systems are called "A", and are in the teams "Tax" and "tax ".
+fn with_clashing_names() -> Text {
+  write_plan(small_plan())
+    .replace("System 1", "A")
+    .replace("System 2", "A")
+    .replace("Platform", "tax ")
+}
+
+test "a file's clashing names are mended, and the page says so" {
+  tab = open_tab("/")
+  open_file(tab, with_clashing_names())
+  expect tab.screen().contains("Opened the plan, and changed some names")
+  tab.click("Costs and start times")
+  expect tab.texts(css(".teams tbody td")) == ["Tax", "", "3", "$15.23"]
+  expect tab.texts(css(".times tbody td:nth-child(3)")) == ["A (2)", "A", "A", "A (2)"]
+}
+
+test "a plan that the browser saved with clashing names isn't lost" {
+  tab = open_tab("/")
+  tab.store(:local, "plan", with_clashing_names())
+  tab.reload()
+  expect tab.texts(css(".system .title")) == ["A Tax", "A (2) Tax", "System 3 Tax"]
+  expect total(tab) == "$15.23"
+}
+
+test "a saved plan with a circle is reported" {
+  tab = open_tab("/")
+  tab.store(:local, "plan", write_plan(small_plan()).replace(`"needs":[]`, `"needs":[1]`))
+  tab.reload()
+  expect tab.has_text(css(".alert"), "couldn't be read")
 }
 
 test "a file that isn't a plan changes nothing" {

@@ -75,7 +75,7 @@ test "another number can be tried, without changing the budget" {
 
 test "a large pool shows the numbers around its best" {
   var plan = small_plan()
-  plan.set_details(3, Details {
+  expect plan.set_details(3, Details {
     ..plan.systems[2].details,
     small: Machines { count: 999, size: :two_core },
   })

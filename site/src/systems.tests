@@ -1,4 +1,4 @@
-import test_tabs { BrowserTab, css }
+import test_tabs { BrowserTab, css, open_tab }
 import ./driving { open_with, small_plan, total, use_pattern }
 import ./rules/plan { Plan }
 
@@ -64,4 +64,18 @@ test "a double click removes one system, and Undo brings it back with its needs"
   expect listed(tab) == ["System 2 Platform", "System 3 Tax"] and total(tab) == "$10.16"
   tab.click("Undo")
   expect total(tab) == "$15.23"
+}
+
+test "two tabs can't each add a system with the same name" {
+  (first, second) = (open_with(small_plan()), open_tab("/"))
+  for tab in [first, second] {
+    tab.click("Add system")
+    tab.type("Name", "Grants")
+    tab.type("Team that pays", "Arts")
+  }
+
+  first.click("Save")
+  second.click("Save")
+  expect second.texts(css("form .alert")) == ["Another system has that name."]
+  expect listed(first)[3..] == ["Grants Arts"]
 }

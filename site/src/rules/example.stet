@@ -51,7 +51,7 @@ pub fn example_plan() -> Plan {
   var plan = Plan()
   var ids = List<Int>()
   for example in Example.all {
-    id = plan.add(example.details())
+    id = plan.add(example.details()) else panic("the examples have different names")
     plan.set_week(id, example.week())
     ids.push(id)
   }

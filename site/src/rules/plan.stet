@@ -1,5 +1,6 @@
 // All that a person enters. Everything else on the page is worked out from it.
 import json { Json }
+import ./names { has_clear_names, in_known_team, is_name_taken, is_renaming, with_clear_names }
 import ./needs {
   a_safe_need_adds_no_circle, all_needs, has_circle, has_need, has_no_circle,
   no_new_need_no_new_circle, when_a_need_closes_a_circle, would_close_circle,
@@ -27,6 +28,7 @@ pub type Plan { pub readonly systems: List<System>, pub readonly prices: Prices 
   claim every system in @systems { system.needs.all_distinct(need => need) }
   // No system in a circle could be the first to start.
   claim has_no_circle(@systems)
+  claim has_clear_names(@systems)
 
 // What a file or the browser holds. It has just the claims that can be tested as it's read.
 pub type SavedPlan { pub readonly systems: List<System>, pub readonly prices: Prices }
@@ -49,10 +51,19 @@ pub fn Plan.saved(self) -> SavedPlan {
   SavedPlan { systems: @systems, prices: @prices }
 }
 
-// Returns none if a need is listed twice, or goes round in a circle.
+// Returns none if a need is listed twice, or goes round in a circle. Names that clash are mended
+// and not refused, since the first release let them in, and may have saved them.
 pub fn SavedPlan.opened(self) -> Plan? {
+  claim if result is some(plan) {
+    plan.prices == @prices
+      and plan.systems.size == @systems.size
+      and every at, system in @systems { is_renaming(plan.systems[at], system) }
+  }
+
   if @systems.any(system => has_repeat(system.needs)) or has_circle(@systems) { return none }
-  Plan { systems: @systems, prices: @prices }
+  systems = with_clear_names(@systems)
+  proof no_new_need_no_new_circle(@systems, systems)
+  Plan { systems, prices: @prices }
 }
 
 fn has_repeat(ids: [Int]) -> Bool {
@@ -69,6 +80,11 @@ pub fn write_plan(plan: Plan) -> Text { json.encode(plan.saved()) }
 
 // Returns none unless the text is a plan that keeps its type's rules.
 pub fn read_plan(text: Str) -> Plan? { (try json.try_decode<SavedPlan>(text)).opened() }
+
+// Whether `read_plan` had to change a name in this text, to make this plan.
+pub fn Plan.was_mended_from(self, text: Str) -> Bool {
+  json.try_decode<SavedPlan>(text) != @saved()
+}
 
 pub fn Plan.position(self, id: Int) -> Size? { @systems.find_where(system => system.id == id) }
 
@@ -94,12 +110,20 @@ pub fn Plan.set_price(edit self, size: MachineSize, price: Price) {
   @prices[Int(size)] = price
 }
 
-// Adds a system that's off all week, and returns its id.
-pub fn Plan.add(edit self, details: Details) -> Int {
-  claim @systems == old @systems + [System { id: result, details, needs: [], week: all_week(:off) }]
+// Adds a system that's off all week, and returns its id, or none if its name is taken.
+pub fn Plan.add(edit self, entered: Details) -> Int? {
+  claim (result is none) == is_name_taken(old @systems, entered.name, none)
   claim @prices == old @prices
-  claim every system in @systems { not system.needs.has(result) }
+  claim if result is some(id) {
+    details = in_known_team(old @systems, entered, none)
+    @systems == old @systems + [System { id, details, needs: [], week: all_week(:off) }]
+      and every system in @systems { not system.needs.has(id) }
+  } else {
+    @systems == old @systems
+  }
 
+  if is_name_taken(@systems, entered.name, none) { return none }
+  details = in_known_team(@systems, entered, none)
   var id = 1
   while @systems.any(system => system.id == id) { id += 1 }
   @systems.push(System { id, details, needs: [], week: all_week(:off) })
@@ -107,12 +131,21 @@ pub fn Plan.add(edit self, details: Details) -> Int {
   id
 }
 
-pub fn Plan.set_details(edit self, id: Int, details: Details) {
-  claim @is_edit_of(old self, id, system => System { ..system, details })
+// Returns false if another system has the name.
+pub fn Plan.set_details(edit self, id: Int, entered: Details) -> Bool {
+  claim result == not is_name_taken(old @systems, entered.name, id)
+  claim if result {
+    details = in_known_team(old @systems, entered, id)
+    @is_edit_of(old self, id, system => System { ..system, details })
+  } else {
+    self == old self
+  }
 
-  at = @position(id) else return
-  @systems[at].details = details
+  if is_name_taken(@systems, entered.name, id) { return false }
+  details = in_known_team(@systems, entered, id)
+  if @position(id) is some(at) { @systems[at].details = details }
   proof no_new_need_no_new_circle(old @systems, @systems)
+  true
 }
 
 pub fn Plan.set_week(edit self, id: Int, week: Week) {

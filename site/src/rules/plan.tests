@@ -31,6 +31,24 @@ test "a new system doesn't inherit the users of one that was removed" {
   expect plan.systems.size == 3 and plan.systems.all(system => system.needs.is_empty())
 }
 
+test "a plan refuses a name that's taken, and joins a team however it's spelled" {
+  var plan = chain()
+  taken = Details { ..sample(4).details, name: " system  2" }
+  expect plan.add(taken) is none
+  expect not plan.set_details(1, taken)
+  expect plan == chain()
+  expect plan.set_details(2, Details { ..taken, team: "tax " })
+  expect plan.add(sample(4, team: "TAX").details) == 4
+  expect plan.systems.all(system => system.details.team == "Tax")
+}
+
+test "a team's only system can respell it" {
+  var plan = Plan()
+  expect plan.add(sample(1, team: "tax").details) == 1
+  expect plan.set_details(1, sample(1, team: "Tax").details)
+  expect plan.systems[0].details.team == "Tax"
+}
+
 // There are few ids, so that edits often name the same system.
 type Id = Int where 1 <= it <= 5
 type Edit = add | remove(Id) | add_need(Id, Id) | remove_need(Id, Id)
@@ -45,7 +63,7 @@ test "after any edits, the needs are those of a plain list of pairs" (edits: Lis
   var needs: List<(Int, Int)> = [(1, 2), (2, 3)]
   for count, change in edits {
     match change {
-      :add => ids.push(plan.add(sample(count + 4).details))
+      :add => ids.push(plan.add(sample(count + 4).details) else panic("the name is new"))
       :remove(id) => {
         plan.remove(id)
         ids.retain(other => other != id)

@@ -51,7 +51,10 @@ pub fn from_sketches(sketches: [Sketch]) -> List<System> {
 
 pub fn plan_of(systems: [System]) -> Plan {
   var plan = Plan()
-  ids = Map.of(systems, system => (system.id, plan.add(system.details)))
+  ids = Map.of(
+    systems,
+    system => (system.id, plan.add(system.details) else panic("a name is repeated")),
+  )
   for system in systems {
     plan.set_week(ids[system.id], system.week)
     for need in system.needs { _ = plan.add_need(ids[system.id], ids[need]) }

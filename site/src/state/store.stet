@@ -33,23 +33,26 @@ fn opened(held: SavedPlan) -> Plan {
 
 pub fn choose(id: Int) { @chosen_id = id }
 
-// Makes a change as one step for Undo.
-pub fn change(make_change: pure fn(edit Plan)) {
+// Makes a change as one step for Undo, and returns its result.
+pub fn change<R: Owned>(make_change: pure fn(edit Plan) -> R) -> R {
   @saved.read_again()
   before = copy @plan
-  @saved.change(held => {
+  outcome = @saved.change(held => {
     var changed = opened(held)
-    make_change(edit changed)
+    answer = make_change(edit changed)
     held = changed.saved()
+    answer
   })
 
   if @plan != before { @history.record(before) }
+  outcome
 }
 
-// Adds a system, and opens it.
-pub fn add(details: Details) {
-  change(it => _ = it.add(details))
-  @chosen_id = @plan.systems.last()?.id
+// Adds a system, and opens it. Returns false if its name is taken.
+pub fn add(details: Details) -> Bool {
+  id = change(it => it.add(details)) else return false
+  @chosen_id = id
+  true
 }
 
 pub fn step_back() {

@@ -38,15 +38,18 @@ pub view ExampleNotice() {
   }
 }
 
+const mended_news =
+  "Opened the plan, and changed some names, so that each system has its own and each team has one."
+
 view OpenDialog(on.close) {
   var problem = ""
 
   action open(file: File) {
     skip if running
 
-    text = await Files.read_text(file)
-    if read_plan(text else "") is some(plan) {
-      switch_to(plan, "Opened the plan.")
+    text = await Files.read_text(file) else ""
+    if read_plan(text) is some(plan) {
+      switch_to(plan, if plan.was_mended_from(text) { mended_news } else { "Opened the plan." })
       await on.close()
     } else {
       @problem = "That file isn't a plan from this page, or it's damaged. Nothing has changed."

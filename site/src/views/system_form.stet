@@ -2,7 +2,7 @@
 import text_search
 import widgets/combobox
 import widgets/dialog
-import ../rules/names { read_name, same_name }
+import ../rules/names { is_name_taken, read_name }
 import ../rules/slots { minutes_in_slot }
 import ../rules/system {
   Details, MachineCount, MachineSize, Machines, Name, StartupMinutes, System,
@@ -26,11 +26,10 @@ pub view SystemForm(system: System?, on.close) {
 
   fn entered() -> Details {
     own_name = read_name(@name) else fail Problem.no_name
-    if same_name(@others.map(other => other.details.name), @name) is not none { fail Problem.taken }
+    if is_name_taken(store.plan.systems, own_name, system?.id) { fail Problem.taken }
     Details {
       name: own_name,
-      // A team that was spelled two ways would get two bills.
-      team: same_name(@teams, @team) else read_name(@team) else fail Problem.no_team,
+      team: read_name(@team) else fail Problem.no_team,
       small: Machines { count: @small_count else fail Problem.no_count, size: @small_size },
       full: Machines { count: @full_count else fail Problem.no_count, size: @full_size },
       startup_minutes: @startup_minutes,
@@ -43,13 +42,14 @@ pub view SystemForm(system: System?, on.close) {
       return
     }
 
-    if system?.id is some(id) {
+    is_saved = if system?.id is some(id) {
       store.change(plan => plan.set_details(id, details))
     } else {
       store.add(details)
     }
 
-    on.close()
+    // Another tab may have just taken the name.
+    if is_saved { on.close() } else { @problem = Problem.taken.advice }
   }
 
   // A stray click outside mustn't lose what's been typed.
