@@ -1,7 +1,8 @@
 // Systems for the tests of the rules.
+import random
 import ./plan { Plan }
-import ./system { Details, Machines, StartupMinutes, System }
-import ./week { Area, Level, all_week, painted }
+import ./system { Details, MachineSize, Machines, StartupMinutes, System }
+import ./week { Area, Day, Hour, Level, all_week, painted }
 
 // It has one 2-core machine when it's small, and two 4-core ones when it's full.
 pub fn sample(
@@ -61,4 +62,28 @@ pub fn plan_of(systems: [System]) -> Plan {
   }
 
   plan
+}
+
+// A larger plan, whose needs run both up and down its list. It has few hours and startup times, so
+// that many steps fall in the same minute, or either side of midnight.
+pub fn department(seed: u32, size: Size) -> Plan {
+  var dice = random.new(seed), systems = List<System>()
+  hours: List<Hour> = [0, 1, 9, 10, 17, 23]
+  startups: List<StartupMinutes> = [0, 0, 0, 15, 60, 240]
+  for id in 0..size {
+    var system = sample(id, startup: startups[dice.below(6)], team: "Team {dice.below(3)}")
+    system.details.small = Machines { count: 1 + dice.below(3), size: MachineSize.all[dice.below(4)] }
+    system.details.full = Machines { count: 4 + dice.below(9), size: MachineSize.all[dice.below(4)] }
+    for _ in 0..dice.below(4) {
+      days = (Day(dice.below(7)), Day(dice.below(7)))
+      area = Area.of(days, (hours[dice.below(6)], hours[dice.below(6)]))
+      system.week = painted(system.week, area, Level.all[dice.below(3)])
+    }
+
+    for _ in 0..min(id, dice.below(4)) { system.needs.push(dice.below(id)) }
+    systems.push(system)
+  }
+
+  dice.shuffle(edit systems)
+  plan_of(systems)
 }

@@ -1,10 +1,43 @@
-import ./samples { Sketch, from_sketches, plan_of, sample }
+import ./samples { Sketch, department, from_sketches, plan_of, sample }
+import ./system { StartupMinutes }
 import ./week { Area }
+import ./plan { Plan }
 
 expect describe_days([0, 1, 2, 3, 4, 5, 6]) == "Every day"
 expect describe_days([1, 2, 3]) == "Tue–Thu"
 expect describe_days([0, 1, 3]) == "Mon, Tue, Thu"
 expect describe_days([5, 6]) == "Sat, Sun"
+
+fn read_days(printed: Str) -> List<Int> {
+  if printed == "Every day" { return [0, 1, 2, 3, 4, 5, 6] }
+  names = ["Mon", "Tue", "Wed", "Thu", "Fri", "Sat", "Sun"]
+  var days = List<Int>()
+  for part in printed.split_text(", ") {
+    (first, last) = part.cut_text("–")
+    from = names.find(first) else panic("it isn't a day")
+    to = names.find(last else first) else panic("it isn't a day")
+    for day in from..=to { days.push(day) }
+  }
+
+  days
+}
+
+test "every choice of days reads back from its description" {
+  week: List<Day> = [0, 1, 2, 3, 4, 5, 6]
+  for choice in 1..128 {
+    days = week.filter(day => (choice >> day) % 2 == 1)
+    expect read_days(describe_days(days)) == days.map(day => Int(day))
+  }
+}
+
+fn read_minutes(printed: Str) -> Int? {
+  (hours, some(minutes)) = printed.cut(':') else return none
+  60 * (try hours.to_int()) + (try minutes.to_int())
+}
+
+test "every time reads back" {
+  for slot in 0..672 { expect read_minutes(time_of_day(slot)) == slot * 15 % 1440 }
+}
 
 fn lines(systems: [System]) -> List<Text> {
   timetable(Budget(plan_of(systems)))
@@ -30,26 +63,96 @@ test "a run carries on from Sunday into Monday" {
   ]
 }
 
+// The level that a person would leave a system at, or none if they couldn't take the step.
+table obeyed(action: Str, level: Level) -> Level? {
+  "Start small"     | :off            => :small
+  "Start full"      | :off            => :full
+  "Grow to full"    | :small          => :full
+  "Shrink to small" | :full           => :small
+  "Switch off"      | :small or :full => :off
+  _                 | _               => none
+}
+
+// Goes through the week as a person would, by the text in each column.
+fn follow_the_steps(plan: Plan) {
+  budget = Budget(plan)
+  systems = plan.systems
+  steps = timetable(budget)
+  expect Set.of(steps.map(step => step.id)).size == steps.size
+
+  var levels = budget.timelines.map(timeline => timeline.running[671])
+
+  // The minute of the week at which each system's latest start was said to be over.
+  var ready_at = systems.map(_ => 0)
+  for day in 0..7 {
+    still_on = systems.filter(system => levels[system.id - 1] != :off)
+    expect on_before(budget, day) == still_on.map(system => "{system.details.name}")
+
+    todays = steps.filter(step => read_days(describe_days(step.days)).has(day))
+    var done = 0
+    for minute in 0..1440 by 15 {
+      while todays.get(done) is some(step) and read_minutes(step.time) == minute {
+        done += 1
+        at = systems.find_where(it => it.details.name == step.system) else panic("it's listed")
+        details = systems[at].details
+        level = obeyed(step.action, levels[at]) else panic("the step can't be taken")
+        levels[at] = level
+        expect step.level == level
+
+        machines = if level == :full { details.full } else { details.small }
+        cores = [2, 4, 8, 16][Int(machines.size)]
+        expect step.machines == if level == :off { "" } else { "{machines.count} × {cores}-core" }
+
+        is_start = step.action.starts_with("Start")
+        if is_start or step.action == "Grow to full" {
+          expect read_minutes(step.ready_by) == (minute + details.startup_minutes) % 1440
+        } else {
+          expect step.ready_by == ""
+        }
+
+        now = day * 1440 + minute
+        if is_start { ready_at[at] = now + details.startup_minutes }
+        for user, system in systems {
+          // plan_of numbers the systems from 1.
+          expect levels[user] == :off
+            or system.needs.all(need => levels[need - 1] != :off and ready_at[need - 1] <= now)
+        }
+      }
+
+      expect levels == budget.timelines.map(timeline => timeline.running[day * 96 + minute / 15])
+    }
+
+    expect done == todays.size
+  }
+
+  for level in Level.all {
+    steady = systems.filter(system => {
+      levels[system.id - 1] == level and steps.all(step => step.system != system.details.name)
+    })
+
+    expect never_switched(budget, level) == steady.map(system => "{system.details.name}")
+  }
+}
+
 test "following the steps gives the schedule, and never leaves a need off" (
   sketches: List<Sketch>,
 ) {
-  budget = Budget(plan_of(from_sketches(sketches).reversed()))
-  systems = budget.plan.systems
-  steps = timetable(budget)
-  var levels = budget.timelines.map(timeline => timeline.running[slots_in_week - 1])
-  for slot in 0..slots_in_week {
-    time = time_of_day(slot)
-    for step in steps {
-      if step.time != time or not step.days.has(slot / slots_in_day) { continue }
-      levels[
-        systems.find_where(system => system.details.name == step.system) else panic("it's listed")
-      ] = step.level
-      for at, system in systems {
-        // plan_of numbers the systems from 1.
-        expect levels[at] == :off or system.needs.all(need => levels[need - 1] != :off)
-      }
-    }
+  follow_the_steps(plan_of(from_sketches(sketches).reversed()))
+}
 
-    expect levels == budget.timelines.map(timeline => timeline.running[slot])
-  }
+test "so does following those of 6 to 25 systems, listed in any order" (seed: u32) {
+  follow_the_steps(department(seed, 6 + seed % 20))
+}
+
+test "so does following those of 60 systems" { follow_the_steps(department(each(1, 2, 3), 60)) }
+
+test "a chain of 60 systems starts from its far end, in one minute or over most of a week" {
+  startup: StartupMinutes = each(0, 15, 150)
+  chain = List.filled_by(60, id => {
+    level = if id == 0 { Level.full } else { :off }
+    needs: List<Int> = if id < 59 { [id + 1] } else { [] }
+    sample(id, [(Area.of((0, 0), (9, 9)), level)], needs, startup)
+  })
+
+  follow_the_steps(plan_of(chain))
 }
