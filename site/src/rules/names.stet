@@ -35,10 +35,12 @@ pub fn is_name_taken(systems: [System], name: Str, own: Int?) -> Bool {
 pub fn in_known_team(systems: [System], details: Details, own: Int?) -> Details {
   claim result == Details { ..details, team: result.team }
   claim key_of(result.team) == key_of(details.team)
-  claim result.team == details.team or any it in systems { it.id != own and it.details.team == result.team }
+  claim result.team == details.team
+    or any it in systems { it.id != own and it.details.team == result.team }
 
   wanted = key_of(details.team)
-  member = systems.first_where(it => it.id != own and key_of(it.details.team) == wanted) else return details
+  member = systems.first_where(it => it.id != own and key_of(it.details.team) == wanted)
+    else return details
   Details { ..details, team: member.details.team }
 }
 

@@ -153,3 +153,23 @@ pub proof fn no_new_need_no_new_circle(before: [System], after: [System]) {
     if is_circle(after, ids) { is_circle(before, ids) }
   }
 }
+
+// A system relies on all that one of its needs does, and on that need too.
+pub proof fn a_user_has_more_needs(
+  systems: [System],
+  user: Int,
+  more: Set<Int>,
+  need: Int,
+  fewer: Set<Int>,
+) {
+  require has_no_circle(systems) and has_need(systems, user, need)
+  require are_all_needs(systems, user, more) and are_all_needs(systems, need, fewer)
+  claim more.size > fewer.size
+
+  prove not fewer.has(need) by { prove not is_circle(systems, fewer.keys()) }
+  prove every id in fewer { more.has(id) } by {
+    prove not is_circle(systems, fewer.keys().filter(each => not more.has(each)))
+  }
+
+  pigeonhole(fewer.keys() + [need], id => id, more.keys())
+}

@@ -72,8 +72,16 @@ pub fn department(seed: u32, size: Size) -> Plan {
   startups: List<StartupMinutes> = [0, 0, 0, 15, 60, 240]
   for id in 0..size {
     var system = sample(id, startup: startups[dice.below(6)], team: "Team {dice.below(3)}")
-    system.details.small = Machines { count: 1 + dice.below(3), size: MachineSize.all[dice.below(4)] }
-    system.details.full = Machines { count: 4 + dice.below(9), size: MachineSize.all[dice.below(4)] }
+    system.details.small = Machines {
+      count: 1 + dice.below(3),
+      size: MachineSize.all[dice.below(4)],
+    }
+
+    system.details.full = Machines {
+      count: 4 + dice.below(9),
+      size: MachineSize.all[dice.below(4)],
+    }
+
     for _ in 0..dice.below(4) {
       days = (Day(dice.below(7)), Day(dice.below(7)))
       area = Area.of(days, (hours[dice.below(6)], hours[dice.below(6)]))

@@ -8,7 +8,14 @@ pub const slots_in_week = 672
 // Returns the slot that comes `count` after this one, which may be in the next week.
 pub fn later(slot: Int, count: Int) -> Int { (slot + count) % slots_in_week }
 
+// Whether a 24-hour clock shows this, so many minutes after some midnight.
+pub spec fn is_clock_time(shown: Str, minutes: Int) -> Bool {
+  shown == "{(minutes / 60 % 24).zero_pad(2)}:{(minutes % 60).zero_pad(2)}"
+}
+
 pub fn time_of_day(slot: Int) -> Text {
+  claim if slot >= 0 { is_clock_time(result, slot * 15) }
+
   minutes = slot % slots_in_day * minutes_in_slot
   "{(minutes / 60).zero_pad(2)}:{(minutes % 60).zero_pad(2)}"
 }

@@ -3,8 +3,9 @@ import fields
 import ./budget { Budget }
 import ./needs { all_needs }
 import ./schedule { Track }
-import ./slots { later, slots_in_day, slots_in_week, time_of_day }
-import ./system { System }
+import ./slots { is_clock_time, later, time_of_day }
+import ./switches { Switch, level_at, switches }
+import ./system { Details, System }
 import ./week { Day, Level, short_day_name }
 
 // One thing to do, at the same time on each of `days`. Stopping has no `machines`, and `ready_by`
@@ -22,42 +23,48 @@ pub data Step {
 
 pub Step is fields.Fields
 
-// Returns the steps by time of day. Those at the same time are in an order that's safe to follow: a
-// system starts after all that it needs, and stops before them.
+// Returns a step for each of the schedule's switches, in their order.
 pub fn timetable(budget: Budget) -> List<Step> {
-  var ranked = List<(Int, Step)>()
-  for at, system in budget.plan.systems {
-    // A system always needs more others in all than any one of those does.
-    depth = all_needs(budget.plan.systems, system.id).size + 1
-    for step in steps_of(system, budget.timelines[at].running) {
-      ranked.push((if step.level == :off { -depth } else { depth }, step))
+  claim result.size == switches(budget).size
+  claim every index, switch in switches(budget) {
+    result[index].describes(switch, budget.plan.systems[switch.at].details)
+  }
+
+  switches(budget).map(switch => step_for(budget.plan.systems[switch.at], switch))
+}
+
+// What each column has to say.
+spec fn Step.describes(self, switch: Switch, details: Details) -> Bool {
+  (action, machines) = match (switch.from, switch.to) {
+    (_, :off) => ("Switch off", Text(""))
+    (:off, :small) => ("Start small", details.small.label())
+    (:off, :full) => ("Start full", details.full.label())
+    (_, :small) => ("Shrink to small", details.small.label())
+    (_, :full) => ("Grow to full", details.full.label())
+  }
+
+  @days == switch.days
+    and @system == details.name
+    and @level == switch.to
+    and @action == action
+    and @machines == machines
+    and is_clock_time(@time, switch.time * 15)
+    and if switch.from == :off or switch.to == :full {
+      is_clock_time(@ready_by, switch.time * 15 + details.startup_minutes)
+    } else {
+      @ready_by == ""
     }
-  }
-
-  ranked.sort_by(((rank, step)) => (step.time[..], rank))
-  ranked.map(((_, step)) => step)
 }
 
-data Switch { slot_of_day: Int, from: Level, to: Level }
+fn step_for(system: System, switch: Switch) -> Step {
+  proved require switch.from != switch.to
+  claim result.describes(switch, system.details)
 
-fn steps_of(system: System, running: Track) -> List<Step> {
-  var switches = Map<Switch, List<Day>>()
-  for slot, to in running {
-    from = running[later(slot, slots_in_week - 1)]
-    if from == to { continue }
-    switch = Switch { slot_of_day: slot % slots_in_day, from, to }
-    switches.get_or_insert(switch, []).push(slot / slots_in_day)
-  }
-
-  switches.map((switch, days) => step_for(system, switch, days))
-}
-
-fn step_for(system: System, switch: Switch, days: [Day]) -> Step {
-  ready = later(switch.slot_of_day, system.startup_slots())
+  ready = later(switch.time, system.startup_slots())
   Step {
-    id: "{system.id} {days[0]} {switch.slot_of_day}",
-    time: time_of_day(switch.slot_of_day),
-    days,
+    id: "{system.id} {switch.days[0]} {switch.time}",
+    time: time_of_day(switch.time),
+    days: switch.days,
     system: system.details.name,
     action: action_for(switch.from, switch.to),
     level: switch.to,
@@ -76,13 +83,24 @@ table action_for(from: Level, to: Level) -> Str {
 
 // Returns the names of the systems that stay at this level all week, and so have no steps.
 pub fn never_switched(budget: Budget, level: Level) -> List<Text> {
+  claim names_just(result, budget, running => every each in running { each == level })
+
   names_where(budget, running => running.all(each => each == level))
 }
 
 // Returns the names of the systems that are still on from the day before.
 pub fn on_before(budget: Budget, day: Day) -> List<Text> {
-  slot = later(day * slots_in_day, slots_in_week - 1)
-  names_where(budget, running => running[slot] != :off)
+  claim names_just(result, budget, running => level_at(running, day, -1) != :off)
+
+  names_where(budget, running => level_at(running, day, -1) != :off)
+}
+
+spec fn names_just(names: [Text], budget: Budget, is_wanted: fn(Track) -> Bool) -> Bool {
+  every name: Text {
+    names.has(name) == any at, system in budget.plan.systems {
+      system.details.name == name and is_wanted(budget.timelines[at].running)
+    }
+  }
 }
 
 fn names_where(budget: Budget, is_wanted: fn(Track) -> Bool) -> List<Text> {

@@ -1,7 +1,7 @@
+import ./plan { Plan }
 import ./samples { Sketch, department, from_sketches, plan_of, sample }
 import ./system { StartupMinutes }
 import ./week { Area }
-import ./plan { Plan }
 
 expect describe_days([0, 1, 2, 3, 4, 5, 6]) == "Every day"
 expect describe_days([1, 2, 3]) == "Tue–Thu"
