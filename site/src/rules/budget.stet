@@ -2,7 +2,9 @@
 import ./money { to_cents }
 import ./plan { Plan }
 import ./pool { Demand, Pool }
-import ./schedule { Timeline, meets_every_need, schedule, serves_painted_hours }
+import ./schedule {
+  Timeline, finishes_each_start, meets_every_need, schedule, serves_painted_hours,
+}
 import ./slots { slots_in_week }
 import ./system { MachineSize, System }
 import ./week { Level }
@@ -19,6 +21,7 @@ pub type Budget {
 }
   claim @timelines.size == @plan.systems.size and meets_every_need(@plan.systems, @timelines)
   claim every at, system in @plan.systems { serves_painted_hours(system, @timelines[at]) }
+  claim every at, system in @plan.systems { finishes_each_start(system, @timelines[at]) }
   claim @pools.size == MachineSize.all.size
   claim every index, size in MachineSize.all { is_pool_for(size, @pools[index], @plan, @timelines) }
   // A system pays its share of each size's bill.

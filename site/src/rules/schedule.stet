@@ -15,6 +15,7 @@ pub fn schedule(systems: [System]) -> List<Timeline> {
   claim result.size == systems.size
   claim meets_every_need(systems, result)
   claim every at, system in systems { serves_painted_hours(system, result[at]) }
+  claim every at, system in systems { finishes_each_start(system, result[at]) }
 
   // Nothing is on, or any bigger, without a reason.
   claim every at, system in systems {
@@ -51,6 +52,19 @@ pub spec fn serves_painted_hours(system: System, own: Timeline) -> Bool {
   every slot in 0..slots_in_week {
     has_started(system, own.running, slot, system.week[slot / 4])
   }
+}
+
+// Once a system starts or grows, it stays so until its startup time is over.
+pub spec fn finishes_each_start(system: System, own: Timeline) -> Bool {
+  every slot in 0..slots_in_week { finishes_a_start_at(system, own.running, slot) }
+}
+
+spec fn finishes_a_start_at(system: System, running: Track, slot: Int) -> Bool {
+  require 0 <= slot < slots_in_week
+
+  ready_by = (slot + system.details.startup_minutes / 15) % slots_in_week
+  running[(slot + slots_in_week - 1) % slots_in_week].covers(running[slot])
+    or has_started(system, running, ready_by, running[slot])
 }
 
 // Whether the system is on at `level` or above, and has been for the whole of its startup time.
@@ -113,6 +127,7 @@ fn timeline_for(system: System, needed: [Bool]) -> Timeline {
   }
 
   claim starts_no_sooner_than_it_must(system, result)
+  claim finishes_each_start(system, result)
 
   ready: Track = List.filled_by(slots_in_week, slot => {
     painted = system.painted_at(slot)

@@ -24,11 +24,7 @@ pub fn level_at(running: Track, day: Day, time: Int) -> Level {
 }
 
 pub fn switches(budget: Budget) -> List<Switch> {
-  // They're just the schedule's changes, and each is there once.
-  claim every switch in result { is_scheduled(budget, switch) }
-  claim every at, timeline in budget.timelines { has_every_change(result, at, timeline.running) }
-  claim has_no_repeat(result)
-  claim is_in_order(budget.plan.systems, result)
+  claim are_switches_of(budget, result)
 
   depths = depths_of(budget.plan)
   var found = unsorted(budget)
@@ -38,7 +34,15 @@ pub fn switches(budget: Budget) -> List<Switch> {
   found
 }
 
-pub spec fn is_scheduled(budget: Budget, switch: Switch) -> Bool {
+// The list has just the schedule's changes, each of them once, and in order.
+pub spec fn are_switches_of(budget: Budget, list: [Switch]) -> Bool {
+  (every switch in list { is_scheduled(budget, switch) })
+    and (every at, timeline in budget.timelines { has_every_change(list, at, timeline.running) })
+    and has_no_repeat(list)
+    and is_in_order(budget.plan.systems, list)
+}
+
+spec fn is_scheduled(budget: Budget, switch: Switch) -> Bool {
   switch.at < budget.timelines.size and is_change_in(budget.timelines[switch.at].running, switch)
 }
 
@@ -57,7 +61,7 @@ pub spec fn Switch.is_for(self, at: Int, day: Day, time: Int) -> Bool {
   @at == at and @time == time and @days.has(day)
 }
 
-pub spec fn has_every_change(list: [Switch], at: Int, running: Track) -> Bool {
+spec fn has_every_change(list: [Switch], at: Int, running: Track) -> Bool {
   every time: Time { has_changes_at(list, at, running, time) }
 }
 
@@ -68,11 +72,11 @@ spec fn has_changes_at(list: [Switch], at: Int, running: Track, time: Time) -> B
   }
 }
 
-pub spec fn has_no_repeat(list: [Switch]) -> Bool {
+spec fn has_no_repeat(list: [Switch]) -> Bool {
   list.all_distinct(switch => (switch.at, switch.time, switch.from, switch.to))
 }
 
-pub spec fn is_in_order(systems: [System], list: [Switch]) -> Bool {
+spec fn is_in_order(systems: [System], list: [Switch]) -> Bool {
   every later in 0..list.size {
     every earlier in 0..later { may_come_before(systems, list[earlier], list[later]) }
   }
