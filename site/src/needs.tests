@@ -1,5 +1,6 @@
 import test_tabs { BrowserTab, css, role }
 import ./driving { open_with, small_plan, total }
+import ./rules/plan { read_plan }
 
 with test_tabs
 
@@ -21,6 +22,21 @@ test "a system that's no longer needed is switched off" {
   tab = open_with(small_plan())
   tab.click(css(".chip-remove"))
   expect tab.texts(css(".figures"))[1] == "0 h · $0.00"
+}
+
+test "picking or dropping one need leaves the others alone" {
+  tab = open_with(small_plan())
+  tab.click("System 3")
+  pick_need(tab, "System 2")
+  pick_need(tab, "System 1")
+  expect saved_needs(tab) == ["2", "", "2 1"]
+  tab.click(css(".chip-remove[aria-label*='System 2']"))
+  expect saved_needs(tab) == ["2", "", "1"]
+}
+
+fn saved_needs(tab: BrowserTab) -> List<Text> {
+  plan = read_plan(tab.stored(:local, "plan") else "") else panic("a plan is saved")
+  plan.systems.map(system => system.needs.map(need => "{need}").join(" "))
 }
 
 test "a circle is refused, with the reason" {

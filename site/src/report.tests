@@ -3,10 +3,10 @@ import ./driving { open_with, small_plan }
 import ./rules/budget { Budget }
 import ./rules/example { example_plan }
 import ./rules/plan { Plan }
-import ./rules/samples { plan_of, sample }
+import ./rules/samples { department, plan_of, sample }
 import ./rules/system { MachineSize, Machines }
-import ./rules/timetable { timetable }
-import ./rules/week { Area, Level }
+import ./rules/timetable { Step, describe_days, timetable }
+import ./rules/week { Area, Level, day_names }
 
 with test_tabs
 
@@ -74,6 +74,27 @@ test "the start times allow for each system's startup, and can be shown for one 
   expect tab.is_visible("There's nothing to start or stop.")
   tab.type("Day", "Monday")
   expect rows(tab, "times") == monday
+}
+
+test "the page shows every step in the proved order, for the week and for each day" {
+  plan = department(3, 12)
+  steps = timetable(Budget(plan))
+  expect Set.of(steps.map(step => step.action)).size == 5
+
+  tab = open_report(plan)
+  expect rows(tab, "times") == steps.map(as_row)
+  for day, name in day_names {
+    tab.type("Day", name)
+    expect rows(tab, "times") == steps.filter(step => step.days.has(day)).map(as_row)
+  }
+
+  // A sorted table would no longer be safe to follow.
+  expect tab.count(css(".times th button")) == 0 and tab.count(css(".teams th button")) > 0
+}
+
+fn as_row(step: Step) -> Text {
+  days = describe_days(step.days)
+  "{step.time} | {days} | {step.system} | {step.action} | {step.machines} | {step.ready_by}"
 }
 
 test "the start times say what has to be on from the day before" {
