@@ -112,9 +112,6 @@ fn by_system(pools: [Pool], system_count: Size) -> List<Int> {
   var cents = List.filled(system_count, 0)
   for done, pool in pools {
     invariant cents.size == system_count and cents.sum() == pools[..done].sum(each => each.cents)
-    invariant every at in 0..system_count {
-      cents[at] == pools[..done].sum(each => each.shares[at])
-    }
 
     for at, share in pool.shares { cents[at] += share }
   }

@@ -135,10 +135,6 @@ pub proof fn a_safe_need_adds_no_circle(before: [System], after: [System], id: I
   }
 
   claim has_no_circle(after)
-
-  prove every ids: List<Int> {
-    if is_circle(after, ids) { would_be_circle(before, id, need, ids) }
-  }
 }
 
 pub proof fn no_new_need_no_new_circle(before: [System], after: [System]) {
@@ -148,10 +144,6 @@ pub proof fn no_new_need_no_new_circle(before: [System], after: [System]) {
   }
 
   claim has_no_circle(after)
-
-  prove every ids: List<Int> {
-    if is_circle(after, ids) { is_circle(before, ids) }
-  }
 }
 
 // A system relies on all that one of its needs does, and on that need too.

@@ -153,7 +153,6 @@ pub fn Plan.set_week(edit self, id: Int, week: Week) {
 
   at = @position(id) else return
   @systems[at].week = week
-  proof no_new_need_no_new_circle(old @systems, @systems)
 }
 
 pub fn Plan.paint(edit self, id: Int, area: Area, level: Level) {

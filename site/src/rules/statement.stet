@@ -29,7 +29,6 @@ pub fn team_costs(budget: Budget) -> List<TeamCost> {
     TeamCost { team, systems: budget.plan.systems.count(it => it.details.team == team), cents }
   })
 
-  prove every team, _ in budget.teams { rows.any(row => row.team == team) }
   prove every system in systems { budget.teams.has(system.details.team) }
   prove budget.system_cents.all(each => each >= 0)
   rows

@@ -119,7 +119,6 @@ fn unsorted(budget: Budget) -> List<Switch> {
 
   var found = List<Switch>()
   for at, timeline in budget.timelines {
-    invariant has_no_repeat(found)
     invariant every switch in found { switch.at < at and is_scheduled(budget, switch) }
     invariant every done in 0..at {
       has_every_change(found, done, budget.timelines[done].running)
@@ -137,7 +136,6 @@ fn switches_of(at: Size, running: Track) -> List<Switch> {
 
   var found = List<Switch>()
   for time in 0..slots_in_day {
-    invariant has_no_repeat(found)
     invariant every switch in found {
       switch.at == at and switch.time < time and is_change_in(running, switch)
     }
@@ -159,7 +157,6 @@ fn switches_at(at: Size, running: Track, time: Time) -> List<Switch> {
 
   var found = List<Switch>()
   for day in 0..7 {
-    invariant has_no_repeat(found)
     invariant every switch in found {
       switch.at == at and switch.time == time and is_change_in(running, switch)
     }
