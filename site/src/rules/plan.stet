@@ -76,7 +76,11 @@ fn has_repeat(ids: [Int]) -> Bool {
   false
 }
 
-pub fn write_plan(plan: Plan) -> Text { json.encode(plan.saved()) }
+pub fn write_plan(plan: Plan) -> Text {
+  claim read_plan(result) == plan
+
+  json.encode(plan.saved())
+}
 
 // Returns none unless the text is a plan that keeps its type's rules.
 pub fn read_plan(text: Str) -> Plan? { (try json.try_decode<SavedPlan>(text)).opened() }
