@@ -28,29 +28,51 @@ menu saves the plan as a file, or opens one.
 ## The rules that it keeps
 
 These are proved for every plan, whenever the calculation returns. The files are in site/src/rules.
+The proofs stop at the rows that are handed to the views, so drawing them is only tested.
 
 - **A system is never on while something that it needs is off.** That includes the time in which
   it's starting, and what it needs has finished its own startup by then. Every painted hour is served
   at its size or above, from its first minute. A system is only on for a painted hour, for another
-  that's on, or to start in time for one of those (schedule.stet). Every need names a system in the
-  plan (plan.stet).
-- **The recommended number of reservations costs no more than any other number,** both exactly and
-  after rounding to cents (reserve.stet, pool.stet). The demand that's priced is just the machines
-  that the schedule has on (budget.stet).
-- **The teams' shares add up to the total, in whole cents.** A team pays for its own systems and no
-  others. No share is negative, and no system pays for a machine size that it never uses (pool.stet,
-  budget.stet). A bill is split to within a cent of the exact proportions (shares.stet), but that
-  those proportions are the machine-hours is only tested.
+  that's on, or to start in time for one of those (schedule.stet).
+- **The start times are the schedule.** Each change in it has one step, and there are no others
+  (switches.stet). If you begin a day as the schedule left the last, and take that day's steps in
+  order, you get the schedule. Nothing is on while a need is off, even between two steps in the same
+  minute, and each system has had all its startup time by "Ready by" (following.stet). Each row has
+  its step's time, days, system, action, machines and "Ready by", and the lists of what's already on
+  or never switched name just those systems (timetable.stet). Picking out one day's rows is only
+  tested, and so is wording such as "Mon–Fri" and "2 × 4-core".
+- **The number under "Reserve" costs no more than any other number,** both exactly and after
+  rounding to cents, and its row has what that number costs (reserve.stet, pool.stet,
+  statement.stet). The demand that's priced is just the machines that the schedule has on
+  (budget.stet).
+- **The teams' shares add up to the total, in whole cents,** and so do the rows for sizes and for
+  systems. Each size's bill is split by machine-hours, to within a cent for each system (pool.stet).
+  Each team has one row, with the cost of its own systems and no others, and no share is negative.
+  A system's row has its own cost, and its hours painted, added and off (budget.stet,
+  statement.stet).
+- **No plan has a circle of needs,** however it was edited or opened. Every need names a system in
+  the plan, once. A need between two systems is refused only if it would close a circle (plan.stet,
+  needs.stet).
+- **No two systems have the same name, and no team is spelled in two ways,** however the plan was
+  edited or opened (plan.stet, names.stet). Which spellings count as the same name is only tested.
+- **An edit makes its own change and no other.** Removing a system also removes the needs for it.
+  A saved plan reads back as it was, and opening any other can change only names (plan.stet). Which
+  hours a stroke covers is only tested, as is that each control asks for the right edit.
 
-These are only tested:
+A file, or the browser's saved plan, is checked each time that it's read. It's refused if its layout,
+numbers, ids or needs are wrong, and it's proved that whatever is let in keeps the rules above.
+
+These are only tested too:
 
 - that the calculation ends without a panic, which is tried with up to 60 systems;
-- that following the printed start times gives the schedule, and never leaves a need off;
 - that sharing reservations costs no system over a cent more, for each size, than on demand would;
-- that circles of needs and damaged files are refused;
+- the names that a file's clashing systems and teams are given;
 - the savings, the explanations, the charts and all else that's drawn, which page tests compare with
   figures that were worked out by hand;
-- painting, the forms, Undo, saving, and two tabs at once.
+- painting, the forms, Undo, the browser's storage, and two tabs at once.
+
+As a check on the claims themselves, tests follow the steps by the text of every column, for plans of
+up to 60 systems, and compare the schedule, the needs and the reservations with plain models.
 
 ## What was decided where the brief is silent
 
@@ -64,6 +86,10 @@ These are only tested:
   system is taken to keep serving meanwhile. Shrinking and stopping take no time.
 - A system stays on through a gap that's too short to restart in.
 - Needs can't go round in a circle, since no system in one could start first.
+- Names that differ only in case, spacing or invisible characters are the same. Letters from
+  different alphabets that merely look alike are not.
+- If names clash in a file or in the browser's saved plan, it's mended and not refused. A second "A"
+  becomes "A (2)", and a team is spelled as its first system has it. Opening such a file says so.
 - If two numbers of reservations cost exactly the same, the smaller is recommended.
 - Teams share the reservations. Each size's bill, idle reserved hours included, is rounded to the
   nearest cent and then split by machine-hours. Who gets an odd cent depends on the systems' order.
