@@ -15,6 +15,18 @@ test "a team pays for its own system's supporting and startup hours" {
   expect (budget.cents, budget.unreserved_cents(), budget.always_on_cents()) == (506, 506, 12_902)
 }
 
+test "a system keeps its machines until those of another size have started" {
+  budget = Budget(plan_of([
+    sample(1, [(Area.of((0, 0), (9, 16)), :full)], startup: 60),
+    sample(2, [(every_hour, :full)], needs: [1]),
+  ]))
+
+  // System 1 is needed all day, on one 2-core machine, or from 09:00 to 17:00 on two 4-core ones.
+  hours = [7, 8, 9, 15, 16, 17]
+  expect hours.map(hour => budget.pool(:four_core).uses[0][hour * 4]) == [0, 2, 2, 2, 2, 0]
+  expect hours.map(hour => budget.pool(:two_core).uses[0][hour * 4]) == [1, 1, 0, 0, 1, 1]
+}
+
 test "a day system and a night system share one reservation" {
   budget = Budget(plan_of([
     sample(1, [(Area.of((0, 6), (0, 9)), :small)]),
