@@ -82,9 +82,10 @@ up to 60 systems, and compare the schedule, the needs and the reservations with 
 - Small and full are each a number of machines of one size. There are four machine sizes. A system
   has 1 to 999 machines and starts within four hours, and a price is at most $1,000 an hour.
 - A system that's on only to support another runs small, and its own team pays for those hours.
-- Growing from small to full takes the startup time too, and is billed as full size alone. The
-  system is taken to keep serving meanwhile. Shrinking and stopping take no time.
-- A system stays on through a gap that's too short to restart in.
+- Every machine takes the startup time, and none takes time to stop. If full is the small machines
+  and more of the same size, growing just adds the rest and shrinking stops them. Otherwise they're
+  two sets, and both are on and billed while one starts to take over from the other.
+- A system stays on, or at full size, through a gap that's too short to restart in.
 - Needs can't go round in a circle, since no system in one could start first.
 - Names that differ only in case, spacing or invisible characters are the same. Letters from
   different alphabets that merely look alike are not.

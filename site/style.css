@@ -67,7 +67,7 @@ h2 { font-size: 1.35rem }
 }
 
 .dab-small { background: linear-gradient(var(--off) 50%, var(--painted) 0) }
-.dab-full { background: var(--painted) }
+.dab-full, .dab-both { background: var(--painted) }
 
 .painted { --color: var(--painted) }
 .supporting { --color: var(--supporting) }

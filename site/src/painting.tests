@@ -115,6 +115,8 @@ test "a pattern replaces the week" {
   tab.click("Always on, full in office hours")
   point(tab, 0, 7)
   expect readout(tab) == "Monday 07:00: on at small size, as painted. 07:30: growing to full size."
+  point(tab, 0, 17)
+  expect readout(tab).ends_with("17:30: on at full size, and starting its small machines.")
   tab.click("Use a pattern")
   tab.click("Always off")
   expect tab.texts(css(".figures")) == ["0 h · $0.00", "0 h · $0.00", "168 h · $10.16"]

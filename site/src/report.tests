@@ -77,9 +77,9 @@ test "the start times allow for each system's startup, and can be shown for one 
 }
 
 test "the page shows every step in the proved order, for the week and for each day" {
-  plan = department(3, 12)
+  plan = department(4, 12)
   steps = timetable(Budget(plan))
-  expect Set.of(steps.map(step => step.action)).size == 5
+  expect Set.of(steps.map(step => step.action)).size == 9
 
   tab = open_report(plan)
   expect rows(tab, "times") == steps.map(as_row)

@@ -1,4 +1,5 @@
 // What a plan costs for a week, and who pays.
+import ./lineup { Lineup }
 import ./money { to_cents }
 import ./plan { Plan }
 import ./pool { Demand, Pool }
@@ -7,7 +8,6 @@ import ./schedule {
 }
 import ./slots { slots_in_week }
 import ./system { MachineSize, System }
-import ./week { Level }
 
 // `timelines` has an item for each system, and `pools` one for each machine size. `teams` has each
 // team's share, in the order in which the plan first names them.
@@ -74,10 +74,15 @@ spec fn is_pool_for(size: MachineSize, pool: Pool, plan: Plan, timelines: [Timel
     and pool.uses.size == plan.systems.size
     and every at, system in plan.systems {
       every slot in 0..slots_in_week {
-        level = timelines[at].running[slot]
-        machines = if level == :full { system.details.full } else { system.details.small }
-        pool.uses[at][slot]
-          == if level != :off and machines.size == size { machines.count } else { 0 }
+        on = timelines[at].running[slot]
+        small = if system.details.small.size == size { system.details.small.count } else { 0 }
+        full = if system.details.full.size == size { system.details.full.count } else { 0 }
+        pool.uses[at][slot] == match on {
+          :off => 0
+          :small => small
+          :full => full
+          :both => small + full
+        }
       }
     }
 }
@@ -90,18 +95,13 @@ pub fn Budget.unreserved_cents(self) -> Int { @pools.sum(pool => pool.cents_with
 // What it would cost to leave every system on at full size, with nothing reserved.
 pub fn Budget.always_on_cents(self) -> Int {
   MachineSize.all.sum(size => {
-    machines = @plan.systems.sum(system => machines_of(size, system, :full))
+    machines = @plan.systems.sum(system => Lineup.full.count_of(size, system.details))
     to_cents(machines * slots_in_week * @plan.price(size).on_demand.units)
   })
 }
 
-fn machines_of(size: MachineSize, system: System, level: Level) -> Size {
-  machines = system.details.machines_at(level) else return 0
-  if machines.size == size { machines.count } else { 0 }
-}
-
 fn use_of(size: MachineSize, system: System, timeline: Timeline) -> Demand {
-  timeline.running.map(level => machines_of(size, system, level))
+  timeline.running.map(on => on.count_of(size, system.details))
 }
 
 fn by_system(pools: [Pool], system_count: Size) -> List<Int> {

@@ -21,7 +21,8 @@ fn explain_slot(budget: Budget, at: Size, slot: Int) -> Text {
   match (system.painted_at(slot), timeline.ready[slot], timeline.running[slot]) {
     (_, _, :off) => "off"
     (_, :off, _) => "starting up"
-    (_, :small, :full) => "growing to full size"
+    (_, :small, :full | :both) => "growing to full size"
+    (_, :full, :both) => "on at full size, and starting its small machines"
     (:off, _, _) => "on at small size for {users_on(budget, system.id, slot).join(" and ")}"
     (level, _, _) => "on at {level.name} size, as painted"
   }

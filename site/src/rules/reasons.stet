@@ -13,7 +13,8 @@ pub table Reason | label: Str {
 pub fn reason_at(system: System, timeline: Timeline, slot: Int, level: Level) -> Reason? {
   if system.painted_at(slot).covers(level) { return :painted }
   if timeline.ready[slot].covers(level) { return :supporting }
-  if timeline.running[slot].covers(level) { return :starting }
+  on = timeline.running[slot]
+  if on.has(level, system.details) or on.has(:full, system.details) { return :starting }
   none
 }
 

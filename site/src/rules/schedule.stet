@@ -1,14 +1,18 @@
 // Turns painted weeks into a schedule, by adding supporting hours and startup time.
+import ./lineup { Lineup, full_includes_small }
 import ./slots { later, slots_in_week }
 import ./system { System }
 import ./week { Level }
 
-// A level for each slot of the week.
-pub type Track = List<Level> where it.size == slots_in_week
+// Which machines are on in each slot of the week.
+pub type Track = List<Lineup> where it.size == slots_in_week
 
-// `ready` is the level at which a system has to be up and serving. `running` is the level at which
-// its machines are on and billed, which rises earlier by its startup time.
-pub data Timeline { ready: Track, running: Track }
+pub type Levels = List<Level> where it.size == slots_in_week
+type Marks = List<Bool> where it.size == slots_in_week
+
+// `ready` is the level at which a system has to be up and serving. `running` has the machines that
+// are on and billed, which come on earlier by its startup time.
+pub data Timeline { ready: Levels, running: Track }
 
 // Returns a timeline for each system, in the same order.
 pub fn schedule(systems: [System]) -> List<Timeline> {
@@ -40,7 +44,7 @@ pub spec fn meets_every_need(systems: [System], timelines: [Timeline]) -> Bool {
     every needed, needed_system in systems {
       every slot in 0..slots_in_week {
         if user_system.needs.has(needed_system.id) and timelines[user].running[slot] != :off {
-          has_started(needed_system, timelines[needed].running, slot, :small)
+          can_serve(needed_system, timelines[needed].running, slot, :small)
         }
       }
     }
@@ -49,12 +53,10 @@ pub spec fn meets_every_need(systems: [System], timelines: [Timeline]) -> Bool {
 
 // Every painted hour is served at its size, from its first minute.
 pub spec fn serves_painted_hours(system: System, own: Timeline) -> Bool {
-  every slot in 0..slots_in_week {
-    has_started(system, own.running, slot, system.week[slot / 4])
-  }
+  every slot in 0..slots_in_week { can_serve(system, own.running, slot, system.week[slot / 4]) }
 }
 
-// Once a system starts or grows, it stays so until its startup time is over.
+// Once machines are started, they stay on until their startup time is over.
 pub spec fn finishes_each_start(system: System, own: Timeline) -> Bool {
   every slot in 0..slots_in_week { finishes_a_start_at(system, own.running, slot) }
 }
@@ -63,14 +65,22 @@ spec fn finishes_a_start_at(system: System, running: Track, slot: Int) -> Bool {
   require 0 <= slot < slots_in_week
 
   ready_by = (slot + system.details.startup_minutes / 15) % slots_in_week
-  running[(slot + slots_in_week - 1) % slots_in_week].covers(running[slot])
-    or has_started(system, running, ready_by, running[slot])
+  before = running[(slot + slots_in_week - 1) % slots_in_week]
+  every level: Level {
+    if running[slot].has(level, system.details) and not before.has(level, system.details) {
+      has_started(system, running, ready_by, level)
+    }
+  }
 }
 
-// Whether the system is on at `level` or above, and has been for the whole of its startup time.
-pub spec fn has_started(system: System, running: [Level], slot: Int, level: Level) -> Bool {
+spec fn can_serve(system: System, running: [Lineup], slot: Int, level: Level) -> Bool {
+  has_started(system, running, slot, level) or has_started(system, running, slot, :full)
+}
+
+// Whether the machines for `level` are on, and have been for the whole of the startup time.
+pub spec fn has_started(system: System, running: [Lineup], slot: Int, level: Level) -> Bool {
   every ago in 0..=system.details.startup_minutes / 15 {
-    running[(slot + slots_in_week - ago) % slots_in_week].covers(level)
+    running[(slot + slots_in_week - ago) % slots_in_week].has(level, system.details)
   }
 }
 
@@ -94,11 +104,20 @@ spec fn is_ready_only_when_wanted(
   }
 }
 
-// A system runs only at a level that it has to be ready at within its startup time.
+// Machines are only on for a level that's due within the startup time, and none is counted twice.
 spec fn starts_no_sooner_than_it_must(system: System, own: Timeline) -> Bool {
-  every slot in 0..slots_in_week {
-    comes_within(own.ready, slot, system.details.startup_minutes / 15, own.running[slot])
+  lead = system.details.startup_minutes / 15
+  every slot, on in own.running {
+    (on is :off | :full or any ahead in 0..=lead {
+      needs_small_machines(system, own, (slot + ahead) % slots_in_week)
+    })
+      and (on is :off | :small or comes_within(own.ready, slot, lead, :full))
+      and (on != :both or not full_includes_small(system.details))
   }
+}
+
+spec fn needs_small_machines(system: System, own: Timeline, slot: Int) -> Bool {
+  own.ready[slot] == :small and not has_started(system, own.running, slot, :full)
 }
 
 spec fn comes_within(track: [Level], slot: Int, lead: Int, level: Level) -> Bool {
@@ -123,38 +142,69 @@ fn needed_slots(id: Int, systems: [System], timelines: [Timeline]) -> List<Bool>
 
 fn timeline_for(system: System, needed: [Bool]) -> Timeline {
   claim every slot in 0..slots_in_week {
-    has_started(system, result.running, slot, result.ready[slot])
+    can_serve(system, result.running, slot, result.ready[slot])
   }
 
   claim starts_no_sooner_than_it_must(system, result)
   claim finishes_each_start(system, result)
 
-  ready: Track = List.filled_by(slots_in_week, slot => {
+  ready: Levels = List.filled_by(slots_in_week, slot => {
     painted = system.painted_at(slot)
     if painted == :off and needed[slot] { Level.small } else { painted }
   })
 
   lead = system.startup_slots()
-  running = List.filled_by(slots_in_week, slot => highest_ahead(ready, slot, lead))
+  full = started_early(ready.map(level => level == :full), lead)
+
+  // Full machines that stay on through a short gap can serve it, without the small ones.
+  needs_small = List.filled_by(
+    slots_in_week,
+    slot => ready[slot] == :small and not has_been_on(full, slot, lead),
+  )
+  small = started_early(needs_small, lead)
+  is_one_set = full_includes_small(system.details)
+  running = List.filled_by(slots_in_week, slot => lineup_of(small[slot], full[slot], is_one_set))
   Timeline { ready, running }
 }
 
-// Returns the highest level in this slot and the `lead` that follow it.
-fn highest_ahead(track: Track, slot: Int, lead: Int) -> Level {
-  require 0 <= slot < slots_in_week and 0 <= lead < slots_in_week
-  claim every other in 0..slots_in_week {
-    if slot <= other <= slot + lead or other + slots_in_week <= slot + lead {
-      result.covers(track[other])
+table lineup_of(is_small_on: Bool, is_full_on: Bool, is_one_set: Bool) -> Lineup {
+  false | false | _     => :off
+  true  | false | _     => :small
+  true  | true  | false => :both
+  _     | true  | _     => :full
+}
+
+// Marks the slots that are wanted, and the `lead` that come before each.
+fn started_early(wanted: Marks, lead: Int) -> Marks {
+  require 0 <= lead < slots_in_week
+  claim every slot in 0..slots_in_week {
+    if wanted[slot] {
+      every ago in 0..=lead { result[(slot + slots_in_week - ago) % slots_in_week] }
     }
   }
 
-  claim comes_within(track, slot, lead, result)
-
-  var highest = track[slot]
-  for ahead in 1..=lead {
-    level = track[later(slot, ahead)]
-    if level.covers(highest) { highest = level }
+  // A run of marks begins just `lead` before a slot that's wanted.
+  claim every slot in 0..slots_in_week {
+    if result[slot] and not result[(slot + slots_in_week - 1) % slots_in_week] {
+      wanted[(slot + lead) % slots_in_week]
+    }
   }
 
-  highest
+  List.filled_by(slots_in_week, slot => is_due(wanted, slot, lead))
+}
+
+fn is_due(wanted: Marks, slot: Int, lead: Int) -> Bool {
+  for ahead in 0..=lead {
+    if wanted[later(slot, ahead)] { return true }
+  }
+
+  false
+}
+
+fn has_been_on(on: Marks, slot: Int, lead: Int) -> Bool {
+  for ago in 0..=lead {
+    if not on[later(slot, slots_in_week - ago)] { return false }
+  }
+
+  true
 }

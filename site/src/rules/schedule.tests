@@ -1,10 +1,12 @@
 import ./samples { Sketch, from_sketches, sample }
+import ./system { Machines }
 import ./week { Area }
 
+const every_hour = Area.of((0, 6), (0, 23))
 const monday_at_nine = Area.of((0, 0), (9, 9))
 
-fn slots_at(track: Track, level: Level) -> List<Int> {
-  List.filled_by(slots_in_week, slot => slot).filter(slot => track[slot] == level)
+fn slots_at(track: Track, lineup: Lineup) -> List<Int> {
+  List.filled_by(slots_in_week, slot => slot).filter(slot => track[slot] == lineup)
 }
 
 test "startup times add up along a chain of needs" {
@@ -30,8 +32,22 @@ test "a system stays on through a gap that's too short to restart in" {
 }
 
 test "growing to full size takes the startup time too" {
-  system = sample(1, [(Area.of((0, 6), (0, 23)), :small), (monday_at_nine, :full)], startup: 30)
+  var system = sample(1, [(every_hour, :small), (monday_at_nine, :full)], startup: 30)
+  system.details.small.size = system.details.full.size
   expect slots_at(schedule([system])[0].running, :full) == [34, 35, 36, 37, 38, 39]
+}
+
+test "small machines that aren't among the full ones overlap them at each end" {
+  var system = sample(1, [(every_hour, :small), (monday_at_nine, :full)], startup: 30)
+  system.details.small =
+    each(Machines { count: 1, size: :two_core }, Machines { count: 3, size: :four_core })
+  running = schedule([system])[0].running
+  expect slots_at(running, :both) == [34, 35, 38, 39] and slots_at(running, :full) == [36, 37]
+}
+
+test "small machines aren't started for a gap that the full ones stay on through" {
+  system = sample(1, [(Area.of((0, 0), (8, 10)), :full), (monday_at_nine, :small)], startup: 60)
+  expect slots_at(schedule([system])[0].running, :full).size == 16
 }
 
 test "systems that wait for each other could never be switched off" {
@@ -64,6 +80,12 @@ fn switch_on(
   }
 }
 
+table largest_on(lineup: Lineup) -> Level {
+  :off           => :off
+  :small         => :small
+  :full or :both => :full
+}
+
 test "the schedule matches a plain model, in either order" (sketches: List<Sketch>) {
   systems = from_sketches(sketches)
   var expected = systems.map(_ => List.filled(672, Level.off))
@@ -77,6 +99,6 @@ test "the schedule matches a plain model, in either order" (sketches: List<Sketc
 
   (forward, backward) = (schedule(systems), schedule(systems.reversed()).reversed())
   for at, running in expected {
-    expect forward[at].running == running and backward[at].running == running
+    expect forward[at].running.map(largest_on) == running and backward[at] == forward[at]
   }
 }

@@ -1,6 +1,7 @@
 // The machines that are paid for are enough to keep each system up. This counts those in the bill,
 // and doesn't rely on what the schedule calls them. It's all proof, so none of it runs.
 import ./budget { Budget }
+import ./schedule { has_started }
 import ./system { Machines }
 
 // Whether the system has had these machines for the whole of its startup time.
@@ -20,6 +21,9 @@ pub proof fn a_need_has_machines(budget: Budget, user: Size, needed: Size, slot:
   spec details = budget.plan.systems[needed].details
   claim is_up_on(budget, needed, details.small, slot)
     or is_up_on(budget, needed, details.full, slot)
+
+  prove budget.timelines[user].running[slot] != :off
+  started_machines_are_billed(budget, needed, slot)
 }
 
 pub proof fn a_painted_hour_has_machines(budget: Budget, at: Size, slot: Size) {
@@ -29,4 +33,18 @@ pub proof fn a_painted_hour_has_machines(budget: Budget, at: Size, slot: Size) {
   claim system.week[slot / 4] == :off
     or is_up_on(budget, at, system.details.full, slot)
     or (system.week[slot / 4] == :small and is_up_on(budget, at, system.details.small, slot))
+}
+
+proof fn started_machines_are_billed(budget: Budget, at: Size, slot: Size) {
+  require at < budget.plan.systems.size and slot < 672
+
+  spec system = budget.plan.systems[at]
+  spec running = budget.timelines[at].running
+  claim if has_started(system, running, slot, :small) {
+    is_up_on(budget, at, system.details.small, slot)
+  }
+
+  claim if has_started(system, running, slot, :full) {
+    is_up_on(budget, at, system.details.full, slot)
+  }
 }

@@ -1,6 +1,7 @@
 // The rows of the report's tables of costs.
 import fields
 import ./budget { Budget, owed_by }
+import ./lineup { Lineup }
 import ./pool { invoice_cents }
 import ./reasons { slots_on }
 import ./reserve { Price, invoice }
@@ -136,9 +137,9 @@ pub fn system_costs(budget: Budget) -> List<SystemCost> {
   })
 }
 
-proof fn painted_slots_are_on(hours: [Level], slots: [Level]) {
+proof fn painted_slots_are_on(hours: [Level], slots: [Lineup]) {
   require slots.size == 4 * hours.size
-  require every slot, level in slots { level.covers(hours[slot / 4]) }
+  require every slot, on in slots { on != :off or hours[slot / 4] == :off }
   claim 4 * hours.count(level => level != :off) <= slots.count(level => level != :off)
 
   if hours.size > 0 { painted_slots_are_on(hours[1..], slots[4..]) }

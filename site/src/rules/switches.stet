@@ -1,22 +1,23 @@
-// Each change of level in the schedule, in the order in which to make them.
+// Each change of machines in the schedule, in the order in which to make them.
 import ./budget { Budget }
+import ./lineup { Lineup }
 import ./needs { all_needs, a_user_has_more_needs }
 import ./plan { Plan }
 import ./schedule { Track }
 import ./slots { slots_in_day, slots_in_week }
 import ./system { System }
-import ./week { Day, Level }
+import ./week { Day }
 
 const all_days: List<Day> = [0, 1, 2, 3, 4, 5, 6]
 
 // A slot of the day.
 pub type Time = Int where 0 <= it < slots_in_day
 
-// The system at position `at` changes level at `time`, on each of `days`.
-pub data Switch { at: Size, time: Time, from: Level, to: Level, days: List<Day> }
+// The system at position `at` changes its machines at `time`, on each of `days`.
+pub data Switch { at: Size, time: Time, from: Lineup, to: Lineup, days: List<Day> }
 
 // A time of -1 is the last slot of the day before.
-pub fn level_at(running: Track, day: Day, time: Int) -> Level {
+pub fn lineup_at(running: Track, day: Day, time: Int) -> Lineup {
   require -1 <= time < slots_in_day
   claim result == if day == 0 and time == -1 { running[671] } else { running[day * 96 + time] }
 
@@ -52,8 +53,8 @@ spec fn is_change_in(running: Track, switch: Switch) -> Bool {
     and (every at in 1..switch.days.size { switch.days[at - 1] < switch.days[at] })
     and every day: Day {
       switch.days.has(day)
-        == (level_at(running, day, switch.time - 1) == switch.from
-          and level_at(running, day, switch.time) == switch.to)
+        == (lineup_at(running, day, switch.time - 1) == switch.from
+          and lineup_at(running, day, switch.time) == switch.to)
     }
 }
 
@@ -67,7 +68,7 @@ spec fn has_every_change(list: [Switch], at: Int, running: Track) -> Bool {
 
 spec fn has_changes_at(list: [Switch], at: Int, running: Track, time: Time) -> Bool {
   every day: Day {
-    level_at(running, day, time - 1) == level_at(running, day, time)
+    lineup_at(running, day, time - 1) == lineup_at(running, day, time)
       or any switch in list { switch.is_for(at, day, time) }
   }
 }
@@ -162,11 +163,11 @@ fn switches_at(at: Size, running: Track, time: Time) -> List<Switch> {
     }
 
     invariant every done in 0..day {
-      level_at(running, done, time - 1) == level_at(running, done, time)
+      lineup_at(running, done, time - 1) == lineup_at(running, done, time)
         or any switch in found { switch.is_for(at, done, time) }
     }
 
-    (from, to) = (level_at(running, day, time - 1), level_at(running, day, time))
+    (from, to) = (lineup_at(running, day, time - 1), lineup_at(running, day, time))
     if from == to or found.any(switch => switch.days.has(day)) { continue }
     found.push(switch_for(at, running, time, day))
   }
@@ -176,12 +177,12 @@ fn switches_at(at: Size, running: Track, time: Time) -> List<Switch> {
 
 // Returns the switch that's made on `day`, with all the days on which it's the same.
 fn switch_for(at: Size, running: Track, time: Time, day: Day) -> Switch {
-  proved require level_at(running, day, time - 1) != level_at(running, day, time)
+  proved require lineup_at(running, day, time - 1) != lineup_at(running, day, time)
   claim result.is_for(at, day, time) and is_change_in(running, result)
 
-  (from, to) = (level_at(running, day, time - 1), level_at(running, day, time))
+  (from, to) = (lineup_at(running, day, time - 1), lineup_at(running, day, time))
   days = all_days.filter(
-    each => level_at(running, each, time - 1) == from and level_at(running, each, time) == to
+    each => lineup_at(running, each, time - 1) == from and lineup_at(running, each, time) == to
   )
   Switch { at, time, from, to, days }
 }

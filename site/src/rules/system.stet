@@ -35,14 +35,6 @@ pub data Details {
 
 pub Details is Json
 
-pub fn Details.machines_at(self, level: Level) -> Machines? {
-  match level {
-    :off => none
-    :small => @small
-    :full => @full
-  }
-}
-
 // `needs` has the ids of the systems that must be up whenever this one is on.
 pub data System { key id: Int, details: Details, needs: List<Int>, week: Week }
 pub System is Json

@@ -1,22 +1,23 @@
 // When to start, resize and stop each system.
 import fields
 import ./budget { Budget }
+import ./lineup { Lineup }
 import ./needs { all_needs }
 import ./schedule { Track }
 import ./slots { is_clock_time, later, time_of_day }
-import ./switches { Switch, level_at, switches }
+import ./switches { Switch, lineup_at, switches }
 import ./system { Details, System }
 import ./week { Day, Level, short_day_name }
 
-// One thing to do, at the same time on each of `days`. Stopping has no `machines`, and `ready_by`
-// is only for starting and growing.
+// One thing to do, at the same time on each of `days`. `machines` has all that the system has on
+// afterward, and `ready_by` is only for a step that starts some.
 pub data Step {
   id: Text,
   time: Text,
   days: List<Day>,
   system: Text,
   action: Text,
-  level: Level,
+  lineup: Lineup,
   machines: Text,
   ready_by: Text,
 }
@@ -35,21 +36,29 @@ pub fn timetable(budget: Budget) -> List<Step> {
 
 // What each column has to say.
 spec fn Step.describes(self, switch: Switch, details: Details) -> Bool {
+  both = "{details.small.label()} + {details.full.label()}"
   (action, machines) = match (switch.from, switch.to) {
     (_, :off) => ("Switch off", Text(""))
     (:off, :small) => ("Start small", details.small.label())
     (:off, :full) => ("Start full", details.full.label())
+    (:off, :both) => ("Start both", both)
+    (:small, :both) => ("Start full too", both)
+    (_, :both) => ("Start small too", both)
+    (:both, :small) => ("Keep only small", details.small.label())
+    (:both, :full) => ("Keep only full", details.full.label())
     (_, :small) => ("Shrink to small", details.small.label())
     (_, :full) => ("Grow to full", details.full.label())
   }
 
   @days == switch.days
     and @system == details.name
-    and @level == switch.to
+    and @lineup == switch.to
     and @action == action
     and @machines == machines
     and is_clock_time(@time, switch.time * 15)
-    and if switch.from == :off or switch.to == :full {
+    and if (any level: Level {
+      switch.to.has(level, details) and not switch.from.has(level, details)
+    }) {
       is_clock_time(@ready_by, switch.time * 15 + details.startup_minutes)
     } else {
       @ready_by == ""
@@ -61,38 +70,46 @@ fn step_for(system: System, switch: Switch) -> Step {
   claim result.describes(switch, system.details)
 
   ready = later(switch.time, system.startup_slots())
+  starts_machines = Level.all.any(
+    level => switch.to.has(level, system.details) and not switch.from.has(level, system.details)
+  )
   Step {
     id: "{system.id} {switch.days[0]} {switch.time}",
     time: time_of_day(switch.time),
     days: switch.days,
     system: system.details.name,
     action: action_for(switch.from, switch.to),
-    level: switch.to,
-    machines: system.details.machines_at(switch.to)?.label() else "",
-    ready_by: if switch.to.covers(switch.from) { time_of_day(ready) } else { "" },
+    lineup: switch.to,
+    machines: switch.to.machines(system.details),
+    ready_by: if starts_machines { time_of_day(ready) } else { "" },
   }
 }
 
-table action_for(from: Level, to: Level) -> Str {
-  _    | :off   => "Switch off"
-  :off | :small => "Start small"
-  :off | :full  => "Start full"
-  _    | :small => "Shrink to small"
-  _    | :full  => "Grow to full"
+table action_for(from: Lineup, to: Lineup) -> Str {
+  _      | :off   => "Switch off"
+  :off   | :small => "Start small"
+  :off   | :full  => "Start full"
+  :off   | :both  => "Start both"
+  :small | :both  => "Start full too"
+  _      | :both  => "Start small too"
+  :both  | :small => "Keep only small"
+  :both  | :full  => "Keep only full"
+  _      | :small => "Shrink to small"
+  _      | :full  => "Grow to full"
 }
 
-// Returns the names of the systems that stay at this level all week, and so have no steps.
-pub fn never_switched(budget: Budget, level: Level) -> List<Text> {
-  claim names_just(result, budget, running => every each in running { each == level })
+// Returns the names of the systems that keep this lineup all week, and so have no steps.
+pub fn never_switched(budget: Budget, lineup: Lineup) -> List<Text> {
+  claim names_just(result, budget, running => every each in running { each == lineup })
 
-  names_where(budget, running => running.all(each => each == level))
+  names_where(budget, running => running.all(each => each == lineup))
 }
 
 // Returns the names of the systems that are still on from the day before.
 pub fn on_before(budget: Budget, day: Day) -> List<Text> {
-  claim names_just(result, budget, running => level_at(running, day, -1) != :off)
+  claim names_just(result, budget, running => lineup_at(running, day, -1) != :off)
 
-  names_where(budget, running => level_at(running, day, -1) != :off)
+  names_where(budget, running => lineup_at(running, day, -1) != :off)
 }
 
 spec fn names_just(names: [Text], budget: Budget, is_wanted: fn(Track) -> Bool) -> Bool {

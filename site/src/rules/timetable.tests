@@ -1,6 +1,6 @@
 import ./plan { Plan }
 import ./samples { Sketch, department, from_sketches, plan_of, sample }
-import ./system { StartupMinutes }
+import ./system { MachineSize, Machines, StartupMinutes }
 import ./week { Area }
 
 expect describe_days([0, 1, 2, 3, 4, 5, 6]) == "Every day"
@@ -55,7 +55,9 @@ test "at the same minute, what's needed starts first and stops last" {
 
 test "a run carries on from Sunday into Monday" {
   strokes = [(Area.of((0, 0), (0, 3)), Level.small), (Area.of((0, 0), (1, 1)), Level.full)]
-  expect lines([sample(1, strokes, startup: 15)]) == [
+  var system = sample(1, strokes, startup: 15)
+  system.details.small.size = system.details.full.size
+  expect lines([system]) == [
     "Mon 00:45 System 1: Grow to full",
     "Mon 02:00 System 1: Shrink to small",
     "Mon 04:00 System 1: Switch off",
@@ -63,14 +65,48 @@ test "a run carries on from Sunday into Monday" {
   ]
 }
 
-// The level that a person would leave a system at, or none if they couldn't take the step.
-table obeyed(action: Str, level: Level) -> Level? {
+test "machines of one size are only stopped once those of the other have started" {
+  strokes = [(Area.of((0, 6), (0, 23)), Level.small), (Area.of((0, 0), (9, 16)), Level.full)]
+  expect lines([sample(1, strokes, startup: 60)]) == [
+    "Mon 08:00 System 1: Start full too",
+    "Mon 09:00 System 1: Keep only full",
+    "Mon 16:00 System 1: Start small too",
+    "Mon 17:00 System 1: Keep only small",
+  ]
+}
+
+// What a person would leave a system with, or none if they couldn't take the step.
+table obeyed(action: Str, lineup: Lineup) -> Lineup? {
   "Start small"     | :off            => :small
   "Start full"      | :off            => :full
   "Grow to full"    | :small          => :full
   "Shrink to small" | :full           => :small
+  "Start full too"  | :small          => :both
+  "Start small too" | :full           => :both
+  "Keep only small" | :both           => :small
+  "Keep only full"  | :both           => :full
   "Switch off"      | :small or :full => :off
   _                 | _               => none
+}
+
+fn sets_in(lineup: Lineup, details: Details) -> List<Machines> {
+  match lineup {
+    :off => []
+    :small => [details.small]
+    :full => [details.full]
+    :both => [details.small, details.full]
+  }
+}
+
+fn written(sets: [Machines]) -> Text {
+  sets.map(set => "{set.count} × {[2, 4, 8, 16][Int(set.size)]}-core").join(" + ")
+}
+
+fn has_more(after: [Machines], before: [Machines]) -> Bool {
+  MachineSize.all.any(size => {
+    after.filter(set => set.size == size).sum(set => Int(set.count))
+      > before.filter(set => set.size == size).sum(set => Int(set.count))
+  })
 }
 
 // Goes through the week as a person would, by the text in each column.
@@ -80,12 +116,12 @@ fn follow_the_steps(plan: Plan) {
   steps = timetable(budget)
   expect Set.of(steps.map(step => step.id)).size == steps.size
 
-  var levels = budget.timelines.map(timeline => timeline.running[671])
+  var lineups = budget.timelines.map(timeline => timeline.running[671])
 
   // The minute of the week at which each system's latest start was said to be over.
   var ready_at = systems.map(_ => 0)
   for day in 0..7 {
-    still_on = systems.filter(system => levels[system.id - 1] != :off)
+    still_on = systems.filter(system => lineups[system.id - 1] != :off)
     expect on_before(budget, day) == still_on.map(system => "{system.details.name}")
 
     todays = steps.filter(step => read_days(describe_days(step.days)).has(day))
@@ -95,42 +131,39 @@ fn follow_the_steps(plan: Plan) {
         done += 1
         at = systems.find_where(it => it.details.name == step.system) else panic("it's listed")
         details = systems[at].details
-        level = obeyed(step.action, levels[at]) else panic("the step can't be taken")
-        levels[at] = level
-        expect step.level == level
+        before = lineups[at]
+        after = obeyed(step.action, before) else panic("the step can't be taken")
+        lineups[at] = after
+        expect step.lineup == after and step.machines == written(sets_in(after, details))
 
-        machines = if level == :full { details.full } else { details.small }
-        cores = [2, 4, 8, 16][Int(machines.size)]
-        expect step.machines == if level == :off { "" } else { "{machines.count} × {cores}-core" }
-
-        is_start = step.action.starts_with("Start")
-        if is_start or step.action == "Grow to full" {
+        if step.action == "Grow to full"
+            or has_more(sets_in(after, details), sets_in(before, details)) {
           expect read_minutes(step.ready_by) == (minute + details.startup_minutes) % 1440
         } else {
           expect step.ready_by == ""
         }
 
         now = day * 1440 + minute
-        if is_start { ready_at[at] = now + details.startup_minutes }
+        if before == :off { ready_at[at] = now + details.startup_minutes }
         for user, system in systems {
           // plan_of numbers the systems from 1.
-          expect levels[user] == :off
-            or system.needs.all(need => levels[need - 1] != :off and ready_at[need - 1] <= now)
+          expect lineups[user] == :off
+            or system.needs.all(need => lineups[need - 1] != :off and ready_at[need - 1] <= now)
         }
       }
 
-      expect levels == budget.timelines.map(timeline => timeline.running[day * 96 + minute / 15])
+      expect lineups == budget.timelines.map(timeline => timeline.running[day * 96 + minute / 15])
     }
 
     expect done == todays.size
   }
 
-  for level in Level.all {
+  for lineup in Lineup.all {
     steady = systems.filter(system => {
-      levels[system.id - 1] == level and steps.all(step => step.system != system.details.name)
+      lineups[system.id - 1] == lineup and steps.all(step => step.system != system.details.name)
     })
 
-    expect never_switched(budget, level) == steady.map(system => "{system.details.name}")
+    expect never_switched(budget, lineup) == steady.map(system => "{system.details.name}")
   }
 }
 

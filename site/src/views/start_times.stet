@@ -1,7 +1,8 @@
 import extra/data_table { column }
 import ../rules/budget { Budget }
+import ../rules/lineup { Lineup }
 import ../rules/timetable { describe_days, never_switched, on_before, timetable }
-import ../rules/week { Day, Level, day_names }
+import ../rules/week { Day, day_names }
 
 pub view StartTimes(budget: Budget) {
   var day: Day? = none
@@ -47,16 +48,16 @@ pub view StartTimes(budget: Budget) {
         match field {
           "when" => "{describe_days(step.days)}"
           "action" => <span class="step">
-            <span class="dab dab-{step.level.name}"></span>{step.action}
+            <span class="dab dab-{step.lineup.name}"></span>{step.action}
           </span>
           else => "{@table.cell_text(step, field)}"
         }
       }
     </data_table.Table>
-    for level in Level.all {
-      names = never_switched(budget, level)
+    for lineup in Lineup.all {
+      names = never_switched(budget, lineup)
       if not names.is_empty() {
-        <p class="steady"><b>"{level.label} all week: "</b>{names.join(", ")}</p>
+        <p class="steady"><b>"{lineup.label} all week: "</b>{names.join(", ")}</p>
       }
     }
   </section>
