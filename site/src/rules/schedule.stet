@@ -28,13 +28,19 @@ pub fn schedule(systems: [System]) -> List<Timeline> {
   }
 
   // Each round carries the hours one step further down the chains of needs.
-  var timelines = systems.map(system => timeline_for(system, List.filled(slots_in_week, false)))
+  var needed = systems.map(_ => List.filled(slots_in_week, false))
+  var timelines = List.filled_by(systems.size, at => timeline_for(systems[at], needed[at]))
   loop {
-    invariant timelines.size == systems.size
+    invariant timelines.size == systems.size and needed.size == systems.size
+    invariant every at, system in systems { is_timeline_for(system, needed[at], timelines[at]) }
 
-    next = systems.map(system => timeline_for(system, needed_slots(system.id, systems, timelines)))
-    if next == timelines { return timelines }
-    timelines = next
+    next = systems.map(system => needed_slots(system.id, systems, timelines))
+    if next == needed { return timelines }
+    for at, system in systems {
+      if next[at] != needed[at] { timelines[at] = timeline_for(system, next[at]) }
+    }
+
+    needed = next
   }
 }
 
@@ -140,13 +146,18 @@ fn needed_slots(id: Int, systems: [System], timelines: [Timeline]) -> List<Bool>
   needed
 }
 
-fn timeline_for(system: System, needed: [Bool]) -> Timeline {
-  claim every slot in 0..slots_in_week {
-    can_serve(system, result.running, slot, result.ready[slot])
-  }
+spec fn is_timeline_for(system: System, needed: [Bool], own: Timeline) -> Bool {
+  starts_no_sooner_than_it_must(system, own)
+    and finishes_each_start(system, own)
+    and every slot in 0..slots_in_week {
+      painted = system.week[slot / 4]
+      own.ready[slot] == (if painted == :off and needed[slot] { Level.small } else { painted })
+        and can_serve(system, own.running, slot, own.ready[slot])
+    }
+}
 
-  claim starts_no_sooner_than_it_must(system, result)
-  claim finishes_each_start(system, result)
+fn timeline_for(system: System, needed: [Bool]) -> Timeline {
+  claim is_timeline_for(system, needed, result)
 
   ready: Levels = List.filled_by(slots_in_week, slot => {
     painted = system.painted_at(slot)
