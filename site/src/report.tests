@@ -99,7 +99,8 @@ fn as_row(step: Step) -> Text {
 
 test "the start times say what has to be on from the day before" {
   tab = open_report(example_plan())
-  expect tab.texts(css(".carried")) == ["Already on as Monday begins: Records database"]
+  expect tab.texts(css(".carried"))
+    == ["Already on as Monday begins: Records database (2 × 16-core)"]
   tab.type("Day", "Saturday")
   expect tab.count(css(".carried")) == 0
 }
