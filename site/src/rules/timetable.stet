@@ -107,7 +107,12 @@ pub fn never_switched(budget: Budget, lineup: Lineup) -> List<Text> {
 
 // Returns the names of the systems that are still on from the day before.
 pub fn on_before(budget: Budget, day: Day) -> List<Text> {
-  claim names_just(result, budget, running => lineup_at(running, day, -1) != :off)
+  claim every line: Text {
+    result.has(line) == any at, system in budget.plan.systems {
+      on = lineup_at(budget.timelines[at].running, day, -1)
+      on != :off and line == "{system.details.name} ({on.machines(system.details)})"
+    }
+  }
 
   names_where(budget, running => lineup_at(running, day, -1) != :off)
 }
