@@ -2,8 +2,6 @@
 import fields
 import ./budget { Budget }
 import ./lineup { Lineup }
-import ./needs { all_needs }
-import ./schedule { Track }
 import ./slots { is_clock_time, later, time_of_day }
 import ./switches { Switch, lineup_at, switches }
 import ./system { Details, System }
@@ -100,12 +98,21 @@ table action_for(from: Lineup, to: Lineup) -> Str {
 
 // Returns the names of the systems that keep this lineup all week, and so have no steps.
 pub fn never_switched(budget: Budget, lineup: Lineup) -> List<Text> {
-  claim names_just(result, budget, running => every each in running { each == lineup })
+  claim every name: Text {
+    result.has(name) == any at, system in budget.plan.systems {
+      system.details.name == name and every on in budget.timelines[at].running { on == lineup }
+    }
+  }
 
-  names_where(budget, running => running.all(each => each == lineup))
+  var names = List<Text>()
+  for at, system in budget.plan.systems {
+    if budget.timelines[at].running.all(on => on == lineup) { names.push(system.details.name) }
+  }
+
+  names
 }
 
-// Returns the names of the systems that are still on from the day before.
+// Lists the systems that are still on from the day before, each with its machines.
 pub fn on_before(budget: Budget, day: Day) -> List<Text> {
   claim every line: Text {
     result.has(line) == any at, system in budget.plan.systems {
@@ -114,24 +121,15 @@ pub fn on_before(budget: Budget, day: Day) -> List<Text> {
     }
   }
 
-  names_where(budget, running => lineup_at(running, day, -1) != :off)
-}
-
-spec fn names_just(names: [Text], budget: Budget, is_wanted: fn(Track) -> Bool) -> Bool {
-  every name: Text {
-    names.has(name) == any at, system in budget.plan.systems {
-      system.details.name == name and is_wanted(budget.timelines[at].running)
+  var lines = List<Text>()
+  for at, system in budget.plan.systems {
+    on = lineup_at(budget.timelines[at].running, day, -1)
+    if on != :off {
+      lines.push("{system.details.name} ({on.machines(system.details)})")
     }
   }
-}
 
-fn names_where(budget: Budget, is_wanted: fn(Track) -> Bool) -> List<Text> {
-  var names = List<Text>()
-  for at, system in budget.plan.systems {
-    if is_wanted(budget.timelines[at].running) { names.push(system.details.name) }
-  }
-
-  names
+  lines
 }
 
 pub fn describe_days(days: [Day]) -> Text {
