@@ -79,3 +79,15 @@ test "two tabs can't each add a system with the same name" {
   expect second.texts(css("form .alert")) == ["Another system has that name."]
   expect listed(first)[3..] == ["Grants Arts"]
 }
+
+test "saving a form doesn't take back what another tab saved while it was open" {
+  (first, second) = (open_with(small_plan()), open_tab("/"))
+  first.click("Edit")
+  second.click("Edit")
+  second.type("Machines when full", "40")
+  second.click("Save")
+  first.type("Name", "Grants")
+  first.click("Save")
+  expect listed(second)[0] == "Grants Tax"
+  expect second.is_visible("Tax · small is 1 × 2-core · full is 40 × 4-core · starts in 30 min")
+}
