@@ -1,0 +1,52 @@
+import test_tabs { BrowserTab }
+import ./driving { open_with, small_plan }
+import ./rules/plan { write_plan }
+
+with test_tabs
+
+const details = [
+  ("Name", "Grants"),
+  ("Team that pays", "Arts"),
+  ("Machines when small", "7"),
+  ("Their size when small", "8-core"),
+  ("Machines when full", "40"),
+  ("Their size when full", "16-core"),
+  ("Startup time", "60 minutes"),
+]
+
+const prices = [("On demand, $ an hour", "0.5"), ("Reserved, $ an hour", "0.25")]
+
+fn saved(tab: BrowserTab) -> Text { tab.stored(:local, "plan") else panic("a plan is saved") }
+
+// One tab fills in the field at `own`, while another has saved all the rest. That has to give the
+// same plan as if they had taken turns.
+fn expect_no_loss(opener: Str, entries: [(Str, Str)], own: Size, submit: fn(BrowserTab)) {
+  tab = open_with(small_plan())
+  tab.click(opener)
+  for at, (field, entry) in entries {
+    if at != own { tab.type(field, entry) }
+  }
+
+  submit(tab)
+  theirs = saved(tab)
+  tab.click(opener)
+  tab.type(entries[own].0, entries[own].1)
+  submit(tab)
+  in_turn = saved(tab)
+  expect in_turn != theirs
+
+  tab.store(:local, "plan", write_plan(small_plan()))
+  tab.click(opener)
+  tab.type(entries[own].0, entries[own].1)
+  tab.store(:local, "plan", theirs, is_heard: each(true, false))
+  submit(tab)
+  expect saved(tab) == in_turn
+}
+
+test "each of a system's details can be changed while another tab changes the rest" {
+  expect_no_loss("Edit", details, each(0..details.size), tab => tab.click("Save"))
+}
+
+test "each price can be changed while another tab changes the other" {
+  expect_no_loss("Reserve machines", prices, each(0..prices.size), tab => tab.press("tab"))
+}
