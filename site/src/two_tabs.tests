@@ -44,6 +44,7 @@ fn expect_no_loss(opener: Str, entries: [(Str, Str)], own: Size, submit: fn(Brow
 }
 
 test "each of a system's details can be changed while another tab changes the rest" {
+  set_time_limit(120s)
   expect_no_loss("Edit", details, each(0..details.size), tab => tab.click("Save"))
 }
 

@@ -35,6 +35,31 @@ pub data Details {
 
 pub Details is Json
 
+// Makes the changes that turned `before` into `after`, and keeps the rest of these details.
+pub fn Details.with_changes(self, before: Details, after: Details) -> Details {
+  claim if self == before { result == after }
+  claim if after == before { result == self }
+
+  Details {
+    name: latest(@name, before.name, after.name),
+    team: latest(@team, before.team, after.team),
+    small: @small.with_changes(before.small, after.small),
+    full: @full.with_changes(before.full, after.full),
+    startup_minutes: latest(@startup_minutes, before.startup_minutes, after.startup_minutes),
+  }
+}
+
+fn Machines.with_changes(self, before: Machines, after: Machines) -> Machines {
+  Machines {
+    count: latest(@count, before.count, after.count),
+    size: latest(@size, before.size, after.size),
+  }
+}
+
+fn latest<T: Equal + Copy>(present: T, before: T, after: T) -> T {
+  if after == before { present } else { after }
+}
+
 // `needs` has the ids of the systems that must be up whenever this one is on.
 pub data System { key id: Int, details: Details, needs: List<Int>, week: Week }
 pub System is Json

@@ -2,7 +2,7 @@
 import widgets/tabs
 import ../rules/advice { advice }
 import ../rules/budget { Budget }
-import ../rules/money { in_dollars }
+import ../rules/money { Rate, in_dollars }
 import ../rules/plan { Plan }
 import ../rules/reserve { Price }
 import ../rules/system { MachineSize }
@@ -69,19 +69,11 @@ view Prices(size: MachineSize, price: Price) {
   <div class="prices">
     <label>
       "On demand, $ an hour"
-      <input
-        inputmode="decimal"
-        value={price.on_demand}
-        on.change={save(size, Price { ..price, on_demand: value })}
-      />
+      <input inputmode="decimal" value={price.on_demand} on.change={save_on_demand(size, value)}/>
     </label>
     <label>
       "Reserved, $ an hour"
-      <input
-        inputmode="decimal"
-        value={price.reserved}
-        on.change={save(size, Price { ..price, reserved: value })}
-      />
+      <input inputmode="decimal" value={price.reserved} on.change={save_reserved(size, value)}/>
     </label>
     if price == Plan().price(size) {
       <small class="muted">"These are sample prices, so enter your provider's."</small>
@@ -89,4 +81,11 @@ view Prices(size: MachineSize, price: Price) {
   </div>
 }
 
-fn save(size: MachineSize, price: Price) { store.change(plan => plan.set_price(size, price)) }
+// The other rate comes from the saved plan, since another tab may have just changed it.
+fn save_on_demand(size: MachineSize, on_demand: Rate) {
+  store.change(plan => plan.set_price(size, Price { ..plan.price(size), on_demand }))
+}
+
+fn save_reserved(size: MachineSize, reserved: Rate) {
+  store.change(plan => plan.set_price(size, Price { ..plan.price(size), reserved }))
+}

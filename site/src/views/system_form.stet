@@ -19,6 +19,7 @@ pub view SystemForm(system: System?, on.close) {
   var full_size: MachineSize = system?.details.full.size else MachineSize.four_core
   var startup_minutes: StartupMinutes = system?.details.startup_minutes else 15
   var problem = ""
+  var opened_with: System? = system
 
   live title = if system is none { "Add a system" } else { "Edit the system" }
   live others = store.plan.systems.filter(other => other.id != system?.id)
@@ -42,8 +43,8 @@ pub view SystemForm(system: System?, on.close) {
       return
     }
 
-    is_saved = if system?.id is some(id) {
-      store.change(plan => plan.set_details(id, details))
+    is_saved = if @opened_with is some(before) {
+      store.change_details(before, details)
     } else {
       store.add(details)
     }
