@@ -1,4 +1,4 @@
-import test_tabs { BrowserTab, css, open_blank_tab }
+import test_tabs { BrowserTab, css, open_blank_tab, role }
 import ./driving { drawn, open_with, small_plan, total }
 
 with test_tabs
@@ -76,6 +76,20 @@ test "a second finger is ignored, and a touch that's canceled paints nothing" {
   expect total(tab) != before
   tab.cancel_touch()
   expect total(tab) == before
+}
+
+test "a stroke that's cut short by a change of screen isn't in the report" {
+  tab = open_blank_tab()
+  tab.add_touch_screen()
+  tab.visit("/")
+  before = total(tab)
+  tab.focus(role(:tab, "Paint the hours"))
+  (x, y) = middle_of(tab, 6, 12)
+  tab.finger_down(grid, x, y)
+  expect total(tab) != before
+  tab.press("end")
+  tab.finger_up()
+  expect tab.is_visible("Print") and total(tab) == before
 }
 
 test "the keys paint an hour or a block" {
