@@ -4,6 +4,7 @@ import widgets/toasts
 import widgets/tooltips
 import ./state/keys
 import ./state/painting
+import ./state/store
 import ./views/hours { Hours }
 import ./views/plan_menu { ExampleNotice }
 import ./views/report { Report }
@@ -18,6 +19,11 @@ table Screen   | label: Str {
 }
 
 var screen = Screen.hours
+
+// A stroke counts in every figure, so it mustn't outlast the grid that can finish or cancel it.
+tested claim if painting.stroke is some(stroke) {
+  @screen == :hours and store.plan.systems.get(store.open_at)?.id == stroke.id
+}
 
 view Page() {
   <div class="page" on.keydown={keys.press(event)}>

@@ -1,5 +1,5 @@
 import test_tabs { BrowserTab }
-import ./driving { open_with, small_plan }
+import ./driving { open_with, small_plan, total }
 import ./rules/plan { write_plan }
 
 with test_tabs
@@ -50,4 +50,14 @@ test "each of a system's details can be changed while another tab changes the re
 
 test "each price can be changed while another tab changes the other" {
   expect_no_loss("Reserve machines", prices, each(0..prices.size), tab => tab.press("tab"))
+}
+
+test "a stroke is dropped if another tab removes its system" {
+  tab = open_with(small_plan())
+  tab.focus("Week to paint")
+  for key in ["down", "shift+down"] { tab.press(key) }
+  var without = small_plan()
+  without.remove(1)
+  for plan in [without, small_plan()] { tab.store(:local, "plan", write_plan(plan)) }
+  expect total(tab) == "$15.23"
 }
