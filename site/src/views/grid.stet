@@ -46,6 +46,12 @@ view Surface(id: Int, children: view()) {
     painting.cancel()
   }
 
+  // A surface that's removed gets no blur or pointerup.
+  task drop_stroke_on_leaving {
+    on_exit(() => painting.cancel())
+    await sleep(forever)
+  }
+
   <div
     class="surface"
     role="application"
