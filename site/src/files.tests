@@ -78,6 +78,13 @@ test "starting an empty plan can be undone" {
   expect total(tab) == "$15.23"
 }
 
+test "one click on the menu can't lose a plan for good" {
+  tab = open_with(small_plan())
+  pick(tab, "Load the example")
+  tab.reload()
+  expect total(tab) == "$15.23"
+}
+
 test "a saved plan that's damaged is reported, and isn't erased" {
   tab = open_tab("/")
   tab.store(:local, "plan", "damaged")
