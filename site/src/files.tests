@@ -1,6 +1,8 @@
 import test_tabs { BrowserTab, css, open_tab }
 import ./driving { open_with, small_plan, total }
-import ./rules/plan { write_plan }
+import ./rules/example { example_plan }
+import ./rules/plan { Plan, write_plan }
+import ./rules/reserve { Price }
 
 with test_tabs
 
@@ -83,6 +85,24 @@ test "one click on the menu can't lose a plan for good" {
   pick(tab, "Load the example")
   tab.reload()
   expect total(tab) == "$15.23"
+}
+
+test "however a person's own plan is replaced, it's only after they agree" {
+  var prices_alone = Plan()
+  prices_alone.set_price(:two_core, Price { on_demand: 2, reserved: 1 })
+  own = each(small_plan(), prices_alone)
+  tab = open_with(own)
+  (item, other) = each(
+    ("Start an empty plan", Plan()),
+    ("Load the example", example_plan()),
+    ("Open a file…", Plan()),
+  )
+
+  if item == "Open a file…" { open_file(tab, write_plan(other)) } else { pick(tab, item) }
+  expect tab.stored(:local, "plan") == write_plan(own)
+  (answer, kept) = each(("Keep it", own), ("Replace it", other))
+  tab.click(answer)
+  expect tab.stored(:local, "plan") == write_plan(kept) and tab.count(css("dialog")) == 0
 }
 
 test "a saved plan that's damaged is reported, and isn't erased" {
