@@ -75,6 +75,7 @@ test "the example is marked as made up, and can be left and loaded again" {
 test "starting an empty plan can be undone" {
   tab = open_with(small_plan())
   pick(tab, "Start an empty plan")
+  tab.click("Replace it")
   expect total(tab) == "$0.00"
   tab.click("Undo")
   expect total(tab) == "$15.23"
@@ -118,5 +119,6 @@ test "a change that can't be saved is reported" {
   tab = open_with(small_plan())
   tab.set_storage_full(true)
   pick(tab, "Load the example")
+  tab.click("Replace it")
   expect tab.is_visible("Your changes couldn't be saved on this device.")
 }

@@ -31,6 +31,12 @@ fn opened(held: SavedPlan) -> Plan {
   held.opened() else panic("the slot only holds what Plan.saved returned, which always opens")
 }
 
+// Whether the newest saved plan has anything that a person entered.
+pub fn has_own_work() -> Bool {
+  @saved.read_again()
+  not @is_example and @plan != Plan()
+}
+
 pub fn choose(id: Int) { @chosen_id = id }
 
 // Makes a change as one step for Undo, and returns its result.

@@ -17,7 +17,7 @@ pub view PlanMenu() {
     <menus.MenuItem on.click={download()}>"Save as a file"</menus.MenuItem>
     <menus.MenuItem on.click={@is_opening = true}>"Open a file…"</menus.MenuItem>
     <menus.MenuItem on.click={start_empty()}>"Start an empty plan"</menus.MenuItem>
-    <menus.MenuItem on.click={switch_to(example_plan(), "Loaded the example.")}>
+    <menus.MenuItem on.click={start_from(example_plan(), "Loaded the example.")}>
       "Load the example"
     </menus.MenuItem>
   </menus.Menu>
@@ -49,7 +49,7 @@ view OpenDialog(on.close) {
 
     text = await Files.read_text(file) else ""
     if read_plan(text) is some(plan) {
-      switch_to(plan, if plan.was_mended_from(text) { mended_news } else { "Opened the plan." })
+      await switch_to(plan, if plan.was_mended_from(text) { mended_news } else { "Opened the plan." })
       await on.close()
     } else {
       @problem = "That file isn't a plan from this page, or it's damaged. Nothing has changed."
@@ -79,10 +79,27 @@ fn download() {
   Files.download(File([write_plan(store.plan)], "server-hours-plan.json"))
 }
 
-fn start_empty() { switch_to(Plan(), "Started an empty plan.") }
+fn start_empty() { start_from(Plan(), "Started an empty plan.") }
+
+action start_from(plan: Plan, news: Text) {
+  skip if running
+
+  await switch_to(plan, news)
+}
 
 fn switch_to(plan: Plan, news: Str) {
   if plan == store.plan { return }
+  if store.has_own_work() and not await agrees_to_replace() { return }
   store.change(current => current = copy plan)
   toasts.show("{news} Undo brings back the last one.")
+}
+
+fn agrees_to_replace() -> Bool {
+  await dialog.confirm(
+    "Replace your plan?",
+    detail: "Undo can't bring it back once this page is closed or reloaded. To keep a copy, save it as a file first.",
+    accept: "Replace it",
+    decline: "Keep it",
+    is_destructive: true,
+  )
 }
