@@ -49,6 +49,7 @@ test "a plan that the browser saved with clashing names isn't lost" {
   tab.reload()
   expect tab.texts(css(".system .title")) == ["A Tax", "A (2) Tax", "System 3 Tax"]
   expect total(tab) == "$15.23"
+  expect tab.has_text(css(".notice"), "Some names")
 }
 
 test "a saved plan with a circle is reported" {

@@ -49,7 +49,10 @@ view OpenDialog(on.close) {
 
     text = await Files.read_text(file) else ""
     if read_plan(text) is some(plan) {
-      await switch_to(plan, if plan.was_mended_from(text) { mended_news } else { "Opened the plan." })
+      await switch_to(
+        plan,
+        if plan.was_mended_from(text) { mended_news } else { "Opened the plan." },
+      )
       await on.close()
     } else {
       @problem = "That file isn't a plan from this page, or it's damaged. Nothing has changed."
