@@ -1,5 +1,5 @@
 import test_tabs { BrowserTab, css, open_tab }
-import ./driving { open_with, small_plan, total }
+import ./driving { open_with, small_plan, total, use_pattern }
 import ./rules/example { example_plan }
 import ./rules/plan { Plan, write_plan }
 import ./rules/reserve { Price }
@@ -122,4 +122,15 @@ test "a change that can't be saved is reported" {
   pick(tab, "Load the example")
   tab.click("Replace it")
   expect tab.is_visible("Your changes couldn't be saved on this device.")
+}
+
+test "there's a warning just while the plan that's shown isn't the one that's saved" {
+  tab = open_tab("/")
+  own = write_plan(small_plan())
+  texts = [own, own.replace("System 2", "system 1"), own.replace("Platform", "TAX"), "damaged"]
+  tab.store(:local, "plan", texts[each(0..4)])
+  if each(false, true) { use_pattern(tab, "Always off") } else { tab.reload() }
+  pick(tab, "Save as a file")
+  is_as_saved = tab.stored(:local, "plan") == tab.downloads()[0].text()
+  expect tab.count(css(".notice .alert")) == if is_as_saved { 0 } else { 1 }
 }
