@@ -1,8 +1,9 @@
 // The saved plan, its history, and which of its systems is open.
+import json
 import storage
 import extra/undo
 import ../rules/example { example_plan }
-import ../rules/plan { Plan, SavedPlan, read_plan }
+import ../rules/plan { Plan, SavedPlan }
 import ../rules/system { Details, System }
 
 // Once another tab has changed the plan, Undo would erase its work.
@@ -18,6 +19,7 @@ var chosen_id: Int? = none
 
 pub live plan: Plan = opened(@saved.value)
 pub live is_unreadable = @saved.is_unreadable
+pub live is_mended = @plan.saved() != @saved.value
 pub live is_example = @plan == example_plan()
 pub live can_undo = @history.can_undo()
 pub live can_redo = @history.can_redo()
@@ -25,10 +27,13 @@ pub live can_redo = @history.can_redo()
 // The position of the open system. If the chosen one has gone, the first takes its place.
 pub live open_at: Size = @plan.systems.find_where(system => system.id == @chosen_id) else 0
 
-fn read_saved(text: Str) -> SavedPlan? { read_plan(text)?.saved() }
+fn read_saved(text: Str) -> SavedPlan? {
+  held = try json.try_decode<SavedPlan>(text)
+  if held.opened() is none { none } else { held }
+}
 
 fn opened(held: SavedPlan) -> Plan {
-  held.opened() else panic("the slot only holds what Plan.saved returned, which always opens")
+  held.opened() else panic("the slot only holds a plan that opens")
 }
 
 // Whether the newest saved plan has anything that a person entered.

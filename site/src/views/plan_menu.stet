@@ -24,11 +24,15 @@ pub view PlanMenu() {
   if @is_opening { <OpenDialog on.close={@is_opening = false}/> }
 }
 
-// Says so when what's showing isn't the person's own plan.
+// Says so when what's showing isn't the plan that the person saved.
 pub view ExampleNotice() {
   if store.is_unreadable {
     <p class="alert warning" role="alert">
       "The plan that's saved in this browser couldn't be read, so this is the example."
+    </p>
+  } else if store.is_mended {
+    <p class="alert warning" role="alert">
+      "Some names in this plan were changed, so that each system has its own and each team has one."
     </p>
   } else if store.is_example {
     <p class="example muted">
