@@ -2,7 +2,12 @@
 import unicode
 import ./system { Details, Name, System }
 
-pub fn read_name(typed: Str) -> Name? { Name.of(unicode.trim(typed)) }
+pub fn read_name(typed: Str) -> Name? {
+  // Nobody would take it for an empty name.
+  claim if result is some(name) { key_of(name) != "" }
+
+  Name.of(unicode.trim(typed))
+}
 
 // Two names have the same key if a person would take them for the same. Pasted text can have odd
 // spaces, and characters that don't show.
