@@ -6,7 +6,8 @@ pub fn read_name(typed: Str) -> Name? {
   // Nobody would take it for an empty name.
   claim if result is some(name) { key_of(name) != "" }
 
-  Name.of(unicode.trim(typed))
+  name = try Name.of(unicode.trim(typed))
+  if key_of(name).is_empty() { none } else { name }
 }
 
 // Two names have the same key if a person would take them for the same. Pasted text can have odd
