@@ -54,6 +54,12 @@ test "cents that don't divide evenly still add up" {
   expect budget.teams.values() == [1016, 1016, 1017] and budget.cents == 3049
 }
 
+test "a very large bill is shared out exactly" {
+  uses: List<Demand> = List.filled(820, List.filled(672, 999))
+  shares = Pool(uses, Price { on_demand: 1000, reserved: 1000 }).shares
+  expect shares == List.filled(820, 999 * 168 * 100_000)
+}
+
 expect Budget(Plan()).cents == 0
 
 test "sharing never costs a system more than going alone on demand" (
