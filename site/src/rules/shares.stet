@@ -34,3 +34,9 @@ pub fn share_out(cents: Int, weights: [Size]) -> List<Int> {
 expect share_out(100, [1, 1, 1]) == [33, 33, 34]
 expect share_out(1, [0, 5, 5, 0]) == [0, 0, 1, 0]
 expect share_out(0, [0, 0]) == [0, 0]
+
+test "any bill that an Int can hold is shared out" (less: Size, others: List<u32>) {
+  cents = each(Int(less), Int.max_value() - less)
+  weights = others.map(weight => Size(weight)) + [Size(1)]
+  expect share_out(cents, weights).sum() == cents
+}
