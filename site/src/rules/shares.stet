@@ -23,9 +23,9 @@ pub fn share_out(cents: Int, weights: [Size]) -> List<Int> {
     invariant 0 <= left_over < total_weight
     invariant shares.sum() * total_weight + left_over == cents * weights[..at].sum()
 
-    owed = cents * weight + left_over
-    shares.push(owed / total_weight)
-    left_over = owed % total_weight
+    owed = i128(cents) * weight + left_over
+    shares.push(Int(owed / total_weight))
+    left_over = Int(owed % total_weight)
   }
 
   shares
