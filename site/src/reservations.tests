@@ -1,6 +1,8 @@
 import test_tabs { BrowserTab, css }
 import ./driving { open_with, small_plan, total }
+import ./rules/samples { plan_of, sample }
 import ./rules/system { Details, Machines }
+import ./rules/week { Area }
 
 with test_tabs
 
@@ -42,6 +44,22 @@ test "the chart stacks each system on those that are on for longer" {
   expect tab.texts(css(".tick")) == ["0", "1", "2", "3"]
   (line, plot) = (tab.bounding_box(css(".demand .reserved")), tab.bounding_box(css(".plot")))
   expect (line.height * 3.0 - plot.height).abs() < 1.0
+}
+
+test "the keys can pick out each system's layer, even where the colors repeat" {
+  all_week = Area.of((0, 6), (0, 23))
+  tab = open_with(plan_of(List.filled_by(10, id => sample(id, [(all_week, :small)]))))
+  tab.click("Reserve machines")
+  tab.focus("Reserved, $ an hour")
+  for id in 0..10 {
+    tab.press("tab")
+    expect tab.is_focused(css(".legend li:nth-child({id + 1}) > *"))
+    tab.press("enter")
+    expect tab.attribute(css(".demand path:not(.faded)"), "d") == "M0 0 H0 V{id + 1} H672 V0 Z"
+  }
+
+  tab.press("enter")
+  expect tab.count(css(".demand .faded")) == 0
 }
 
 test "a new price changes the advice, for that size alone" {
