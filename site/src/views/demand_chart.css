@@ -15,6 +15,8 @@
 
 svg { position: absolute; inset: 0; width: 100%; height: 100%; shape-rendering: crispEdges }
 path { fill: var(--color) }
+path.faded { fill: color-mix(in srgb, var(--color) 18%, var(--card)) }
+.legend [aria-pressed=true] { color: var(--foreground); text-decoration: underline }
 
 .tick { position: absolute; inset-inline: 0; border-top: 1px solid var(--border) }
 .tick span { position: absolute; right: calc(100% + 0.5rem); translate: 0 -50% }

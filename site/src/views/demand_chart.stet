@@ -7,7 +7,10 @@ import ../rules/week { short_day_name }
 data Layer { key id: Int, name: Text, outline: Text }
 
 pub view DemandChart(pool: Pool, systems: [System], reserved: Int) {
+  var picked_id: Int? = none
+
   live layers = layers_of(pool, systems)
+  live has_pick = @layers.any(layer => layer.id == @picked_id)
   live step = (max(pool.peak(), reserved) + 1).ceil_div(6)
   live top = (max(pool.peak(), reserved) / @step + 1) * @step
 
@@ -23,6 +26,7 @@ pub view DemandChart(pool: Pool, systems: [System], reserved: Int) {
         for at, layer in @layers.reversed() {
           <path
             class="series-{(@layers.size - 1 - at) % 8}"
+            class.faded={@has_pick and layer.id != @picked_id}
             d={layer.outline}
             transform="scale(1 -1)"
           >
@@ -39,7 +43,16 @@ pub view DemandChart(pool: Pool, systems: [System], reserved: Int) {
     </div>
     <ul class="legend">
       for at, layer in @layers {
-        <li><span class="swatch series-{at % 8}"></span>{layer.name}</li>
+        is_picked = layer.id == @picked_id
+        <li>
+          <button
+            class="plain"
+            aria-pressed={is_picked}
+            on.click={@picked_id = if is_picked { none } else { layer.id }}
+          >
+            <span class="swatch series-{at % 8}"></span>{layer.name}
+          </button>
+        </li>
       }
     </ul>
   </figure>
