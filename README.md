@@ -11,6 +11,21 @@ It's written in Stet, whose pages are experimental. It has only been tried in Ch
     stet test --thorough --scripts
     stet release                     # writes the site to site/dist
 
+## Questions for the owner
+
+- **Can a system run two sizes of machine at once?** If its small and full machines differ in size,
+  the page keeps both on, and bills both, while one set starts. If it has to be restarted instead,
+  it's down for its startup time, and what needs it would have to stop too.
+- **Should the report say when it uses sample prices?** An empty plan starts with them, and only
+  the Reserve screen says so, until either of a size's prices is changed.
+- **Are four decimals enough for a price?** $0.067006 is turned down with "This isn't valid."
+- **Should a small size that costs more than the full one be refused?** It's taken as entered.
+- **Should a team be renamed in one step?** Changing "tax" to "Tax" on one system has no effect
+  while another is in the team.
+- **Is the browser's storage safe enough?** A browser that's killed can lose its last minute of
+  changes. A saved plan that can't be read is set aside at the next change, under the key
+  "plan.unread", but the page has no way to download it.
+
 ## Using it
 
 It opens with a made-up department. **Start your own** clears that.
@@ -19,11 +34,12 @@ It opens with a made-up department. **Start your own** clears that.
    drag across the week, or use the arrows, Shift and Space. Say which other systems it needs.
    Supporting hours appear in violet and startup time in amber. Point at an hour to see why it's on.
 2. **Reserve machines.** Enter your provider's prices. Each machine size shows its stacked demand,
-   the cheapest number to reserve, and what other numbers would cost.
+   the cheapest number to reserve, and what other numbers would cost. Press a system's name to
+   pick it out in the chart.
 3. **Costs and start times** is the report to print.
 
 Undo takes back a change until the page is reloaded, or another tab changes the plan. The **Plan**
-menu saves the plan as a file, or opens one.
+menu saves the plan as a file, or opens one. It asks before replacing a plan of your own.
 
 ## The rules that it keeps
 
@@ -33,14 +49,16 @@ The proofs stop at the rows that are handed to the views, so drawing them is onl
 - **A system is never on while something that it needs is off.** That includes the time in which
   it's starting, and what it needs has finished its own startup by then. Every painted hour is served
   at its size or above, from its first minute. A system is only on for a painted hour, for another
-  that's on, or to start in time for one of those (schedule.stet).
+  that's on, or to start in time for one of those (schedule.stet). In each needed or painted hour,
+  the bill has enough machines that have finished starting, even across a change of size
+  (serving.stet).
 - **The start times are the schedule.** Each change in it has one step, and there are no others
   (switches.stet). If you begin a day as the schedule left the last, and take that day's steps in
   order, you get the schedule. Nothing is on while a need is off, even between two steps in the same
   minute, and each system has had all its startup time by "Ready by" (following.stet). Each row has
   its step's time, days, system, action, machines and "Ready by", and the lists of what's already on
-  or never switched name just those systems (timetable.stet). Picking out one day's rows is only
-  tested, and so is wording such as "Mon–Fri" and "2 × 4-core".
+  or never switched name just those systems, the first with their machines (timetable.stet). Picking
+  out one day's rows is only tested, and so is wording such as "Mon–Fri" and "2 × 4-core".
 - **The number under "Reserve" costs no more than any other number,** both exactly and after
   rounding to cents, and its row has what that number costs (reserve.stet, pool.stet,
   statement.stet). The demand that's priced is just the machines that the schedule has on
@@ -54,7 +72,8 @@ The proofs stop at the rows that are handed to the views, so drawing them is onl
   the plan, once. A need between two systems is refused only if it would close a circle (plan.stet,
   needs.stet).
 - **No two systems have the same name, and no team is spelled in two ways,** however the plan was
-  edited or opened (plan.stet, names.stet). Which spellings count as the same name is only tested.
+  edited or opened (plan.stet, names.stet). Which spellings count as the same name, or as no name,
+  is only tested.
 - **An edit makes its own change and no other.** Removing a system also removes the needs for it.
   A saved plan reads back as it was, and opening any other can change only names (plan.stet). Which
   hours a stroke covers is only tested, as is that each control asks for the right edit.
@@ -90,7 +109,10 @@ up to 60 systems, and compare the schedule, the needs and the reservations with 
 - Names that differ only in case, spacing or invisible characters are the same. Letters from
   different alphabets that merely look alike are not.
 - If names clash in a file or in the browser's saved plan, it's mended and not refused. A second "A"
-  becomes "A (2)", and a team is spelled as its first system has it. Opening such a file says so.
+  becomes "A (2)", and a team is spelled as its first system has it. The page says so.
+- The form turns down a name that has only invisible characters. A saved plan with one still opens.
+- If two tabs change different details of a system, or different prices, both changes are kept. If
+  they change the same one, the later wins.
 - If two numbers of reservations cost exactly the same, the smaller is recommended.
 - Teams share the reservations. Each size's bill, idle reserved hours included, is rounded to the
   nearest cent and then split by machine-hours. Who gets an odd cent depends on the systems' order.
