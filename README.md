@@ -11,21 +11,6 @@ It's written in Stet, whose pages are experimental. It has only been tried in Ch
     stet test --thorough --scripts
     stet release                     # writes the site to site/dist
 
-## Questions for the owner
-
-- **Can a system run two sizes of machine at once?** If its small and full machines differ in size,
-  the page keeps both on, and bills both, while one set starts. If it has to be restarted instead,
-  it's down for its startup time, and what needs it would have to stop too.
-- **Should the report say when it uses sample prices?** An empty plan starts with them, and only
-  the Reserve screen says so, until either of a size's prices is changed.
-- **Are four decimals enough for a price?** $0.067006 is turned down with "This isn't valid."
-- **Should a small size that costs more than the full one be refused?** It's taken as entered.
-- **Should a team be renamed in one step?** Changing "tax" to "Tax" on one system has no effect
-  while another is in the team.
-- **Is the browser's storage safe enough?** A browser that's killed can lose its last minute of
-  changes. A saved plan that can't be read is set aside at the next change, under the key
-  "plan.unread", but the page has no way to download it.
-
 ## Using it
 
 It opens with a made-up department. **Start your own** clears that.
@@ -94,6 +79,17 @@ As a check on the claims themselves, tests follow the steps by the text of every
 up to 60 systems, and compare the schedule, the needs and the reservations with plain models.
 
 ## What was decided where the brief is silent
+
+The owner has decided these:
+
+- A system can run two sizes of machine at once, and both are billed while one starts.
+- A small size that costs more than the full one is taken as entered.
+- Giving a team a different name is done system by system.
+- A browser that's killed may lose its last minute of changes.
+- Support runs small, time goes by quarters of an hour, circles of needs are refused, and clashing
+  names are mended.
+
+These are the details, and the rest:
 
 - The week repeats, so a system that's due early on Monday may start on Sunday. There are no
   holidays, time zones or clock changes.
