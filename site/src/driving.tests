@@ -2,6 +2,7 @@
 import test_tabs { BrowserTab, css, open_tab }
 import ./rules/plan { Plan, write_plan }
 import ./rules/samples { plan_of, sample }
+import ./rules/system { Machines }
 import ./rules/week { Area }
 
 // System 1 is at full size from 09:00 to 19:00 on Monday, and takes 30 minutes to start. It needs
@@ -12,6 +13,15 @@ pub fn small_plan() -> Plan {
     sample(2, startup: 15, team: "Platform"),
     sample(3, [(Area.of((0, 6), (0, 23)), :small)]),
   ])
+}
+
+// Its only system has 100 2-core machines when it's full. Its small size is never on.
+pub fn batch_plan(hours: Area) -> Plan {
+  var batch = sample(1, [(hours, :full)])
+  batch.details.name = "Batch"
+  batch.details.small = Machines { count: 1, size: :four_core }
+  batch.details.full = Machines { count: 100, size: :two_core }
+  plan_of([batch])
 }
 
 pub fn open_with(plan: Plan) -> BrowserTab {
@@ -36,4 +46,20 @@ pub fn drawn(tab: BrowserTab, selector: Str) -> List<Text> {
 pub fn use_pattern(tab: BrowserTab, label: Str) {
   tab.click("Use a pattern")
   tab.click(label)
+}
+
+pub fn set_price(tab: BrowserTab, kind: Str, price: Str) {
+  tab.type("{kind}, $ an hour", price)
+  tab.press("tab")
+}
+
+pub fn pick(tab: BrowserTab, item: Str) {
+  tab.click("Plan")
+  tab.click(item)
+}
+
+pub fn open_file(tab: BrowserTab, contents: [u8]) {
+  pick(tab, "Open a file…")
+  tab.add_file("plan.json", "application/json", contents)
+  tab.drop_files(css(".drop-zone"), ["plan.json"])
 }

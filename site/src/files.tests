@@ -1,21 +1,10 @@
-import test_tabs { BrowserTab, css, open_tab }
-import ./driving { open_with, small_plan, total, use_pattern }
+import test_tabs { css, open_tab }
+import ./driving { open_file, open_with, pick, small_plan, total, use_pattern }
 import ./rules/example { example_plan }
 import ./rules/plan { Plan, write_plan }
 import ./rules/reserve { Price }
 
 with test_tabs
-
-fn pick(tab: BrowserTab, item: Str) {
-  tab.click("Plan")
-  tab.click(item)
-}
-
-fn open_file(tab: BrowserTab, contents: [u8]) {
-  pick(tab, "Open a file…")
-  tab.add_file("plan.json", "application/json", contents)
-  tab.drop_files(css(".drop-zone"), ["plan.json"])
-}
 
 test "a plan that's saved as a file opens in another browser" {
   tab = open_with(small_plan())

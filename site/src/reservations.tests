@@ -1,5 +1,5 @@
 import test_tabs { BrowserTab, css }
-import ./driving { open_with, small_plan, total }
+import ./driving { open_with, set_price, small_plan, total }
 import ./rules/samples { plan_of, sample }
 import ./rules/system { Details, Machines }
 import ./rules/week { Area }
@@ -10,11 +10,6 @@ fn open_reservations() -> BrowserTab {
   tab = open_with(small_plan())
   tab.click("Reserve machines")
   tab
-}
-
-fn set_price(tab: BrowserTab, kind: Str, price: Str) {
-  tab.type("{kind}, $ an hour", price)
-  tab.press("tab")
 }
 
 test "each size has its number, its peak and its cost, and the number is explained" {

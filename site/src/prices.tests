@@ -1,0 +1,55 @@
+import test_tabs { BrowserTab, css, open_tab }
+import ./driving { batch_plan, open_file, open_with, pick, set_price, total }
+import ./rules/week { Area }
+
+with test_tabs
+
+const every_hour = Area.of((0, 6), (0, 23))
+
+const refusal = "That price wasn't changed. Enter a number from 0 to 1,000 with up to six decimals, such as 0.067006."
+
+fn open_batch(hours: Area) -> BrowserTab {
+  tab = open_with(batch_plan(hours))
+  tab.click("Reserve machines")
+  tab
+}
+
+fn entries(tab: BrowserTab) -> List<Text> {
+  [tab.value("On demand, $ an hour"), tab.value("Reserved, $ an hour")]
+}
+
+test "prices with six decimals are used exactly, also after a reload and in another browser" {
+  tab = open_batch(every_hour)
+  set_price(tab, "On demand", "0.067006")
+  set_price(tab, "Reserved", "0.042214")
+  expect tab.is_visible("Reserve 100 × 2-core") and total(tab) == "$709.20"
+
+  tab.reload()
+  pick(tab, "Save as a file")
+  other = open_tab("/", browser: "colleague")
+  open_file(other, tab.downloads()[0].body)
+  for page in [tab, other] {
+    page.click("Reserve machines")
+    expect page.is_visible("Reserve 100 × 2-core") and total(page) == "$709.20"
+    expect entries(page) == ["0.067006", "0.042214"]
+  }
+}
+
+test "a millionth of a dollar can decide how many to reserve" {
+  tab = open_batch(Area.of((0, 6), (8, 19)))
+  set_price(tab, "On demand", "0.100002")
+  set_price(tab, "Reserved", "0.050001")
+  expect tab.is_visible("Reserve 0 × 2-core") and total(tab) == "$840.02"
+  set_price(tab, "Reserved", "0.05")
+  expect tab.is_visible("Reserve 100 × 2-core") and total(tab) == "$840.00"
+}
+
+test "any other entry keeps the old price, and is told what a price can be" {
+  tab = open_batch(every_hour)
+  set_price(tab, "On demand", "0.067006")
+  set_price(tab, "Reserved", "0.042214")
+  expect not tab.is_visible(refusal)
+  set_price(tab, each("On demand", "Reserved"), each("0.0670061", "-1", "1000.000001", "cheap", ""))
+  expect tab.is_visible(refusal)
+  expect entries(tab) == ["0.067006", "0.042214"] and total(tab) == "$709.20"
+}
