@@ -1,5 +1,6 @@
-import test_tabs { BrowserTab, css, open_tab }
+import test_tabs { BrowserTab, css, open_blank_tab, open_tab }
 import ./driving { batch_plan, open_file, open_with, pick, set_price, total }
+import ./rules/plan { write_plan }
 import ./rules/week { Area }
 
 with test_tabs
@@ -52,4 +53,17 @@ test "any other entry keeps the old price, and is told what a price can be" {
   set_price(tab, each("On demand", "Reserved"), each("0.0670061", "-1", "1000.000001", "cheap", ""))
   expect tab.is_visible(refusal)
   expect entries(tab) == ["0.067006", "0.042214"] and total(tab) == "$709.20"
+}
+
+test "a price can be typed in the digits and the decimal mark of the person's language" {
+  (language, entry) =
+    each(("en", " .5 "), ("de", "0,5"), ("de", "0.5"), ("ar-EG", "٠٫٥"), ("ja", "０.５"))
+  tab = open_blank_tab()
+  tab.set_language(language)
+  tab.store(:local, "plan", write_plan(batch_plan(every_hour)))
+  tab.visit("/")
+  tab.click("Reserve machines")
+  set_price(tab, "On demand", "1")
+  set_price(tab, "Reserved", entry)
+  expect total(tab) == "$8,400.00"
 }

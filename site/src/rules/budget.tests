@@ -1,6 +1,7 @@
+import ./money { Dollars, Rate }
 import ./reserve { Price }
 import ./samples { Sketch, from_sketches, plan_of, sample }
-import ./week { Area }
+import ./week { Area, Hour }
 
 const every_hour = Area.of((0, 6), (0, 23))
 
@@ -75,4 +76,39 @@ test "sharing never costs a system more than going alone on demand" (
       expect share <= to_cents(pool.uses[at].sum() * price.on_demand.units) + 1
     }
   }
+}
+
+type Millionths = Int where 0 <= it <= 1_000_000_000
+
+fn as_typed(price: Millionths) -> Rate {
+  typed = "{price / 1_000_000}.{(price % 1_000_000).zero_pad(6)}"
+  Rate(Dollars.read(typed) else panic("{typed} is refused"))
+}
+
+test "any price in millionths of a dollar is taken, and billed to the nearest cent" (
+  on_demand: Millionths,
+  reserved: Millionths,
+  busy_hours: (Hour, Hour),
+) {
+  // Each system has two machines, which are on from midnight to the end of one hour of each day.
+  hours = [busy_hours.0, busy_hours.1]
+  var plan = plan_of([0, 1].map(id => {
+    sample(id, [(Area.of((0, 6), (0, hours[id])), :full)], team: "Team {id}")
+  }))
+
+  plan.set_price(:four_core, Price { on_demand: as_typed(on_demand), reserved: as_typed(reserved) })
+  budget = Budget(plan)
+
+  bills = List.filled_by(6, count => {
+    7
+      * List
+        .filled_by(24, hour => {
+          count * reserved + max(2 * hours.count(last => hour <= last) - count, 0) * on_demand
+        })
+        .sum()
+  })
+
+  least = bills.min() else panic("there are six")
+  expect budget.pool(:four_core).reserved == bills.find(least)
+  expect budget.cents == (least + 5000) / 10_000 and budget.teams.values().sum() == budget.cents
 }
