@@ -95,7 +95,11 @@ These are the details, and the rest:
   holidays, time zones or clock changes.
 - You paint whole hours. Startup time and billing go by quarters of an hour, and startup is billed.
 - Small and full are each a number of machines of one size. There are four machine sizes. A system
-  has 1 to 999 machines and starts within four hours, and a price is at most $1,000 an hour.
+  has 1 to 999 machines and starts within four hours.
+- A price is from $0 to $1,000 an hour, with up to six decimals, and is used exactly. It's shown with
+  four, or more if it has them. It can be typed with your language's digits and decimal mark.
+- Plans that were saved with four decimals still open. A release from before six decimals can't be
+  relied on to read what this one saves.
 - A system that's on only to support another runs small, and its own team pays for those hours.
 - Every machine takes the startup time, and none takes time to stop. If full is the small machines
   and more of the same size, growing just adds the rest and shrinking stops them. Otherwise they're

@@ -45,6 +45,19 @@ test "a millionth of a dollar can decide how many to reserve" {
   expect tab.is_visible("Reserve 100 × 2-core") and total(tab) == "$840.00"
 }
 
+test "a plan that was saved with four decimals opens with the same prices and cost" {
+  (systems, _) = write_plan(batch_plan(every_hour)).cut_text(`"prices"`)
+  prices = List.filled(4, `{"on_demand":999.9999,"reserved":0.0423}`).join(",")
+  saved = systems + `"prices":[` + prices + `]}`
+  tab = open_tab("/")
+  if each(true, false) { tab.store(:local, "plan", saved) } else { open_file(tab, saved) }
+  expect not tab.screen().contains("names")
+  tab.reload()
+  tab.click("Reserve machines")
+  expect tab.is_visible("Reserve 100 × 2-core") and total(tab) == "$710.64"
+  expect entries(tab) == ["999.9999", "0.0423"]
+}
+
 test "any other entry keeps the old price, and is told what a price can be" {
   tab = open_batch(every_hour)
   set_price(tab, "On demand", "0.067006")
@@ -53,6 +66,13 @@ test "any other entry keeps the old price, and is told what a price can be" {
   set_price(tab, each("On demand", "Reserved"), each("0.0670061", "-1", "1000.000001", "cheap", ""))
   expect tab.is_visible(refusal)
   expect entries(tab) == ["0.067006", "0.042214"] and total(tab) == "$709.20"
+}
+
+test "the message is still there if a click on another screen ends the entry" {
+  tab = open_batch(every_hour)
+  tab.type("Reserved, $ an hour", "cheap")
+  tab.click("Costs and start times")
+  expect tab.is_visible(refusal) and total(tab) == "$1,016.40"
 }
 
 test "a price can be typed in the digits and the decimal mark of the person's language" {
@@ -65,5 +85,5 @@ test "a price can be typed in the digits and the decimal mark of the person's la
   tab.click("Reserve machines")
   set_price(tab, "On demand", "1")
   set_price(tab, "Reserved", entry)
-  expect total(tab) == "$8,400.00"
+  expect total(tab) == "$8,400.00" and entries(tab) == ["1.0000", "0.5000"]
 }

@@ -96,7 +96,7 @@ pub fn Budget.unreserved_cents(self) -> Int { @pools.sum(pool => pool.cents_with
 pub fn Budget.always_on_cents(self) -> Int {
   MachineSize.all.sum(size => {
     machines = @plan.systems.sum(system => Lineup.full.count_of(size, system.details))
-    to_cents(machines * slots_in_week * @plan.price(size).on_demand.units)
+    to_cents(i128(machines) * slots_in_week * @plan.price(size).on_demand.units)
   })
 }
 

@@ -61,6 +61,12 @@ test "a very large bill is shared out exactly" {
   expect shares == List.filled(820, 999 * 168 * 100_000)
 }
 
+test "a bill with more ticks than an Int can hold is priced exactly" {
+  machines = 20_000 * 999
+  pool = Pool([List.filled(672, Size(machines))], Price { on_demand: 1000, reserved: 1000 })
+  expect pool.cents == machines * 168 * 100_000 and pool.cents_with(Size(machines)) == pool.cents
+}
+
 expect Budget(Plan()).cents == 0
 
 test "sharing never costs a system more than going alone on demand" (

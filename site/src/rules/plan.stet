@@ -41,7 +41,7 @@ pub type SavedPlan { pub readonly systems: List<System>, pub readonly prices: Pr
     every need in system.needs { @systems.any(other => other.id == need) }
   }
 
-pub SavedPlan is Json
+pub SavedPlan is Json { is_saved = true }
 
 pub fn Plan.new() -> Plan { Plan { systems: [], prices: usual_prices } }
 

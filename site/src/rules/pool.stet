@@ -51,7 +51,7 @@ pub proof fn using_less_costs_no_more(pool: Pool, light: Size, heavy: Size) {
 }
 
 pub spec fn invoice_cents(demand: [Size], price: Price, reserved: Int) -> Int {
-  (invoice(demand, price, reserved) + 200) / 400
+  (invoice(demand, price, reserved) + 20_000) / 40_000
 }
 
 pub fn Pool.new(take uses: List<Demand>, price: Price) -> Pool {
@@ -101,7 +101,7 @@ pub fn Pool.reserved_cents(self) -> Int {
   claim result <= @cents
 
   proof invoice_in_two_parts(@demand, @price, @reserved)
-  to_cents(@reserved * slots_in_week * @price.reserved.units)
+  to_cents(i128(@reserved) * slots_in_week * @price.reserved.units)
 }
 
 pub fn Pool.peak(self) -> Size { @demand.max() else 0 }

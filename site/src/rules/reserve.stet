@@ -1,10 +1,28 @@
 // How many machines of one size to reserve. `demand` has the number that are on in each slot.
 import json { Json }
-import ./money { Rate }
+import ./money { Dollars, Rate }
 
 // What a machine costs for an hour. A reserved one is billed even while it's off.
 pub data Price { on_demand: Rate, reserved: Rate }
-pub Price is Json
+
+pub Price is Json {
+  version = 2
+  fn upgrade(take old: PriceV1) -> Price {
+    claim result.on_demand.units == old.on_demand.units * 100
+    claim result.reserved.units == old.reserved.units * 100
+
+    Price {
+      on_demand: Dollars.units(old.on_demand.units * 100),
+      reserved: Dollars.units(old.reserved.units * 100),
+    }
+  }
+}
+
+// Earlier releases saved four decimals.
+type DollarsV1 = Decimal(4)
+type RateV1 = DollarsV1 where 0 <= it <= 1000, "must be from 0 to 1,000"
+data PriceV1 { on_demand: RateV1, reserved: RateV1 }
+pub PriceV1 is Json
 
 // What the provider charges, slot by slot, in ticks.
 pub spec fn invoice(demand: [Size], price: Price, reserved: Int) -> Int {
@@ -12,11 +30,11 @@ pub spec fn invoice(demand: [Size], price: Price, reserved: Int) -> Int {
 }
 
 // Returns the cost of the week, in ticks.
-pub fn cost(demand: [Size], price: Price, reserved: Size) -> Int {
+pub fn cost(demand: [Size], price: Price, reserved: Size) -> i128 {
   claim result == invoice(demand, price, reserved) and result >= 0
 
   overflow = demand.sum(on => max(on - reserved, 0))
-  reserved * demand.size * price.reserved.units + overflow * price.on_demand.units
+  i128(reserved) * demand.size * price.reserved.units + i128(overflow) * price.on_demand.units
 }
 
 // Returns the number of slots in which at least `machines` are on.

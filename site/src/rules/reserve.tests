@@ -3,7 +3,7 @@ const half_price = Price { on_demand: 0.10, reserved: 0.05 }
 test "a reservation is billed in every slot, and only the overflow on demand" {
   demand: List<Size> = [0, 1, 3, 3]
   expect List.filled_by(5, count => cost(demand, half_price, count))
-    == [7000, 6000, 6000, 6000, 8000]
+    == [700_000, 600_000, 600_000, 600_000, 800_000]
 }
 
 test "a tie goes to fewer reservations" { expect best_count([0, 1, 3, 3], half_price) == 1 }

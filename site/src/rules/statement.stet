@@ -78,7 +78,7 @@ spec fn is_cheapest(reserved: Int, demand: [Size], price: Price) -> Bool {
 // The row has the cost of the number that it says to reserve, in two parts that add up.
 spec fn is_bill_for(row: SizeCost, demand: [Size], price: Price) -> Bool {
   row.cents == invoice_cents(demand, price, row.reserved)
-    and row.reserved_cents == (row.reserved * 168 * price.reserved.units + 50) / 100
+    and row.reserved_cents == (row.reserved * 168 * price.reserved.units + 5000) / 10_000
     and row.reserved_cents + row.on_demand_cents == row.cents
     and row.on_demand_cents >= 0
 }

@@ -1,8 +1,10 @@
 // The screen that says how many machines of each size to reserve, and why.
+import browser
 import widgets/tabs
+import widgets/toasts
 import ../rules/advice { advice }
 import ../rules/budget { Budget }
-import ../rules/money { Rate, in_dollars }
+import ../rules/money { Rate, in_dollars, read_rate, write_rate }
 import ../rules/plan { Plan }
 import ../rules/reserve { Price }
 import ../rules/system { MachineSize }
@@ -67,18 +69,37 @@ view PoolDetails(budget: Budget, size: MachineSize) {
 
 view Prices(size: MachineSize, price: Price) {
   <div class="prices">
-    <label>
-      "On demand, $ an hour"
-      <input inputmode="decimal" value={price.on_demand} on.change={save_on_demand(size, value)}/>
-    </label>
-    <label>
-      "Reserved, $ an hour"
-      <input inputmode="decimal" value={price.reserved} on.change={save_reserved(size, value)}/>
-    </label>
+    <RateField kind="On demand" rate={price.on_demand} on.enter={save_on_demand(size, value)}/>
+    <RateField kind="Reserved" rate={price.reserved} on.enter={save_reserved(size, value)}/>
     if price == Plan().price(size) {
       <small class="muted">"These are sample prices, so enter your provider's."</small>
     }
   </div>
+}
+
+const refusal = "That price wasn't changed. Enter a number from 0 to 1,000 with up to six decimals, such as 0.067006."
+
+// The field holds text, since one that held a Rate would always show six decimals, and would refuse
+// an entry without saying why.
+view RateField(kind: Str, rate: Rate, on.enter: Rate) {
+  fn read(typed: Str) {
+    if read_rate(typed, own_decimal_mark()) is some(entered) {
+      on.enter(entered)
+    } else {
+      // A toast is still seen if the click that ended the entry also took this field away.
+      toasts.show(refusal, kind: :error, duration: 10s)
+    }
+  }
+
+  <label>
+    "{kind}, $ an hour"
+    <input inputmode="decimal" value={write_rate(rate)} on.change={read(value)}/>
+  </label>
+}
+
+// `locale.decimal_mark` would give that of the page's language, which is always English.
+fn own_decimal_mark() -> Str {
+  if NumberFormat(navigator.language).format(0.5).has(',') { "," } else { "." }
 }
 
 // The other rate comes from the saved plan, since another tab may have just changed it.
