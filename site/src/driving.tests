@@ -63,3 +63,9 @@ pub fn open_file(tab: BrowserTab, contents: [u8]) {
   tab.add_file("plan.json", "application/json", contents)
   tab.drop_files(css(".drop-zone"), ["plan.json"])
 }
+
+// The rows of one of the report's tables.
+pub fn rows(tab: BrowserTab, section: Str) -> List<Text> {
+  cells = tab.texts(css(".{section} tbody td"))
+  cells.chunks(tab.count(css(".{section} th"))).map(row => row.join(" | "))
+}

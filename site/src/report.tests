@@ -1,5 +1,5 @@
 import test_tabs { BrowserTab, css, role }
-import ./driving { open_with, small_plan }
+import ./driving { open_with, rows, small_plan }
 import ./rules/budget { Budget }
 import ./rules/example { example_plan }
 import ./rules/plan { Plan }
@@ -14,11 +14,6 @@ fn open_report(plan: Plan) -> BrowserTab {
   tab = open_with(plan)
   tab.click("Costs and start times")
   tab
-}
-
-fn rows(tab: BrowserTab, section: Str) -> List<Text> {
-  cells = tab.texts(css(".{section} tbody td"))
-  cells.chunks(tab.count(css(".{section} th"))).map(row => row.join(" | "))
 }
 
 test "the costs are those that were worked out by hand" {

@@ -1,0 +1,47 @@
+import test_tabs { BrowserTab, css }
+import ./driving { batch_plan, open_with, rows, set_price, total }
+import ./rules/week { Area }
+
+with test_tabs
+
+const warning = "This rests on prices that are the same as the sample."
+
+fn is_warned(tab: BrowserTab) -> Bool { tab.has_text(css(".summary .paid"), warning) }
+
+// Whether the Reserve screen marks the price on demand, and the reserved one.
+fn marked_fields(tab: BrowserTab) -> List<Bool> {
+  [1, 2].map(at => tab.has_text(css(".prices > :nth-child({at})"), "same as the sample"))
+}
+
+// Returns the report's prices and whether it warns, which have to be the same on paper.
+fn reported(tab: BrowserTab) -> (List<Text>, Bool) {
+  tab.click("Costs and start times")
+  expect tab.is_visible("Hourly prices")
+  on_screen = (rows(tab, "rates"), is_warned(tab))
+  tab.set_printing(true)
+  expect (rows(tab, "rates"), is_warned(tab)) == on_screen
+  tab.set_printing(false)
+  tab.click("Reserve machines")
+  on_screen
+}
+
+test "each sample price is marked, and the cost has a warning, until it's replaced" {
+  tab = open_with(batch_plan(Area.of((0, 4), (8, 17))))
+  unused: List<Text> = [
+    "4-core | $0.1920 | $0.1210",
+    "8-core | $0.3840 | $0.2150",
+    "16-core | $0.7680 | $0.3920",
+  ]
+  expect reported(tab)
+    == (["2-core | same as the sample $0.0960 | same as the sample $0.0605"] + unused, true)
+  expect marked_fields(tab) == [true, true]
+
+  set_price(tab, "On demand", "0.067006")
+  expect tab.is_visible("Reserve 0 × 2-core") and total(tab) == "$335.03"
+  expect marked_fields(tab) == [false, true]
+  expect reported(tab) == (["2-core | $0.067006 | same as the sample $0.0605"] + unused, true)
+
+  set_price(tab, "Reserved", "0.042214")
+  expect total(tab) == "$335.03" and marked_fields(tab) == [false, false]
+  expect reported(tab) == (["2-core | $0.067006 | $0.042214"] + unused, false)
+}
