@@ -1,5 +1,9 @@
 import test_tabs { BrowserTab, css }
 import ./driving { batch_plan, open_with, rows, set_price, total }
+import ./rules/plan { Plan }
+import ./rules/reserve { Price }
+import ./rules/samples { plan_of, sample }
+import ./rules/system { MachineSize, Machines }
 import ./rules/week { Area }
 
 with test_tabs
@@ -44,4 +48,48 @@ test "each sample price is marked, and the cost has a warning, until it's replac
   set_price(tab, "Reserved", "0.042214")
   expect total(tab) == "$335.03" and marked_fields(tab) == [false, false]
   expect reported(tab) == (["2-core | $0.067006 | $0.042214"] + unused, false)
+}
+
+// One hour is painted on a 2-core machine. The other sizes are only on to support that.
+fn using_every_size() -> Plan {
+  plan_of(MachineSize.all.map(size => {
+    var system = if size == :two_core {
+      sample(0, [(Area.of((6, 6), (23, 23)), :small)], needs: [1, 2, 3])
+    } else {
+      sample(Int(size))
+    }
+
+    system.details.small = Machines { count: 1, size }
+    system
+  }))
+}
+
+test "whichever one price is left as its sample, just that one is marked" {
+  set_time_limit(120s)
+  left = MachineSize.all[each(0..4)]
+  is_reserved = each(false, true)
+
+  // The rest are as near to a sample as they can be, or are the size's other sample.
+  var plan = using_every_size()
+  for size in MachineSize.all {
+    usual = Plan().price(size)
+    plan.set_price(size, Price {
+      on_demand: if size == left and not is_reserved { usual.on_demand } else { usual.reserved },
+      reserved: if size == left and is_reserved {
+        usual.reserved
+      } else {
+        usual.reserved + 0.000001
+      },
+    })
+  }
+
+  tab = open_with(plan)
+  (lines, warns) = reported(tab)
+  expect warns
+  for at, size in MachineSize.all {
+    marks = [size == left and not is_reserved, size == left and is_reserved]
+    expect lines[at].split('|').list()[1..].map(cell => cell.contains("sample")) == marks
+    tab.click(css(".size b", text: size.label))
+    expect marked_fields(tab) == marks
+  }
 }
