@@ -21,7 +21,7 @@ It opens with a made-up department. **Start your own** clears that.
 2. **Reserve machines.** Enter your provider's prices. Each machine size shows its stacked demand,
    the cheapest number to reserve, and what other numbers would cost. Press a system's name to
    pick it out in the chart.
-3. **Costs and start times** is the report to print.
+3. **Costs and start times** is the report to print. It gives the prices that it rests on.
 
 Undo takes back a change until the page is reloaded, or another tab changes the plan. The **Plan**
 menu saves the plan as a file, or opens one. It asks before replacing a plan of your own.
@@ -53,6 +53,10 @@ The proofs stop at the rows that are handed to the views, so drawing them is onl
   Each team has one row, with the cost of its own systems and no others, and no share is negative.
   A system's row has its own cost, and its hours painted, added and off (budget.stet,
   statement.stet).
+- **The report owns up to sample prices.** Each size's row has both of its prices. One is marked just
+  if it equals its sample and the size is in use, and there's a warning just if one is marked.
+  Without the warning, none of the week's cost comes from a size that has a sample price
+  (statement.stet). The marks on the Reserve screen are only tested.
 - **No plan has a circle of needs,** however it was edited or opened. Every need names a system in
   the plan, once. A need between two systems is refused only if it would close a circle (plan.stet,
   needs.stet).
@@ -98,6 +102,11 @@ These are the details, and the rest:
   has 1 to 999 machines and starts within four hours.
 - A price is from $0 to $1,000 an hour, with up to six decimals, and is used exactly. It's shown with
   four, or more if it has them. It can be typed with your language's digits and decimal mark.
+- The sample prices are made up. A price that equals its own is marked "same as the sample". The page
+  can't tell a real price that happens to equal it from one that was never entered, and marks both.
+- The report marks prices only for sizes in use, and then warns beside the week's cost. A size is in
+  use if one of its machines is ever on. So "If it were all left on", and the schedule's saving, can
+  rest on an unmarked sample, for a full size that's never on.
 - Plans that were saved with four decimals still open. A release from before six decimals can't be
   relied on to read what this one saves.
 - A system that's on only to support another runs small, and its own team pays for those hours.

@@ -34,7 +34,7 @@ view Page() {
       <Toolbar/>
     </header>
     <main>
-      <Summary budget={painting.budget}/>
+      <Summary budget={painting.budget} is_report={@screen == :report}/>
       <tabs.Tabs
         id="screens"
         class="screens"

@@ -59,11 +59,12 @@ test "the keys can pick out each system's layer, even where the colors repeat" {
 
 test "a new price changes the advice, for that size alone" {
   tab = open_reservations()
-  expect tab.count(css(".prices small")) == 1
+  expect tab.count(css(".prices .badge")) == 2
   set_price(tab, "Reserved", "0.005")
-  expect tab.count(css(".prices small")) == 0
+  expect tab.count(css(".prices .badge")) == 1 and tab.count(css(".prices > small")) == 1
   expect tab.is_visible("Reserve 2 × 2-core") and total(tab) == "$5.71"
   set_price(tab, "On demand", "0")
+  expect tab.count(css(".prices small")) == 0
   expect tab.is_visible("Reserve 0 × 2-core") and total(tab) == "$4.03"
   expect tab.is_visible("At these prices, a reservation never saves anything.")
 }

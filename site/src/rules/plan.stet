@@ -12,7 +12,8 @@ import ./week { Area, Level, Week, all_week, painted }
 // A price for each MachineSize, in order.
 type Prices = List<Price> where it.size == 4, "must have a price for each machine size"
 
-const usual_prices: Prices = [
+// What an empty plan starts with. They're made up.
+pub const sample_prices: Prices = [
   Price { on_demand: 0.096, reserved: 0.0605 },
   Price { on_demand: 0.192, reserved: 0.121 },
   Price { on_demand: 0.384, reserved: 0.215 },
@@ -43,7 +44,7 @@ pub type SavedPlan { pub readonly systems: List<System>, pub readonly prices: Pr
 
 pub SavedPlan is Json { is_saved = true }
 
-pub fn Plan.new() -> Plan { Plan { systems: [], prices: usual_prices } }
+pub fn Plan.new() -> Plan { Plan { systems: [], prices: sample_prices } }
 
 pub fn Plan.saved(self) -> SavedPlan {
   claim result.opened() == self

@@ -2,6 +2,8 @@
 import fields
 import ./budget { Budget, owed_by }
 import ./lineup { Lineup }
+import ./money { Rate }
+import ./plan { sample_prices }
 import ./pool { invoice_cents }
 import ./reasons { slots_on }
 import ./reserve { Price, invoice }
@@ -81,6 +83,60 @@ spec fn is_bill_for(row: SizeCost, demand: [Size], price: Price) -> Bool {
     and row.reserved_cents == (row.reserved * 168 * price.reserved.units + 5000) / 10_000
     and row.reserved_cents + row.on_demand_cents == row.cents
     and row.on_demand_cents >= 0
+}
+
+// A rate is marked if it's the same as its sample, and a machine of its size is ever on.
+pub data SizeRates {
+  size: Text,
+  on_demand: Rate,
+  reserved: Rate,
+  marks_on_demand: Bool,
+  marks_reserved: Bool,
+}
+
+pub SizeRates is fields.Fields
+
+pub fn size_rates(budget: Budget) -> List<SizeRates> {
+  claim result.size == MachineSize.all.size
+  claim every at, row in result {
+    (price, sample) = (budget.plan.prices[at], sample_prices[at])
+    is_used = budget.pools[at].demand.any(on => on > 0)
+    row.size == MachineSize.all[at].label
+      and row.on_demand == price.on_demand
+      and row.reserved == price.reserved
+      and row.marks_on_demand == (is_used and price.on_demand == sample.on_demand)
+      and row.marks_reserved == (is_used and price.reserved == sample.reserved)
+  }
+
+  MachineSize.all.map(size => {
+    pool = budget.pool(size)
+    sample = sample_prices[Int(size)]
+    SizeRates {
+      size: size.label,
+      on_demand: pool.price.on_demand,
+      reserved: pool.price.reserved,
+      marks_on_demand: pool.peak() > 0 and pool.price.on_demand == sample.on_demand,
+      marks_reserved: pool.peak() > 0 and pool.price.reserved == sample.reserved,
+    }
+  })
+}
+
+// Whether the report has to warn about the week's cost.
+pub fn rests_on_samples(budget: Budget) -> Bool {
+  claim result == any at, pool in budget.pools {
+    pool.demand.any(on => on > 0) and shares_a_rate(budget.plan.prices[at], sample_prices[at])
+  }
+
+  // Without the warning, not a cent comes from a size that still has a made-up price.
+  claim result or every at, pool in budget.pools {
+    pool.cents == 0 or not shares_a_rate(budget.plan.prices[at], sample_prices[at])
+  }
+
+  size_rates(budget).any(row => row.marks_on_demand or row.marks_reserved)
+}
+
+spec fn shares_a_rate(a: Price, b: Price) -> Bool {
+  a.on_demand == b.on_demand or a.reserved == b.reserved
 }
 
 // The added slots are those in which a system is on only to support another, or to start up.

@@ -1,9 +1,9 @@
 // The report's tables of costs.
 import extra/data_table { column }
 import ../rules/budget { Budget }
-import ../rules/money { in_dollars }
+import ../rules/money { Rate, in_dollars, write_rate }
 import ../rules/slots { in_hours }
-import ../rules/statement { size_costs, system_costs, team_costs }
+import ../rules/statement { size_costs, size_rates, system_costs, team_costs }
 
 pub view TeamCosts(budget: Budget) {
   live columns = [
@@ -63,6 +63,36 @@ pub view SizeCosts(budget: Budget) {
     </data_table.Table>
     <Total cents={budget.cents}/>
   </section>
+}
+
+pub view HourlyPrices(budget: Budget) {
+  live columns = [
+    column("size", "Size"), column("on_demand", "On demand"), column("reserved", "Reserved"),
+  ]
+  live table = data_table.table(size_rates(budget), row => row.size, @columns)
+
+  <section class="panel rates">
+    <hgroup>
+      <h2>"Hourly prices"</h2>
+      <p>"What one machine of each size costs for an hour."</p>
+    </hgroup>
+    <data_table.Table table={@table} label="Hourly prices of machines">
+      view cell(row, field) {
+        match field {
+          "on_demand" => <RateCell rate={row.on_demand} is_marked={row.marks_on_demand}/>
+          "reserved" => <RateCell rate={row.reserved} is_marked={row.marks_reserved}/>
+          else => "{@table.cell_text(row, field)}"
+        }
+      }
+    </data_table.Table>
+  </section>
+}
+
+view RateCell(rate: Rate, is_marked: Bool) {
+  <span>
+    if is_marked { <span class="badge warning">"same as the sample"</span>" " }
+    "${write_rate(rate).with_commas()}"
+  </span>
 }
 
 pub view SystemCosts(budget: Budget) {

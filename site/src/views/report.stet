@@ -1,7 +1,7 @@
 // The screen to print.
 import icons { Icon }
 import ../rules/budget { Budget }
-import ./costs { SizeCosts, SystemCosts, TeamCosts }
+import ./costs { HourlyPrices, SizeCosts, SystemCosts, TeamCosts }
 import ./start_times { StartTimes }
 
 pub view Report(budget: Budget) {
@@ -13,6 +13,7 @@ pub view Report(budget: Budget) {
       <TeamCosts budget={budget}/>
       <SizeCosts budget={budget}/>
     </div>
+    <HourlyPrices budget={budget}/>
     <SystemCosts budget={budget}/>
     <StartTimes budget={budget}/>
   </div>

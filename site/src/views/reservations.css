@@ -39,8 +39,9 @@ h3 { margin: 0; font-size: 0.875rem }
 .pool > header > hgroup { flex-basis: 18rem }
 .advice { max-width: 36rem }
 .prices { display: grid; grid-template-columns: repeat(2, minmax(0, 9.5rem)); gap: 0.25rem 0.75rem }
-.prices small { grid-column: 1 / -1 }
+.prices > small { grid-column: 1 / -1 }
 .prices label { font-size: 0.8125rem }
+.rate .badge { margin-top: 0.375rem }
 
 @media (max-width: 52rem) {
   .reservations { grid-template-columns: minmax(0, 1fr) }

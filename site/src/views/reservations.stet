@@ -5,7 +5,7 @@ import widgets/toasts
 import ../rules/advice { advice }
 import ../rules/budget { Budget }
 import ../rules/money { Rate, in_dollars, read_rate, write_rate }
-import ../rules/plan { Plan }
+import ../rules/plan { sample_prices }
 import ../rules/reserve { Price }
 import ../rules/system { MachineSize }
 import ../state/store
@@ -68,11 +68,23 @@ view PoolDetails(budget: Budget, size: MachineSize) {
 }
 
 view Prices(size: MachineSize, price: Price) {
+  sample = sample_prices[Int(size)]
+
   <div class="prices">
-    <RateField kind="On demand" rate={price.on_demand} on.enter={save_on_demand(size, value)}/>
-    <RateField kind="Reserved" rate={price.reserved} on.enter={save_reserved(size, value)}/>
-    if price == Plan().price(size) {
-      <small class="muted">"These are sample prices, so enter your provider's."</small>
+    <RateField
+      kind="On demand"
+      rate={price.on_demand}
+      sample={sample.on_demand}
+      on.enter={save_on_demand(size, value)}
+    />
+    <RateField
+      kind="Reserved"
+      rate={price.reserved}
+      sample={sample.reserved}
+      on.enter={save_reserved(size, value)}
+    />
+    if price.on_demand == sample.on_demand or price.reserved == sample.reserved {
+      <small class="muted">"The samples are made up, so enter your provider's."</small>
     }
   </div>
 }
@@ -81,7 +93,7 @@ const refusal = "That price wasn't changed. Enter a number from 0 to 1,000 with 
 
 // The field holds text, since one that held a Rate would always show six decimals, and would refuse
 // an entry without saying why.
-view RateField(kind: Str, rate: Rate, on.enter: Rate) {
+view RateField(kind: Str, rate: Rate, sample: Rate, on.enter: Rate) {
   fn read(typed: Str) {
     if read_rate(typed, own_decimal_mark()) is some(entered) {
       on.enter(entered)
@@ -91,10 +103,13 @@ view RateField(kind: Str, rate: Rate, on.enter: Rate) {
     }
   }
 
-  <label>
-    "{kind}, $ an hour"
-    <input inputmode="decimal" value={write_rate(rate)} on.change={read(value)}/>
-  </label>
+  <div class="rate">
+    <label>
+      "{kind}, $ an hour"
+      <input inputmode="decimal" value={write_rate(rate)} on.change={read(value)}/>
+    </label>
+    if rate == sample { <small class="badge warning">"same as the sample"</small> }
+  </div>
 }
 
 // `locale.decimal_mark` would give that of the page's language, which is always English.

@@ -17,6 +17,13 @@ dt, .note { margin: 0; font-size: 0.8125rem; font-weight: 400; color: var(--mute
   font-variant-numeric: lining-nums tabular-nums;
 }
 
+/* It mustn't widen its column, which would squeeze the other figures on paper. */
+.caution { contain: inline-size; margin: 0; font-size: 0.8125rem; font-weight: 600 }
+
+@media screen and (min-width: 60rem) {
+  .caution { white-space: nowrap }
+}
+
 .paid { --color: var(--foreground) }
 .paid .amount { font-size: 2.25rem; font-weight: 700 }
 .reserving { --color: light-dark(#3f9d5a, #5fc47c) }

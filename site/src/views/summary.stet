@@ -1,10 +1,13 @@
 // The week's cost, and how it comes down from that of leaving everything on.
 import ../rules/budget { Budget }
 import ../rules/money { in_dollars }
+import ../rules/statement { rests_on_samples }
 
 const weeks_in_year = 52
+const sample_warning = "This rests on prices that are the same as the sample."
 
-pub view Summary(budget: Budget) {
+// Only the report warns, since a line that came and went during a stroke would move the grid.
+pub view Summary(budget: Budget, is_report: Bool) {
   live always_on = budget.always_on_cents()
   live unreserved = budget.unreserved_cents()
   live by_schedule = @always_on - @unreserved
@@ -12,7 +15,12 @@ pub view Summary(budget: Budget) {
 
   <section class="summary" aria-label="Summary">
     <dl>
-      <Figure tone="paid" label="Cost for a week" cents={budget.cents}>
+      <Figure
+        tone="paid"
+        label="Cost for a week"
+        cents={budget.cents}
+        warning={if is_report and rests_on_samples(budget) { sample_warning } else { "" }}
+      >
         "{in_dollars(budget.cents * weeks_in_year)} for {weeks_in_year} weeks"
       </Figure>
       <Figure tone="reserving" label="Saved by reserving" cents={@by_reserving}>
@@ -34,10 +42,11 @@ pub view Summary(budget: Budget) {
   </section>
 }
 
-view Figure(tone: Literal, label: Str, cents: Int, children: view()) {
+view Figure(tone: Literal, label: Str, cents: Int, warning: Str = "", children: view()) {
   <div class={tone}>
     <dt><span class="swatch"></span>{label}</dt>
     <dd class="amount">{in_dollars(cents)}</dd>
     <dd class="note">children()</dd>
+    if not warning.is_empty() { <dd class="caution warning">{warning}</dd> }
   </div>
 }
