@@ -1,0 +1,53 @@
+import test_tabs { BrowserTab, css }
+import ./driving { open_with, rows }
+import ./rules/plan { Plan }
+import ./rules/samples { plan_of, sample }
+import ./rules/week { Area }
+
+with test_tabs
+
+const notice = "When you save, every system in “tax” takes the spelling “Tax”."
+
+// Each system has one 2-core machine on all week.
+fn with_teams(teams: [Str]) -> Plan {
+  plan_of(List.filled_by(teams.size, at => {
+    var system = sample(at, [(Area.of((0, 6), (0, 23)), :small)], team: teams[at])
+    system.details.name = ["A", "B", "C"][at]
+    system
+  }))
+}
+
+fn listed(tab: BrowserTab) -> List<Text> { tab.texts(css(".system .title")) }
+
+fn shares(tab: BrowserTab) -> List<Text> {
+  tab.click("Costs and start times")
+  teams = rows(tab, "teams")
+  tab.click("Paint the hours")
+  teams
+}
+
+fn type_team(tab: BrowserTab, system: Str, team: Str) {
+  tab.click(system)
+  tab.click("Edit")
+  tab.type("Team that pays", team)
+}
+
+test "a team is respelled in one step, and a system that moves takes its new team's spelling" {
+  tab = open_with(with_teams(["tax", "tax", "Roads"]))
+  expect shares(tab) == ["tax |  | 2 | $20.32", "Roads |  | 1 | $10.17"]
+
+  type_team(tab, "A", "Tax")
+  before_saving = tab.texts(css("form .alert"))
+  tab.click("Save")
+  expect listed(tab) == ["A Tax", "B Tax", "C Roads"] and before_saving == [notice]
+  expect shares(tab) == ["Tax |  | 2 | $20.32", "Roads |  | 1 | $10.17"]
+
+  tab.click("Undo")
+  expect listed(tab) == ["A tax", "B tax", "C Roads"] and tab.is_disabled("Undo")
+
+  type_team(tab, "C", "TAX")
+  expect tab.count(css("form .alert")) == 0
+  tab.click("Save")
+  expect listed(tab) == ["A tax", "B tax", "C tax"]
+  expect shares(tab) == ["tax |  | 3 | $30.49"]
+}
