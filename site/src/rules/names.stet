@@ -37,6 +37,11 @@ pub fn is_name_taken(systems: [System], name: Str, own: Int?) -> Bool {
   systems.any(other => other.id != own and key_of(other.details.name) == wanted)
 }
 
+// Whether `typed` is the same name as `name`, in another spelling.
+pub fn is_respelling(name: Str, typed: Str) -> Bool {
+  typed != name and key_of(typed) == key_of(name)
+}
+
 // Spells the team as the other systems do, if any of them is in it.
 pub fn in_known_team(systems: [System], details: Details, own: Int?) -> Details {
   claim result == Details { ..details, team: result.team }

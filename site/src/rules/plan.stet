@@ -1,6 +1,9 @@
 // All that a person enters. Everything else on the page is worked out from it.
 import json { Json }
-import ./names { has_clear_names, in_known_team, is_name_taken, is_renaming, with_clear_names }
+import ./names {
+  has_clear_names, in_known_team, is_name_taken, is_renaming, is_respelling, key_of,
+  with_clear_names,
+}
 import ./needs {
   a_safe_need_adds_no_circle, all_needs, has_circle, has_need, has_no_circle,
   no_new_need_no_new_circle, when_a_need_closes_a_circle, would_close_circle,
@@ -151,6 +154,50 @@ pub fn Plan.set_details(edit self, id: Int, entered: Details) -> Bool {
   if @position(id) is some(at) { @systems[at].details = details }
   proof no_new_need_no_new_circle(old @systems, @systems)
   true
+}
+
+// Saves a form that was opened on `before`. Only the details that differ from that are changed,
+// since another tab may have changed the rest. Returns false if the name is taken.
+pub fn Plan.change_details(edit self, before: System, entered: Details) -> Bool {
+  spec respells =
+    result and (old self).has(before.id) and is_respelling(before.details.team, entered.team)
+  claim result or self == old self
+  claim @prices == old @prices and @systems.size == (old @systems).size
+
+  // A respelling reaches every system in the team, and moves none to another.
+  claim if respells {
+    every at, system in old @systems {
+      is_member = key_of(system.details.team) == key_of(entered.team)
+      @systems[at].details.team == if is_member { entered.team } else { system.details.team }
+    }
+  }
+
+  // Nothing else changes in any other system.
+  claim every at, system in old @systems {
+    team = if respells { @systems[at].details.team } else { system.details.team }
+    system.id == before.id
+      or @systems[at] == System { ..system, details: Details { ..system.details, team } }
+  }
+
+  // The system itself takes what was entered, unless another has that name.
+  claim every at, system in old @systems {
+    wanted = system.details.with_changes(before.details, entered)
+    details = if respells {
+      Details { ..wanted, team: @systems[at].details.team }
+    } else {
+      in_known_team(old @systems, wanted, before.id)
+    }
+
+    system.id != before.id
+      or if is_name_taken(old @systems, wanted.name, before.id) {
+        not result
+      } else {
+        result and @systems[at] == System { ..system, details }
+      }
+  }
+
+  at = @position(before.id) else return true
+  @set_details(before.id, @systems[at].details.with_changes(before.details, entered))
 }
 
 pub fn Plan.set_week(edit self, id: Int, week: Week) {

@@ -4,7 +4,7 @@ import storage
 import extra/undo
 import ../rules/example { example_plan }
 import ../rules/plan { Plan, SavedPlan }
-import ../rules/system { Details, System }
+import ../rules/system { Details }
 
 // Once another tab has changed the plan, Undo would erase its work.
 live saved = storage.slot(
@@ -64,15 +64,6 @@ pub fn add(details: Details) -> Bool {
   id = change(it => it.add(details)) else return false
   @chosen_id = id
   true
-}
-
-// Saves just the details that differ from `before`, since another tab may have changed the rest.
-// Returns false if the name is taken.
-pub fn change_details(before: System, entered: Details) -> Bool {
-  change(it => {
-    at = it.position(before.id) else return true
-    it.set_details(before.id, it.systems[at].details.with_changes(before.details, entered))
-  })
 }
 
 pub fn step_back() {

@@ -44,7 +44,7 @@ pub view SystemForm(system: System?, on.close) {
     }
 
     is_saved = if @opened_with is some(before) {
-      store.change_details(before, details)
+      store.change(plan => plan.change_details(before, details))
     } else {
       store.add(details)
     }
