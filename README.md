@@ -63,6 +63,8 @@ The proofs stop at the rows that are handed to the views, so drawing them is onl
 - **No two systems have the same name, and no team is spelled in two ways,** however the plan was
   edited or opened (plan.stet, names.stet). Which spellings count as the same name, or as no name,
   is only tested.
+- **Respelling a team reaches all of its systems, and moves none to another team** (plan.stet). That
+  it changes nobody's share is only tested.
 - **An edit makes its own change and no other.** Removing a system also removes the needs for it.
   A saved plan reads back as it was, and opening any other can change only names (plan.stet). Which
   hours a stroke covers is only tested, as is that each control asks for the right edit.
@@ -117,11 +119,14 @@ These are the details, and the rest:
 - Needs can't go round in a circle, since no system in one could start first.
 - Names that differ only in case, spacing or invisible characters are the same. Letters from
   different alphabets that merely look alike are not.
+- If an edit changes only the spelling of a system's own team, every system in the team takes the new
+  spelling, as one step for Undo. The form says so first. A new system, or one that moves, takes its
+  team's spelling, and changes no other system.
 - If names clash in a file or in the browser's saved plan, it's mended and not refused. A second "A"
   becomes "A (2)", and a team is spelled as its first system has it. The page says so.
 - The form turns down a name that has only invisible characters. A saved plan with one still opens.
 - If two tabs change different details of a system, or different prices, both changes are kept. If
-  they change the same one, the later wins.
+  they change the same one, the later wins. A respelling doesn't take back another tab's move.
 - If two numbers of reservations cost exactly the same, the smaller is recommended.
 - Teams share the reservations. Each size's bill, idle reserved hours included, is rounded to the
   nearest cent and then split by machine-hours. Who gets an odd cent depends on the systems' order.

@@ -1,6 +1,6 @@
 import test_tabs { BrowserTab, css }
 import ./driving { open_with, rows }
-import ./rules/plan { Plan }
+import ./rules/plan { Plan, write_plan }
 import ./rules/samples { plan_of, sample }
 import ./rules/week { Area }
 
@@ -50,4 +50,40 @@ test "a team is respelled in one step, and a system that moves takes its new tea
   tab.click("Save")
   expect listed(tab) == ["A tax", "B tax", "C tax"]
   expect shares(tab) == ["tax |  | 3 | $30.49"]
+}
+
+test "a new system takes its team's spelling, and changes no other system" {
+  tab = open_with(with_teams(["tax", "tax"]))
+  tab.click("Add system")
+  tab.type("Name", "C")
+  tab.type("Team that pays", "Tax")
+  expect tab.count(css("form .alert")) == 0
+  tab.click("Save")
+  expect listed(tab) == ["A tax", "B tax", "C tax"]
+}
+
+test "a respelling is saved with the form's other changes, or not at all" {
+  tab = open_with(with_teams(["tax", "tax"]))
+  type_team(tab, "B", "Tax")
+  tab.type("Name", "a")
+  tab.click("Save")
+  expect listed(tab) == ["A tax", "B tax"]
+  tab.type("Name", "Grants")
+  tab.press_in("Team that pays", "enter")
+  expect listed(tab) == ["A Tax", "Grants Tax"]
+}
+
+test "a form does what it said, though another tab has changed the teams" {
+  (typed, theirs, expected) = each(
+    ("Tax", ["Roads", "tax", "Roads"], "A Roads, B Tax, C Roads"),
+    ("ROADS", ["Roads", "tax", "Roads"], "A Roads, B tax, C Roads"),
+    ("tax", ["TAX", "TAX", "Roads"], "A TAX, B TAX, C Roads"),
+  )
+
+  tab = open_with(with_teams(["tax", "tax", "Roads"]))
+  type_team(tab, "A", typed)
+  tab.store(:local, "plan", write_plan(with_teams(theirs)), is_heard: each(true, false))
+  expect tab.is_visible(notice) == (typed == "Tax")
+  tab.click("Save")
+  expect listed(tab).join(", ") == expected
 }

@@ -1,6 +1,7 @@
 import ./money { Dollars, Rate }
 import ./reserve { Price }
-import ./samples { Sketch, from_sketches, plan_of, sample }
+import ./samples { Few, Sketch, from_sketches, plan_of, sample }
+import ./system { Details }
 import ./week { Area, Hour }
 
 const every_hour = Area.of((0, 6), (0, 23))
@@ -117,4 +118,17 @@ test "any price in millionths of a dollar is taken, and billed to the nearest ce
   least = bills.min() else panic("there are six")
   expect budget.pool(:four_core).reserved == bills.find(least)
   expect budget.cents == (least + 5000) / 10_000 and budget.teams.values().sum() == budget.cents
+}
+
+test "respelling a team changes nobody's share" (sketches: List<Sketch>, first: Sketch, at: Few) {
+  var plan = plan_of(from_sketches([first] + sketches))
+  before = Budget(plan)
+  system = copy plan.systems[at % plan.systems.size]
+  team = system.details.team.upper_ascii()
+  expect plan.change_details(system, Details { ..system.details, team })
+
+  after = Budget(plan)
+  expect after.teams.keys()
+    == before.teams.keys().map(name => name.replace(system.details.team, team))
+  expect after.teams.values() == before.teams.values() and after.system_cents == before.system_cents
 }

@@ -55,6 +55,16 @@ pub fn in_known_team(systems: [System], details: Details, own: Int?) -> Details 
   Details { ..details, team: member.details.team }
 }
 
+// Gives this spelling to every system in the team.
+pub fn with_team_spelled(systems: [System], team: Name) -> List<System> {
+  wanted = key_of(team)
+  systems.map(system => if key_of(system.details.team) == wanted {
+    System { ..system, details: Details { ..system.details, team } }
+  } else {
+    copy system
+  })
+}
+
 // Numbers each repeat of a name, as in "Grants (2)", and spells each team as its first system does.
 pub fn with_clear_names(systems: [System]) -> List<System> {
   claim has_clear_names(result) and result.size == systems.size

@@ -2,7 +2,7 @@
 import json { Json }
 import ./names {
   has_clear_names, in_known_team, is_name_taken, is_renaming, is_respelling, key_of,
-  with_clear_names,
+  with_clear_names, with_team_spelled,
 }
 import ./needs {
   a_safe_need_adds_no_circle, all_needs, has_circle, has_need, has_no_circle,
@@ -139,7 +139,7 @@ pub fn Plan.add(edit self, entered: Details) -> Int? {
   id
 }
 
-// Returns false if another system has the name.
+// Returns false if another system has the name. The team is spelled as the other systems have it.
 pub fn Plan.set_details(edit self, id: Int, entered: Details) -> Bool {
   claim result == not is_name_taken(old @systems, entered.name, id)
   claim if result {
@@ -197,7 +197,18 @@ pub fn Plan.change_details(edit self, before: System, entered: Details) -> Bool 
   }
 
   at = @position(before.id) else return true
-  @set_details(before.id, @systems[at].details.with_changes(before.details, entered))
+  details = @systems[at].details.with_changes(before.details, entered)
+  if not is_respelling(before.details.team, entered.team) {
+    return @set_details(before.id, details)
+  }
+
+  if is_name_taken(@systems, details.name, before.id) { return false }
+
+  // The system stays in its team, even if another tab has just moved it.
+  @systems[at].details = Details { ..details, team: @systems[at].details.team }
+  @systems = with_team_spelled(@systems, entered.team)
+  proof no_new_need_no_new_circle(old @systems, @systems)
+  true
 }
 
 pub fn Plan.set_week(edit self, id: Int, week: Week) {

@@ -2,7 +2,7 @@
 import text_search
 import widgets/combobox
 import widgets/dialog
-import ../rules/names { is_name_taken, read_name }
+import ../rules/names { is_name_taken, is_respelling, read_name }
 import ../rules/slots { minutes_in_slot }
 import ../rules/system {
   Details, MachineCount, MachineSize, Machines, Name, StartupMinutes, System,
@@ -69,6 +69,14 @@ pub view SystemForm(system: System?, on.close) {
           }
         </select>
       </label>
+      // It's not under the team's field, where the suggestions would cover it.
+      if @opened_with?.details.team is some(spelled)
+          and read_name(@team) is some(typed)
+          and is_respelling(spelled, typed) {
+        <p class="alert" role="status">
+          "When you save, every system in “{spelled}” takes the spelling “{typed}”."
+        </p>
+      }
       if not @problem.is_empty() { <p class="alert danger" role="alert">{@problem}</p> }
       <footer>
         <button type="button" on.click={on.close()}>"Cancel"</button>
