@@ -1,5 +1,7 @@
 import test_tabs { BrowserTab, css, open_tab }
-import ./driving { pick, total }
+import ./driving { open_file, pick, small_plan, total }
+import ./rules/example { example_plan }
+import ./rules/plan { write_plan }
 
 with test_tabs
 
@@ -41,4 +43,48 @@ test "loading the example sets an unreadable plan aside" {
   tab.reload()
   pick(tab, "Load the example")
   expect not is_warned(tab) and tab.stored(:local, "plan.unread") == "damaged"
+}
+
+test "however the warning is left, every text that was ever unreadable can be had, byte for byte" {
+  set_time_limit(120s)
+  texts: List<Text> = [
+    "\u{feff} \{\"systems\":[\r\n\té💾\n",
+    "",
+    write_plan(small_plan()).replace(`"needs":[]`, `"needs":[1]`),
+  ]
+
+  way_out = each("Load the example", "Start an empty plan", "Open a file…", "Remove")
+  is_reloaded = each(true, false)
+  tab = open_tab("/")
+  for text in texts {
+    tab.store(:local, "plan", text)
+    if is_reloaded { tab.reload() }
+    tab.click(from_warning)
+    match way_out {
+      "Open a file…" => open_file(tab, write_plan(example_plan()))
+      "Remove" => tab.click(way_out)
+      else => pick(tab, way_out)
+    }
+
+    expect not is_warned(tab)
+  }
+
+  if is_reloaded { tab.reload() }
+  for item in offered(tab) { pick(tab, item) }
+  expect tab.downloads().map(file => file.body) == (texts + texts).map(text => text.into_bytes())
+}
+
+test "a text that there's no room to set aside stays where it is, with its warning" {
+  tab = open_tab("/")
+  tab.store(:local, "plan", "damaged")
+  tab.set_storage_full(true)
+  pick(tab, "Load the example")
+  expect tab.is_visible("Your changes couldn't be saved on this device.")
+  expect total(tab) == "$561.03" and offered(tab).is_empty()
+  tab.click(from_warning)
+
+  tab.set_storage_full(false)
+  pick(tab, "Load the example")
+  pick(tab, from_menu)
+  expect not is_warned(tab) and downloaded(tab) == ["damaged", "damaged"]
 }
