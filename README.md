@@ -26,6 +26,10 @@ It opens with a made-up department. **Start your own** clears that.
 Undo takes back a change until the page is reloaded, or another tab changes the plan. The **Plan**
 menu saves the plan as a file, or opens one. It asks before replacing a plan of your own.
 
+If the browser's saved plan can't be read, a warning offers its text to download, exactly as it is.
+The next change, or **Load the example**, sets that text aside. From then on the Plan menu offers it,
+along with any that were set aside before. If there's no room to set it aside, it stays where it is.
+
 ## The rules that it keeps
 
 These are proved for every plan, whenever the calculation returns. The files are in site/src/rules.
@@ -79,7 +83,8 @@ These are only tested too:
 - the names that a file's clashing systems and teams are given;
 - the savings, the explanations, the charts and all else that's drawn, which page tests compare with
   figures that were worked out by hand;
-- painting, the forms, Undo, the browser's storage, and two tabs at once.
+- painting, the forms, Undo, the browser's storage, recovering an unreadable plan, and two tabs at
+  once.
 
 As a check on the claims themselves, tests follow the steps by the text of every column, for plans of
 up to 60 systems, and compare the schedule, the needs and the reservations with plain models.

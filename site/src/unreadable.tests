@@ -88,3 +88,14 @@ test "a text that there's no room to set aside stays where it is, with its warni
   pick(tab, from_menu)
   expect not is_warned(tab) and downloaded(tab) == ["damaged", "damaged"]
 }
+
+test "the menu has what another tab has set aside, oldest first" {
+  tab = open_tab("/")
+  expect offered(tab).is_empty()
+  for (key, text) in [("unread", "first"), ("unread.2", "second"), ("unread.10", "tenth")] {
+    tab.store(:local, "plan.{key}", text, is_heard: false)
+  }
+
+  for number in 1..=3 { pick(tab, "Download unreadable plan {number}") }
+  expect downloaded(tab) == ["first", "second", "tenth"]
+}

@@ -6,9 +6,11 @@ import ../rules/example { example_plan }
 import ../rules/plan { Plan, SavedPlan }
 import ../rules/system { Details }
 
+const plan_key = "plan"
+
 // Once another tab has changed the plan, Undo would erase its work.
 live saved = storage.slot(
-  "plan",
+  plan_key,
   example_plan().saved(),
   from_text: read_saved,
   on.outside_change: @history.clear(),
@@ -40,6 +42,32 @@ fn opened(held: SavedPlan) -> Plan {
 pub fn has_own_work() -> Bool {
   @saved.read_again()
   not @is_example and @plan != Plan()
+}
+
+// The saved text, exactly as it is, if it can't be read.
+pub fn unreadable_text() -> Text? {
+  @saved.read_again()
+  if @is_unreadable { Storage.get(:local, plan_key) } else { none }
+}
+
+// Before the slot saves over text that it can't read, it copies that to "plan.unread", or else to
+// "plan.unread.2" and so on. This returns those texts, oldest first.
+pub fn texts_set_aside() -> List<Text> {
+  Storage.keys(:local)
+    .filter(key => key.starts_with("{plan_key}.unread"))
+    .sorted_by(key => key.size)
+    .filter_map(key => Storage.get(:local, key))
+}
+
+// Saves the plan that's showing in place of any unreadable text, and returns whether it did.
+pub fn set_unreadable_aside() -> Bool {
+  if unreadable_text() is none { return false }
+
+  // The slot doesn't save the value that it already has, so it's given another first.
+  shown = copy @plan
+  @saved.set((if shown == Plan() { example_plan() } else { Plan() }).saved())
+  @saved.set(shown.saved())
+  not @is_unreadable
 }
 
 pub fn choose(id: Int) { @chosen_id = id }

@@ -20,15 +20,39 @@ pub view PlanMenu() {
     <menus.MenuItem on.click={start_from(example_plan(), "Loaded the example.")}>
       "Load the example"
     </menus.MenuItem>
+    <SetAsideItems/>
   </menus.Menu>
   if @is_opening { <OpenDialog on.close={@is_opening = false}/> }
+}
+
+// The items are drawn afresh each time that the menu opens.
+view SetAsideItems() {
+  var texts = store.texts_set_aside()
+
+  for at, text in @texts key at {
+    <menus.MenuItem on.click={download_unreadable(text)}>
+      if @texts.size == 1 {
+        "Download the unreadable plan"
+      } else {
+        "Download unreadable plan {at + 1}"
+      }
+    </menus.MenuItem>
+  }
 }
 
 // Says so when what's showing isn't the plan that the person saved.
 pub view ExampleNotice() {
   if store.is_unreadable {
     <p class="alert warning" role="alert">
-      "The plan that's saved in this browser couldn't be read, so this is the example."
+      <span>
+        "The plan that's saved in this browser couldn't be read, so this is the example. "
+        <button
+          class="link"
+          on.click={if store.unreadable_text() is some(text) { download_unreadable(text) }}
+        >
+          "Download the saved text"
+        </button>
+      </span>
     </p>
   } else if store.is_mended {
     <p class="alert warning" role="alert">
@@ -86,6 +110,10 @@ fn download() {
   Files.download(File([write_plan(store.plan)], "server-hours-plan.json"))
 }
 
+fn download_unreadable(text: Str) {
+  Files.download(File([text], "server-hours-unreadable-plan.json"))
+}
+
 fn start_empty() { start_from(Plan(), "Started an empty plan.") }
 
 action start_from(plan: Plan, news: Text) {
@@ -95,7 +123,11 @@ action start_from(plan: Plan, news: Text) {
 }
 
 fn switch_to(plan: Plan, news: Str) {
-  if plan == store.plan { return }
+  if plan == store.plan {
+    if store.set_unreadable_aside() { toasts.show("{news} The Plan menu has the unreadable one.") }
+    return
+  }
+
   if store.has_own_work() and not await agrees_to_replace() { return }
   store.change(current => current = copy plan)
   toasts.show("{news} Undo brings back the last one.")
