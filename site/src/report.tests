@@ -117,3 +117,26 @@ test "a large department's printout isn't cut short" {
   expect tab.count(css(".times .step")) == 120
   expect tab.count(css(".systems td", text: team)) == 60
 }
+
+fn right_edges(tab: BrowserTab, selector: Str) -> List<F64> {
+  tab.bounding_boxes(css(selector)).map(box => box.x + box.width)
+}
+
+test "each numeric heading ends where its figures do, on screen and on paper" {
+  tab = open_report(example_plan())
+  tab.click("Share")
+  tab.set_printing(each(false, true))
+
+  // Only a price has a box of its own, which shows how far each figure is from its cell's edge.
+  (prices, cells) = (right_edges(tab, ".rates td > span"), right_edges(tab, ".rates th.numeric"))
+  (inset, last_inset) = (cells[0] - prices[0], cells[1] - prices[1])
+  for (section, count) in [("teams", 2), ("machines", 4), ("rates", 2), ("systems", 4)] {
+    edges = right_edges(tab, ".{section} th.numeric")
+    headings = right_edges(tab, ".{section} th.numeric span")
+    expect headings.size == count
+    for at, heading in headings {
+      figures = edges[at] - if at == count - 1 { last_inset } else { inset }
+      expect (heading - figures).abs() < 1.0
+    }
+  }
+}
