@@ -9,4 +9,7 @@
 @media print {
   .buttons { display: none }
   .report, .pair { display: block }
+
+  /* On paper the arrow for sorting follows its heading, and would push it away from its figures. */
+  .report :global(th svg) { display: none }
 }
