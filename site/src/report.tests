@@ -2,11 +2,11 @@ import test_tabs { BrowserTab, css, role }
 import ./driving { open_with, rows, small_plan }
 import ./rules/budget { Budget }
 import ./rules/example { example_plan }
-import ./rules/plan { Plan }
+import ./rules/plan { Plan, write_plan }
 import ./rules/samples { department, plan_of, sample }
-import ./rules/system { MachineSize, Machines }
+import ./rules/system { MachineSize, Machines, System }
 import ./rules/timetable { Step, describe_days, timetable }
-import ./rules/week { Area, Level, day_names }
+import ./rules/week { Area, Day, Level, day_names }
 
 with test_tabs
 
@@ -96,8 +96,40 @@ test "the start times say what has to be on from the day before" {
   tab = open_report(example_plan())
   expect tab.texts(css(".carried"))
     == ["Already on as Monday begins: Records database (2 × 16-core)"]
+  tab.type("Day", "Tuesday")
+  expect tab.texts(css(".carried"))
+    == ["Already on as Tuesday begins: Records database (2 × 16-core)"]
   tab.type("Day", "Saturday")
   expect tab.count(css(".carried")) == 0
+}
+
+test "each day names itself, and what's on as it begins" {
+  // Each system is on for the last hour before its own day.
+  tab = open_report(plan_of(List.filled_by(7, day => {
+    eve = Day((day + 6) % 7)
+    sample(day, [(Area.of((eve, eve), (23, 23)), :full)])
+  })))
+
+  for day, name in day_names {
+    tab.type("Day", name)
+    expect tab.texts(css(".carried")) == ["Already on as {name} begins: System {day} (2 × 4-core)"]
+  }
+}
+
+test "the start times name every system that's never switched" {
+  every_hour = Area.of((0, 6), (0, 23))
+  var systems: List<System> = [sample(1, [(every_hour, :full)]), sample(2)]
+  systems[0].details.name = "A"
+  systems[1].details.name = "B"
+  tab = open_report(plan_of(systems))
+  expect tab.is_visible("There's nothing to start or stop.")
+  expect tab.texts(css(".steady")) == ["Off all week: B", "Full all week: A"]
+
+  systems += [sample(3, [(every_hour, :small)]), sample(4), sample(5, [(every_hour, :full)])]
+  tab.store(:local, "plan", write_plan(plan_of(systems)))
+  tab.type("Day", "Tuesday")
+  expect tab.texts(css(".steady"))
+    == ["Off all week: B, System 4", "Small all week: System 3", "Full all week: A, System 5"]
 }
 
 test "the printout has every step, and no buttons or tabs" {
