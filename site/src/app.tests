@@ -1,8 +1,8 @@
 import test_tabs { css, open_tab, wait }
 import ./driving { drawn, open_with, small_plan, total }
 import ./rules/reserve { Price }
-import ./rules/samples { plan_of, sample }
-import ./rules/system { Details, Machines }
+import ./rules/samples { department, plan_of, sample }
+import ./rules/system { Details, MachineSize, Machines }
 import ./rules/week { Area }
 
 with test_tabs
@@ -20,6 +20,26 @@ test "the summary and the board have the figures that were worked out by hand" {
   for (part, cents) in [("paid", 1523), ("reserving", 596), ("scheduling", 17_235)] {
     expect (tab.attribute(css(".bar .{part}"), "style") else "").contains("flex-grow: {cents}")
   }
+}
+
+test "the cost and the two savings add up, even if the schedule loses money" {
+  var system = sample(1, [(Area.of((0, 6), (0, 23)), :small)])
+  system.details.small = Machines { count: 8, size: :four_core }
+  tab = open_with(plan_of([system]))
+
+  // At full size it has two 4-core machines.
+  expect tab.texts(css(".summary .amount")) == ["$162.62", "$95.43", "−$193.54", "$64.51"]
+}
+
+test "the summary's figures add up for any department" (seed: u32, price: Price) {
+  var plan = department(seed, 4)
+  plan.set_price(MachineSize.all[seed % 4], price)
+  cents = open_with(plan).texts(css(".summary .amount")).map(amount => {
+    digits = amount.replace("−", "-").replace("$", "").replace(",", "").replace(".", "")
+    digits.to_int() else panic("it's an amount")
+  })
+
+  expect cents[..3].sum() == cents[3]
 }
 
 test "the board draws painted, supporting and startup time" {
