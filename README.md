@@ -57,9 +57,9 @@ The proofs stop at the rows that are handed to the views, so drawing them is onl
   Each team has one row, with the cost of its own systems and no others, and no share is negative.
   A system's row has its own cost, and its hours painted, added and off (budget.stet,
   statement.stet).
-- **The report owns up to sample prices.** Each size's row has both of its prices. One is marked just
-  if it equals its sample and the size is in use, and there's a warning just if one is marked.
-  Without the warning, none of the week's cost comes from a size that has a sample price
+- **The report says when it uses sample prices.** Each size's row has both of its prices. One is
+  marked just if it equals its sample and the size is in use, and there's a warning just if one is
+  marked. Without the warning, none of the week's cost comes from a size that has a sample price
   (statement.stet). The marks on the Reserve screen are only tested.
 - **No plan has a circle of needs,** however it was edited or opened. Every need names a system in
   the plan, once. A need between two systems is refused only if it would close a circle (plan.stet,
@@ -67,8 +67,8 @@ The proofs stop at the rows that are handed to the views, so drawing them is onl
 - **No two systems have the same name, and no team is spelled in two ways,** however the plan was
   edited or opened (plan.stet, names.stet). Which spellings count as the same name, or as no name,
   is only tested.
-- **Respelling a team reaches all of its systems, and moves none to another team** (plan.stet). That
-  it changes nobody's share is only tested.
+- **Respelling a team reaches all of its systems, and moves none to another team** (plan.stet). Which
+  edits count as a respelling is only tested, and so is that one changes nobody's share.
 - **An edit makes its own change and no other.** Removing a system also removes the needs for it.
   A saved plan reads back as it was, and opening any other can change only names (plan.stet). Which
   hours a stroke covers is only tested, as is that each control asks for the right edit.
@@ -79,6 +79,8 @@ numbers, ids or needs are wrong, and it's proved that whatever is let in keeps t
 These are only tested too:
 
 - that the calculation ends without a panic, which is tried with up to 60 systems;
+- reading a typed price and showing it, and opening a plan that was saved with four decimals, though
+  it's proved that converting its prices keeps their amounts;
 - that sharing reservations costs no system over a cent more, for each size, than on demand would;
 - the names that a file's clashing systems and teams are given;
 - the savings, the explanations, the charts and all else that's drawn, which page tests compare with
@@ -109,13 +111,13 @@ These are the details, and the rest:
   has 1 to 999 machines and starts within four hours.
 - A price is from $0 to $1,000 an hour, with up to six decimals, and is used exactly. It's shown with
   four, or more if it has them. It can be typed with your language's digits and decimal mark.
-- The sample prices are made up. A price that equals its own is marked "same as the sample". The page
-  can't tell a real price that happens to equal it from one that was never entered, and marks both.
+- The sample prices are made up. A price that equals its sample is marked "same as the sample". A real
+  price may happen to equal it too. The page can't tell the two apart, and marks both.
 - The report marks prices only for sizes in use, and then warns beside the week's cost. A size is in
   use if one of its machines is ever on. So "If it were all left on", and the schedule's saving, can
   rest on an unmarked sample, for a full size that's never on.
-- Plans that were saved with four decimals still open. A release from before six decimals can't be
-  relied on to read what this one saves.
+- Plans that were saved with four decimals still open. A release from before six decimals can't read
+  what this one saves.
 - A system that's on only to support another runs small, and its own team pays for those hours.
 - Every machine takes the startup time, and none takes time to stop. If full is the small machines
   and more of the same size, growing just adds the rest and shrinking stops them. Otherwise they're
