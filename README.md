@@ -30,6 +30,30 @@ If the browser's saved plan can't be read, a warning offers its text to download
 The next change, or **Load the example**, sets that text aside. From then on the Plan menu offers it,
 along with any that were set aside before. If there's no room to set it aside, it stays where it is.
 
+## Recharges
+
+A system's form asks who pays for its supporting hours: its own team, or the systems that cause them.
+New systems, and those in plans that were saved before there was a choice, start with their own team.
+For a system that recharges:
+
+1. Its supporting time is each quarter hour in which its small machines are on, and would be off if
+   nothing needed it. That includes starting them. The machines for its own painted hours, with their
+   startup, stay with its team, whoever else uses them.
+2. Another system is a cause of that quarter hour if those machines would still be on with every
+   system but these two left unpainted. This follows any chain of needs, with their startup times,
+   whether or not the systems in between recharge.
+3. The system's share of its small size's bill is spread evenly over its machine-hours of that size.
+   Each supporting quarter hour is split equally among its causes.
+4. The week is added up before rounding. Each recharge, and what the system keeps, is in whole cents
+   and within a cent of its exact part. If it's unpainted, it keeps nothing.
+5. A recharge is never passed on again. A team's share is its systems' costs, plus what they're
+   charged, less what they pass on.
+
+When any system recharges, the report has a table of recharges, what each team is charged by the
+others and charges them, and each system's cost after recharges. While you paint, the open system
+shows what it's charged and passes on, and the list has the costs after recharges. Point at a
+supporting hour to see who pays for it.
+
 ## The rules that it keeps
 
 These are proved for every plan, whenever the calculation returns. The files are in site/src/rules.
@@ -101,24 +125,30 @@ The owner has decided these:
 - A browser that's killed may lose its last minute of changes.
 - Support runs small, time goes by quarters of an hour, circles of needs are refused, and clashing
   names are mended.
+- There are four machine sizes.
+- A size is in use if one of its machines is ever on.
+- An older release needn't read a newer plan.
 
 These are the details, and the rest:
 
 - The week repeats, so a system that's due early on Monday may start on Sunday. There are no
   holidays, time zones or clock changes.
 - You paint whole hours. Startup time and billing go by quarters of an hour, and startup is billed.
-- Small and full are each a number of machines of one size. There are four machine sizes. A system
-  has 1 to 999 machines and starts within four hours.
+- Small and full are each a number of machines of one size. A system has 1 to 999 machines and starts
+  within four hours.
 - A price is from $0 to $1,000 an hour, with up to six decimals, and is used exactly. It's shown with
   four, or more if it has them. It can be typed with your language's digits and decimal mark.
 - The sample prices are made up. A price that equals its sample is marked "same as the sample". A real
   price may happen to equal it too. The page can't tell the two apart, and marks both.
-- The report marks prices only for sizes in use, and then warns beside the week's cost. A size is in
-  use if one of its machines is ever on. So "If it were all left on", and the schedule's saving, can
-  rest on an unmarked sample, for a full size that's never on.
+- The report marks prices only for sizes in use, and then warns beside the week's cost that the
+  samples are made up. So "If it were all left on", and the schedule's saving, can rest on an
+  unmarked sample, for a full size that's never on.
 - Plans that were saved with four decimals still open. A release from before six decimals can't read
   what this one saves.
-- A system that's on only to support another runs small, and its own team pays for those hours.
+- A system that's on only to support another runs small. Its own team pays for those hours, unless
+  it recharges them.
+- A "Ready by" that falls on the day after its step says "next day".
+- Removing a system says which systems lost their need for it.
 - Every machine takes the startup time, and none takes time to stop. If full is the small machines
   and more of the same size, growing just adds the rest and shrinking stops them. Otherwise they're
   two sets, and both are on and billed while one starts to take over from the other.
