@@ -2,7 +2,7 @@
 import fields
 import ./budget { Budget }
 import ./lineup { Lineup }
-import ./slots { is_clock_time, later, time_of_day }
+import ./slots { is_clock_time, slots_in_day, time_of_day }
 import ./switches { Switch, lineup_at, switches }
 import ./system { Details, System }
 import ./week { Day, Level, short_day_name }
@@ -57,17 +57,32 @@ spec fn Step.describes(self, switch: Switch, details: Details) -> Bool {
     and if (any level: Level {
       switch.to.has(level, details) and not switch.from.has(level, details)
     }) {
-      is_clock_time(@ready_by, switch.time * 15 + details.startup_minutes)
+      is_ready_time(@ready_by, switch.time * 15 + details.startup_minutes)
     } else {
       @ready_by == ""
     }
+}
+
+// `minutes` count from the midnight that begins the step's day.
+spec fn is_ready_time(shown: Str, minutes: Int) -> Bool {
+  any clock: Text {
+    is_clock_time(clock, minutes)
+      and shown == if minutes < 24 * 60 { clock } else { "{clock}, next day" }
+  }
+}
+
+fn ready_time(slot: Int) -> Text {
+  claim if slot >= 0 { is_ready_time(result, slot * 15) }
+
+  clock = time_of_day(slot)
+  if slot < slots_in_day { clock } else { "{clock}, next day" }
 }
 
 fn step_for(system: System, switch: Switch) -> Step {
   proved require switch.from != switch.to
   claim result.describes(switch, system.details)
 
-  ready = later(switch.time, system.startup_slots())
+  ready = switch.time + system.startup_slots()
   starts_machines = Level.all.any(
     level => switch.to.has(level, system.details) and not switch.from.has(level, system.details)
   )
@@ -79,7 +94,7 @@ fn step_for(system: System, switch: Switch) -> Step {
     action: action_for(switch.from, switch.to),
     lineup: switch.to,
     machines: switch.to.machines(system.details),
-    ready_by: if starts_machines { time_of_day(ready) } else { "" },
+    ready_by: if starts_machines { ready_time(ready) } else { "" },
   }
 }
 

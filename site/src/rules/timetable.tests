@@ -35,6 +35,11 @@ fn read_minutes(printed: Str) -> Int? {
   60 * (try hours.to_int()) + (try minutes.to_int())
 }
 
+fn read_ready_by(printed: Str) -> Int? {
+  clock = printed.strip_suffix(", next day") else return read_minutes(printed)
+  1440 + (try read_minutes(clock))
+}
+
 test "every time reads back" {
   for slot in 0..672 { expect read_minutes(time_of_day(slot)) == slot * 15 % 1440 }
 }
@@ -63,6 +68,13 @@ test "a run carries on from Sunday into Monday" {
     "Mon 04:00 System 1: Switch off",
     "Sun 23:45 System 1: Start small",
   ]
+}
+
+test "a start that's over at midnight or later is ready the next day" {
+  (hour, ready_by) = each((23, "23:00"), (0, "00:00, next day"), (1, "01:00, next day"))
+  system = sample(1, [(Area.of((0, 6), (hour, hour)), :small)], startup: 120)
+  steps = timetable(Budget(plan_of([system])))
+  expect steps.map(step => step.ready_by).sorted() == ["", ready_by]
 }
 
 test "machines of one size are only stopped once those of the other have started" {
@@ -140,7 +152,7 @@ fn follow_the_steps(plan: Plan) {
 
         if step.action == "Grow to full"
             or has_more(sets_in(after, details), sets_in(before, details)) {
-          expect read_minutes(step.ready_by) == (minute + details.startup_minutes) % 1440
+          expect read_ready_by(step.ready_by) == minute + details.startup_minutes
         } else {
           expect step.ready_by == ""
         }
