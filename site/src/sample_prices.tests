@@ -8,7 +8,7 @@ import ./rules/week { Area }
 
 with test_tabs
 
-const warning = "This rests on prices that are the same as the sample."
+const warning = "This rests on prices that are the same as the sample. The samples are made up."
 
 fn is_warned(tab: BrowserTab) -> Bool { tab.has_text(css(".summary .paid"), warning) }
 
