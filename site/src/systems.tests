@@ -1,6 +1,6 @@
 import test_tabs { BrowserTab, css, open_tab }
 import ./driving { open_with, small_plan, total, use_pattern }
-import ./rules/plan { Plan }
+import ./rules/plan { Plan, write_plan }
 
 with test_tabs
 
@@ -72,6 +72,28 @@ test "a double click removes one system, and Undo brings it back with its needs"
   expect listed(tab) == ["System 2 Platform", "System 3 Tax"] and total(tab) == "$10.16"
   tab.click("Undo")
   expect total(tab) == "$15.23"
+}
+
+test "removing a system says which systems lost their need for it" {
+  tab = open_tab("/")
+  (name, losers) = each(
+    ("Records database", "Audit reports, Citizen sign-in and Message queue no longer need it. "),
+    ("Message queue", "Claims portal test and Payment run test no longer need it. "),
+    ("Audit reports", ""),
+  )
+
+  tab.click(css(".system b", text: name))
+  tab.click("Remove")
+  expect tab.is_visible("Removed {name}. {losers}Undo brings it back.")
+}
+
+test "removing a system names one that another tab has just made need it" {
+  tab = open_with(small_plan())
+  var theirs = small_plan()
+  expect theirs.add_need(3, 1)
+  tab.store(:local, "plan", write_plan(theirs), is_heard: false)
+  tab.click("Remove")
+  expect tab.is_visible("Removed System 1. System 3 no longer needs it. Undo brings it back.")
 }
 
 test "two tabs can't each add a system with the same name" {

@@ -121,4 +121,11 @@ fn free_name(name: Name, used: Set<Text>, systems: [System]) -> Name {
   }
 }
 
+// Writes names as in "A, B and C".
+pub fn in_a_list(names: [Text]) -> Text {
+  if names.size < 2 { return names.join("") }
+  "{names[..names.size - 1].join(", ")} and {names[names.size - 1]}"
+}
+
+expect in_a_list(["A"]) == "A" and in_a_list(["A", "B"]) == "A and B"
 expect read_name(" Tax\u{a0}") == "Tax" and read_name("\u{a0} ") is none

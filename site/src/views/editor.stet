@@ -5,6 +5,7 @@ import widgets/toasts
 import ../rules/budget { Budget }
 import ../rules/explain { explain_hour }
 import ../rules/money { in_dollars }
+import ../rules/names { in_a_list }
 import ../rules/system { Details, System }
 import ../rules/week { Area, Level, Pattern, day_names }
 import ../state/painting
@@ -49,8 +50,16 @@ view Actions(system: System) {
 
   fn remove() {
     id = system.id
-    toasts.show("Removed {system.details.name}. Undo brings it back.")
-    store.change(plan => plan.remove(id))
+    name = copy system.details.name
+
+    // They're found as the change is made, since another tab may have just changed the needs.
+    users = store.change(plan => {
+      names = plan.systems.filter(user => user.needs.has(id)).map(user => Text(user.details.name))
+      plan.remove(id)
+      names
+    })
+
+    toasts.show(describe_removal(name, users), duration: 5s + 2s * users.size)
   }
 
   <div class="row actions">
@@ -101,6 +110,12 @@ fn describe_details(details: Details) -> Text {
   }
 
   "{details.team} · {sizes} · starts {startup}"
+}
+
+fn describe_removal(name: Str, users: [Text]) -> Text {
+  if users.is_empty() { return "Removed {name}. Undo brings it back." }
+  verb = if users.size == 1 { "needs" } else { "need" }
+  "Removed {name}. {in_a_list(users)} no longer {verb} it. Undo brings it back."
 }
 
 fn describe_change(cents: Int) -> Text {
