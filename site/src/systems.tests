@@ -66,6 +66,27 @@ test "an edit keeps the week, and one that's canceled is forgotten" {
   expect listed(tab)[0] == "System 1 Tax" and tab.texts(css(".figures"))[0] == "10.5 h · $8.06"
 }
 
+test "a system starts with its own team paying, and keeps another choice through later edits" {
+  question = "Who pays for its supporting hours"
+  details = "Arts · small is 1 × 4-core · full is 4 × 4-core · starts in 15 min"
+  tab = open_with(Plan())
+  tab.click("Add system")
+  expect tab.value(question) == "own_team"
+  tab.type("Name", "Grants")
+  tab.type("Team that pays", "Arts")
+  tab.type(question, "The systems that cause them")
+  tab.click("Save")
+  tab.reload()
+  tab.click("Edit")
+  tab.type("Name", "Loans")
+  tab.click("Save")
+  expect tab.is_visible("{details} · recharges its supporting hours")
+  tab.click("Edit")
+  tab.type(question, "Its own team")
+  tab.click("Save")
+  expect tab.is_visible(details)
+}
+
 test "a double click removes one system, and Undo brings it back with its needs" {
   tab = open_with(small_plan())
   tab.double_click("Remove")

@@ -12,6 +12,7 @@ const details = [
   ("Machines when full", "40"),
   ("Their size when full", "16-core"),
   ("Startup time", "60 minutes"),
+  ("Who pays for its supporting hours", "The systems that cause them"),
 ]
 
 const prices = [("On demand, $ an hour", "0.5"), ("Reserved, $ an hour", "0.25")]

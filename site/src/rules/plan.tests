@@ -92,7 +92,7 @@ test "a plan reads back as it was written" {
   expect read_plan(write_plan(example_plan())) == example_plan()
 }
 
-test "a file from the first release is read, and written back with the same prices in six decimals" {
+test "a file from the first release is read, and written back with six decimals and its own team paying" {
   week = List.filled(168, `"small"`).join(",")
   systems = `{"systems":[{"id":7,"details":{"name":"Grants","team":"Arts",`
     + `"small":{"count":1,"size":"two_core"},"full":{"count":2,"size":"four_core"},`
@@ -103,7 +103,7 @@ test "a file from the first release is read, and written back with the same pric
     + `"prices":[{"on_demand":0.0960,"reserved":0.0605},{"on_demand":0.1920,"reserved":0.1210},`
     + `{"on_demand":0.3840,"reserved":0.2150},{"on_demand":0.7680,"reserved":0.3920}]}`
   expect read_plan(text).map(write_plan)
-    == systems
+    == systems.replace(`:15}`, `:15,"support_payer":"own_team"}`)
       + `"prices":[{"stet_version":2,"on_demand":0.096000,"reserved":0.060500},`
       + `{"stet_version":2,"on_demand":0.192000,"reserved":0.121000},`
       + `{"stet_version":2,"on_demand":0.384000,"reserved":0.215000},`
@@ -120,6 +120,7 @@ test "a damaged plan isn't read" {
     (`["off",`, `[`),
     (`"count":1`, `"count":0`),
     (`"startup_minutes":0`, `"startup_minutes":10`),
+    (`"support_payer":"own_team"`, `"support_payer":"nobody"`),
     (`"on_demand":0.096000`, `"on_demand":-1`),
     (`"on_demand":0.096000`, `"on_demand":0.0960001`),
   )

@@ -24,6 +24,14 @@ pub Machines is Json
 
 pub fn Machines.label(self) -> Text { "{@count} × {@size.label}" }
 
+// Who pays for a system's supporting hours.
+pub table Payer | label: Str {
+  own_team      | "Its own team"
+  causes        | "The systems that cause them"
+}
+
+pub Payer is Json
+
 // What the form for a system asks for.
 pub data Details {
   name: Name,
@@ -31,6 +39,7 @@ pub data Details {
   small: Machines,
   full: Machines,
   startup_minutes: StartupMinutes,
+  support_payer: Payer = :own_team,
 }
 
 pub Details is Json
@@ -46,6 +55,7 @@ pub fn Details.with_changes(self, before: Details, after: Details) -> Details {
     small: @small.with_changes(before.small, after.small),
     full: @full.with_changes(before.full, after.full),
     startup_minutes: latest(@startup_minutes, before.startup_minutes, after.startup_minutes),
+    support_payer: latest(@support_payer, before.support_payer, after.support_payer),
   }
 }
 
@@ -65,5 +75,7 @@ pub data System { key id: Int, details: Details, needs: List<Int>, week: Week }
 pub System is Json
 
 pub fn System.startup_slots(self) -> Int { @details.startup_minutes / minutes_in_slot }
+
+pub fn System.recharges(self) -> Bool { @details.support_payer == :causes }
 
 pub fn System.painted_at(self, slot: Int) -> Level { @week[slot / slots_in_hour] }

@@ -109,7 +109,8 @@ fn describe_details(details: Details) -> Text {
     "in {details.startup_minutes} min"
   }
 
-  "{details.team} · {sizes} · starts {startup}"
+  payer = if details.support_payer == :causes { " · recharges its supporting hours" } else { "" }
+  "{details.team} · {sizes} · starts {startup}{payer}"
 }
 
 fn describe_removal(name: Str, users: [Text]) -> Text {

@@ -4,7 +4,9 @@ import ../rules/money { in_dollars }
 import ../rules/statement { rests_on_samples }
 
 const weeks_in_year = 52
-const sample_warning = "This rests on prices that are the same as the sample. The samples are made up."
+
+const sample_warning =
+  "This rests on prices that are the same as the sample. The samples are made up."
 
 // Only the report warns, since a line that came and went during a stroke would move the grid.
 pub view Summary(budget: Budget, is_report: Bool) {

@@ -5,7 +5,7 @@ import widgets/dialog
 import ../rules/names { is_name_taken, is_respelling, read_name }
 import ../rules/slots { minutes_in_slot }
 import ../rules/system {
-  Details, MachineCount, MachineSize, Machines, Name, StartupMinutes, System,
+  Details, MachineCount, MachineSize, Machines, Name, Payer, StartupMinutes, System,
 }
 import ../state/store
 
@@ -18,6 +18,7 @@ pub view SystemForm(system: System?, on.close) {
   var full_count: MachineCount? = system?.details.full.count else 4
   var full_size: MachineSize = system?.details.full.size else MachineSize.four_core
   var startup_minutes: StartupMinutes = system?.details.startup_minutes else 15
+  var support_payer: Payer = system?.details.support_payer else Payer.own_team
   var problem = ""
   var opened_with: System? = system
 
@@ -34,6 +35,7 @@ pub view SystemForm(system: System?, on.close) {
       small: Machines { count: @small_count else fail Problem.no_count, size: @small_size },
       full: Machines { count: @full_count else fail Problem.no_count, size: @full_size },
       startup_minutes: @startup_minutes,
+      support_payer: @support_payer,
     }
   }
 
@@ -67,6 +69,12 @@ pub view SystemForm(system: System?, on.close) {
           for minutes in 0..=240 by minutes_in_slot {
             <option value="{minutes}">"{minutes} minutes"</option>
           }
+        </select>
+      </label>
+      <label>
+        "Who pays for its supporting hours"
+        <select value={edit @support_payer}>
+          for choice in Payer.all { <option value={choice.name}>{choice.label}</option> }
         </select>
       </label>
       // It's not under the team's field, where the suggestions would cover it.
