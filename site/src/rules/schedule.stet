@@ -8,7 +8,7 @@ import ./week { Level }
 pub type Track = List<Lineup> where it.size == slots_in_week
 
 pub type Levels = List<Level> where it.size == slots_in_week
-type Marks = List<Bool> where it.size == slots_in_week
+pub type Marks = List<Bool> where it.size == slots_in_week
 
 // `ready` is the level at which a system has to be up and serving. `running` has the machines that
 // are on and billed, which come on earlier by its startup time.
@@ -156,6 +156,11 @@ spec fn is_timeline_for(system: System, needed: [Bool], own: Timeline) -> Bool {
     }
 }
 
+// What the system would do if nothing needed it.
+pub fn timeline_alone(system: System) -> Timeline {
+  timeline_for(system, List.filled(slots_in_week, false))
+}
+
 fn timeline_for(system: System, needed: [Bool]) -> Timeline {
   claim is_timeline_for(system, needed, result)
 
@@ -212,7 +217,7 @@ fn is_due(wanted: Marks, slot: Int, lead: Int) -> Bool {
   false
 }
 
-fn has_been_on(on: Marks, slot: Int, lead: Int) -> Bool {
+pub fn has_been_on(on: Marks, slot: Int, lead: Int) -> Bool {
   for ago in 0..=lead {
     if not on[later(slot, slots_in_week - ago)] { return false }
   }

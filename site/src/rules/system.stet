@@ -78,4 +78,6 @@ pub fn System.startup_slots(self) -> Int { @details.startup_minutes / minutes_in
 
 pub fn System.recharges(self) -> Bool { @details.support_payer == :causes }
 
+pub fn System.is_painted(self) -> Bool { @week.any(level => level != :off) }
+
 pub fn System.painted_at(self, slot: Int) -> Level { @week[slot / slots_in_hour] }

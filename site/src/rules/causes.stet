@@ -1,0 +1,97 @@
+// Which systems keep another's small machines on. The rule asks what the schedule would be with
+// just two systems painted. That's too slow to work out for every pair during a stroke, so this
+// adds up startup times along the chains of needs, which gives the same answer.
+import ./needs { all_needs }
+import ./schedule { Marks, Timeline, has_been_on, timeline_alone }
+import ./slots { slots_in_week }
+import ./system { System }
+
+// For each slot, how many pass before a marked one comes.
+type Waits = List<Int> where it.size == slots_in_week
+
+// For each slot, the positions of the systems that cause it. It has none unless it's supporting
+// time.
+pub type Causes = List<List<Size>> where it.size == slots_in_week
+
+// Marks the slots in which the small machines are on, and would be off if nothing needed them.
+pub fn supporting_time(system: System, timeline: Timeline) -> Marks {
+  alone = timeline_alone(system)
+  List.filled_by(slots_in_week, slot => {
+    timeline.running[slot].has(:small, system.details)
+      and not alone.running[slot].has(:small, system.details)
+  })
+}
+
+// What's worked out once for a plan, and then serves for each system that recharges. `order` has
+// each position after those of all that it needs.
+pub type Tracer {
+  pub readonly systems: List<System>,
+  needs: List<Set<Int>>,
+  until_painted: List<Waits>,
+  order: List<Size>,
+}
+
+pub fn Tracer.new(take systems: List<System>) -> Tracer {
+  needs = systems.map(system => all_needs(systems, system.id))
+  until_painted = systems.map(system => {
+    waits_for(List.filled_by(slots_in_week, slot => system.painted_at(slot) != :off))
+  })
+
+  order = List.filled_by(systems.size, at => Size(at)).sorted_by(at => needs[at].size)
+  Tracer { systems, needs, until_painted, order }
+}
+
+// `timeline` is that of the system at position `at`.
+pub fn Tracer.causes(self, at: Size, timeline: Timeline) -> Causes {
+  system = @systems[at]
+  startup = system.startup_slots()
+  supporting = supporting_time(system, timeline)
+  full: Marks = timeline.running.map(on => on.has(:full, system.details))
+  is_full_ready: Marks = List.filled_by(slots_in_week, slot => has_been_on(full, slot, startup))
+  leads = @leads_on(system.id)
+
+  var causes: Causes = List.filled(slots_in_week, List<Size>())
+  for user, other in @systems {
+    if not other.is_painted() or not @needs[user].has(system.id) { continue }
+    lead = leads[other.id]
+    until_painted = @until_painted[user]
+
+    // Full machines that have started serve a need, without the small ones.
+    until_wanted = waits_for(
+      List.filled_by(slots_in_week, slot => until_painted[slot] <= lead and not is_full_ready[slot])
+    )
+
+    for slot in 0..slots_in_week {
+      if supporting[slot] and until_wanted[slot] <= startup { causes[slot].push(user) }
+    }
+  }
+
+  causes
+}
+
+// For each system that relies on this one, by id: how many slots before its painted hours it needs
+// this one ready. That's the startup time of the slowest chain between them, its own included.
+fn Tracer.leads_on(self, id: Int) -> Map<Int, Int> {
+  var leads = Map<Int, Int>()
+  leads[id] = 0
+  for at in @order {
+    user = @systems[at]
+    slowest = user.needs.filter_map(need => leads.get(need)).max() else continue
+    leads[user.id] = slowest + user.startup_slots()
+  }
+
+  leads
+}
+
+// The week repeats, so the next mark may be in the next one. With no marks, each wait is over a
+// week.
+fn waits_for(marks: Marks) -> Waits {
+  var waits: Waits = List.filled(slots_in_week, 0)
+  var wait: Int = marks.find(true) else slots_in_week
+  for slot in reverse 0..slots_in_week {
+    wait = if marks[slot] { 0 } else { wait + 1 }
+    waits[slot] = wait
+  }
+
+  waits
+}
