@@ -3,19 +3,23 @@ import ./lineup { Lineup }
 import ./money { to_cents }
 import ./plan { Plan }
 import ./pool { Demand, Pool }
+import ./recharge { Recharge, after_recharges, all_recharges, charged_to, passed_on_by }
 import ./schedule {
   Timeline, finishes_each_start, meets_every_need, schedule, serves_painted_hours,
 }
 import ./slots { slots_in_week }
 import ./system { MachineSize, System }
 
-// `timelines` has an item for each system, and `pools` one for each machine size. `teams` has each
-// team's share, in the order in which the plan first names them.
+// `timelines` has an item for each system, and `pools` one for each machine size. A system's cost
+// is in `system_cents` before recharges, and in `net_cents` after them. `teams` has each team's
+// share, in the order in which the plan first names them.
 pub type Budget {
   pub readonly plan: Plan,
   pub readonly timelines: List<Timeline>,
   pub readonly pools: List<Pool>,
   pub readonly system_cents: List<Int>,
+  pub readonly recharges: List<Recharge>,
+  pub readonly net_cents: List<Int>,
   pub readonly teams: Map<Text, Int>,
   pub readonly cents: Int,
 }
@@ -30,13 +34,18 @@ pub type Budget {
   claim every at, cents in @system_cents { cents == @pools.sum(pool => pool.shares[at]) }
   claim @cents == @pools.sum(pool => pool.cents)
   claim @cents == @system_cents.sum()
+  // Every cent that's passed on is charged to one system.
+  claim @net_cents.size == @plan.systems.size and @cents == @net_cents.sum()
+  claim every at, cents in @net_cents {
+    cents == @system_cents[at] + charged_to(@recharges, at) - passed_on_by(@recharges, at)
+  }
   claim @cents == @teams.values().sum()
-  // A team pays for its own systems, and for no others.
+  // A team pays what its own systems cost after recharges, and nothing else.
   claim every team: Text {
     @teams.has(team) == @plan.systems.any(it => it.details.team == team)
   }
   claim every team: Text {
-    (@teams.get(team) else 0) == owed_by(team, @plan.systems, @system_cents, @system_cents.size)
+    (@teams.get(team) else 0) == owed_by(team, @plan.systems, @net_cents, @net_cents.size)
   }
 
 // What a team's systems cost, among the first `count`.
@@ -55,9 +64,11 @@ pub fn Budget.new(plan: Plan) -> Budget {
   timelines = schedule(plan.systems)
   pools = MachineSize.all.map(size => pool_for(size, plan, timelines))
   system_cents = by_system(pools, plan.systems.size)
-  teams = by_team(plan.systems, system_cents)
+  recharges = all_recharges(plan.systems, timelines, pools)
+  net_cents = after_recharges(system_cents, recharges)
+  teams = by_team(plan.systems, net_cents)
   cents = pools.sum(pool => pool.cents)
-  Budget { plan, timelines, pools, system_cents, teams, cents }
+  Budget { plan, timelines, pools, system_cents, recharges, net_cents, teams, cents }
 }
 
 fn pool_for(size: MachineSize, plan: Plan, timelines: [Timeline]) -> Pool {

@@ -44,6 +44,7 @@ fn Example.details(self) -> Details {
     small: Machines { count: @small.0, size: @small.1 },
     full: Machines { count: @full.0, size: @full.1 },
     startup_minutes: @startup,
+    support_payer: if @team == "Platform" { :causes } else { :own_team },
   }
 }
 

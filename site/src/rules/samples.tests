@@ -1,7 +1,8 @@
 // Systems for the tests of the rules.
 import random
 import ./plan { Plan }
-import ./system { Details, MachineSize, Machines, StartupMinutes, System }
+import ./reserve { Price }
+import ./system { Details, MachineSize, Machines, Payer, StartupMinutes, System }
 import ./week { Area, Day, Hour, Level, all_week, painted }
 
 // It has one 2-core machine when it's small, and two 4-core ones when it's full.
@@ -35,6 +36,7 @@ pub data Sketch {
   team: Few,
   small: Machines,
   full: Machines,
+  payer: Payer,
 }
 
 // Each system needs only earlier ones, so there are no circles.
@@ -45,7 +47,7 @@ pub fn from_sketches(sketches: [Sketch]) -> List<System> {
     system = sample(id, sketch.strokes, needs, sketch.startup, "Team {sketch.team}")
     System {
       ..system,
-      details: Details { ..system.details, small: sketch.small, full: sketch.full },
+      details: Details { ..system.details, small: sketch.small, full: sketch.full, support_payer: sketch.payer },
     }
   })
 }
@@ -94,4 +96,40 @@ pub fn department(seed: u32, size: Size) -> Plan {
 
   dice.shuffle(edit systems)
   plan_of(systems)
+}
+
+// The same plan, in which just the systems that `picks` recharge.
+pub fn recharging(take plan: Plan, picks: fn(System) -> Bool) -> Plan {
+  for system in copy plan.systems {
+    support_payer = if picks(system) { Payer.causes } else { :own_team }
+    expect plan.set_details(system.id, Details { ..system.details, support_payer })
+  }
+
+  plan
+}
+
+// It has one 2-core machine at both sizes, and is painted full on Monday from one hour up to another.
+pub fn plain(id: Int, name: Str, team: Str, hours: (Hour, Int)?, needs: [Int] = []) -> System {
+  var system = sample(id, needs: needs, team: team)
+  system.details.name = name
+  system.details.full = system.details.small
+  if hours is some((from, to)) {
+    system.week = painted(system.week, Area.of((0, 0), (from, Hour(to - 1))), :full)
+  }
+
+  system
+}
+
+// Database recharges, and Portal and Batch need it.
+pub fn database_and_users(portal: (Hour, Int)?, batch: (Hour, Int)?) -> List<System> {
+  var database = plain(1, "Database", "Platform", none)
+  database.details.support_payer = :causes
+  [database, plain(2, "Portal", "Benefits", portal, [1]), plain(3, "Batch", "Revenue", batch, [1])]
+}
+
+// Both 2-core prices are $1.
+pub fn at_a_dollar(systems: [System]) -> Plan {
+  var plan = plan_of(systems)
+  plan.set_price(:two_core, Price { on_demand: 1, reserved: 1 })
+  plan
 }

@@ -17,12 +17,12 @@ pub TeamCost is fields.Fields
 pub fn team_costs(budget: Budget) -> List<TeamCost> {
   claim result.sum(row => row.cents) == budget.cents
 
-  // Each team that has a system has one row, with what its own systems cost.
+  // Each team that has a system has one row, with what its own systems cost after recharges.
   spec systems = budget.plan.systems
   claim result.all_distinct(row => row.team)
   claim every system in systems { result.any(row => row.team == system.details.team) }
   claim every row in result {
-    row.cents == owed_by(row.team, systems, budget.system_cents, systems.size)
+    row.cents == owed_by(row.team, systems, budget.net_cents, systems.size)
       and row.systems == systems.count(it => it.details.team == row.team)
       and row.systems > 0
       and row.cents >= 0
@@ -33,7 +33,7 @@ pub fn team_costs(budget: Budget) -> List<TeamCost> {
   })
 
   prove every system in systems { budget.teams.has(system.details.team) }
-  prove budget.system_cents.all(each => each >= 0)
+  prove budget.net_cents.all(each => each >= 0)
   rows
 }
 
