@@ -30,6 +30,12 @@ pub fn open_with(plan: Plan) -> BrowserTab {
   tab
 }
 
+pub fn open_report(plan: Plan) -> BrowserTab {
+  tab = open_with(plan)
+  tab.click("Costs and start times")
+  tab
+}
+
 pub fn total(tab: BrowserTab) -> Text { tab.texts(css(".paid .amount")).join("") }
 
 // Describes each rectangle of the strip that's inside `selector`, as in "painted lower 36+40".

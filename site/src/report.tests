@@ -1,5 +1,5 @@
 import test_tabs { BrowserTab, css, role }
-import ./driving { open_with, rows, small_plan }
+import ./driving { open_report, rows, small_plan }
 import ./rules/budget { Budget }
 import ./rules/example { example_plan }
 import ./rules/plan { Plan, write_plan }
@@ -9,12 +9,6 @@ import ./rules/timetable { Step, describe_days, timetable }
 import ./rules/week { Area, Day, Level, day_names }
 
 with test_tabs
-
-fn open_report(plan: Plan) -> BrowserTab {
-  tab = open_with(plan)
-  tab.click("Costs and start times")
-  tab
-}
 
 test "the costs are those that were worked out by hand" {
   tab = open_report(small_plan())
@@ -162,7 +156,8 @@ test "each numeric heading ends where its figures do, on screen and on paper" {
   // Only a price has a box of its own, which shows how far each figure is from its cell's edge.
   (prices, cells) = (right_edges(tab, ".rates td > span"), right_edges(tab, ".rates th.numeric"))
   (inset, last_inset) = (cells[0] - prices[0], cells[1] - prices[1])
-  for (section, count) in [("teams", 2), ("machines", 4), ("rates", 2), ("systems", 4)] {
+  counts = [("teams", 5), ("recharges", 3), ("machines", 4), ("rates", 2), ("systems", 5)]
+  for (section, count) in counts {
     edges = right_edges(tab, ".{section} th.numeric")
     headings = right_edges(tab, ".{section} th.numeric span")
     expect headings.size == count

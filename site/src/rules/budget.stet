@@ -130,7 +130,7 @@ fn by_system(pools: [Pool], system_count: Size) -> List<Int> {
   cents
 }
 
-fn by_team(systems: [System], system_cents: [Int]) -> Map<Text, Int> {
+pub fn by_team(systems: [System], system_cents: [Int]) -> Map<Text, Int> {
   require systems.size == system_cents.size
   claim result.values().sum() == system_cents.sum()
   claim every team: Text {

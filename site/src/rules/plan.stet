@@ -98,6 +98,8 @@ pub fn Plan.position(self, id: Int) -> Size? { @systems.find_where(system => sys
 
 pub fn Plan.price(self, size: MachineSize) -> Price { @prices[Int(size)] }
 
+pub fn Plan.has_recharging(self) -> Bool { @systems.any(system => system.recharges()) }
+
 pub spec fn Plan.has(self, id: Int) -> Bool { @systems.any(system => system.id == id) }
 
 // Whether this is `before` with `change` made to the system that has `id`, and with nothing else.

@@ -47,7 +47,12 @@ pub fn from_sketches(sketches: [Sketch]) -> List<System> {
     system = sample(id, sketch.strokes, needs, sketch.startup, "Team {sketch.team}")
     System {
       ..system,
-      details: Details { ..system.details, small: sketch.small, full: sketch.full, support_payer: sketch.payer },
+      details: Details {
+        ..system.details,
+        small: sketch.small,
+        full: sketch.full,
+        support_payer: sketch.payer,
+      },
     }
   })
 }
@@ -108,7 +113,8 @@ pub fn recharging(take plan: Plan, picks: fn(System) -> Bool) -> Plan {
   plan
 }
 
-// It has one 2-core machine at both sizes, and is painted full on Monday from one hour up to another.
+// It has one 2-core machine at both sizes, and is painted full on Monday from one hour up to
+// another.
 pub fn plain(id: Int, name: Str, team: Str, hours: (Hour, Int)?, needs: [Int] = []) -> System {
   var system = sample(id, needs: needs, team: team)
   system.details.name = name

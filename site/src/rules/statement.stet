@@ -1,6 +1,6 @@
 // The rows of the report's tables of costs.
 import fields
-import ./budget { Budget, owed_by }
+import ./budget { Budget, by_team, owed_by }
 import ./lineup { Lineup }
 import ./money { Rate }
 import ./plan { sample_prices }
@@ -11,7 +11,17 @@ import ./slots { slots_in_hour, slots_in_week }
 import ./system { MachineSize }
 import ./week { Level }
 
-pub data TeamCost { team: Text, systems: Int, cents: Int }
+// `cents` is the team's share. Other teams charge it `charged_cents`, and it charges them
+// `passed_on_cents`.
+pub data TeamCost {
+  team: Text,
+  systems: Int,
+  own_cents: Int,
+  charged_cents: Int,
+  passed_on_cents: Int,
+  cents: Int,
+}
+
 pub TeamCost is fields.Fields
 
 pub fn team_costs(budget: Budget) -> List<TeamCost> {
@@ -28,13 +38,62 @@ pub fn team_costs(budget: Budget) -> List<TeamCost> {
       and row.cents >= 0
   }
 
-  rows = budget.teams.map((team, cents) => {
-    TeamCost { team, systems: budget.plan.systems.count(it => it.details.team == team), cents }
+  own = by_team(budget.plan.systems, budget.system_cents)
+  crossing = recharge_rows(budget).filter(row => row.from_team != row.to_team)
+  rows = budget.teams.map((team, cents) => TeamCost {
+    team,
+    systems: budget.plan.systems.count(it => it.details.team == team),
+    own_cents: own[team],
+    charged_cents: crossing.sum(row => if row.to_team == team { row.cents } else { 0 }),
+    passed_on_cents: crossing.sum(row => if row.from_team == team { row.cents } else { 0 }),
+    cents,
   })
 
   prove every system in systems { budget.teams.has(system.details.team) }
   prove budget.net_cents.all(each => each >= 0)
   rows
+}
+
+// The row at the foot of the teams' table.
+pub fn team_totals(rows: [TeamCost]) -> TeamCost {
+  TeamCost {
+    team: "Total for a week",
+    systems: rows.sum(row => row.systems),
+    own_cents: rows.sum(row => row.own_cents),
+    charged_cents: rows.sum(row => row.charged_cents),
+    passed_on_cents: rows.sum(row => row.passed_on_cents),
+    cents: rows.sum(row => row.cents),
+  }
+}
+
+// The system `from` charges `to`.
+pub data RechargeRow {
+  id: Text,
+  from: Text,
+  from_team: Text,
+  to: Text,
+  to_team: Text,
+  slots: Int,
+  sole_slots: Int,
+  cents: Int,
+}
+
+pub RechargeRow is fields.Fields
+
+pub fn recharge_rows(budget: Budget) -> List<RechargeRow> {
+  budget.recharges.map(recharge => {
+    (from, to) = (budget.plan.systems[recharge.from], budget.plan.systems[recharge.to])
+    RechargeRow {
+      id: "{from.id} {to.id}",
+      from: from.details.name,
+      from_team: from.details.team,
+      to: to.details.name,
+      to_team: to.details.team,
+      slots: recharge.slots,
+      sole_slots: recharge.sole_slots,
+      cents: recharge.cents,
+    }
+  })
 }
 
 pub data SizeCost {
@@ -140,6 +199,7 @@ spec fn shares_a_rate(a: Price, b: Price) -> Bool {
 }
 
 // The added slots are those in which a system is on only to support another, or to start up.
+// `net_cents` is its cost after recharges.
 pub data SystemCost {
   id: Int,
   name: Text,
@@ -148,6 +208,7 @@ pub data SystemCost {
   added_slots: Int,
   off_slots: Int,
   cents: Int,
+  net_cents: Int,
 }
 
 pub SystemCost is fields.Fields
@@ -160,6 +221,7 @@ pub fn system_costs(budget: Budget) -> List<SystemCost> {
       and row.name == system.details.name
       and row.team == system.details.team
       and row.cents == budget.pools.sum(pool => pool.shares[at])
+      and row.net_cents == budget.net_cents[at]
   }
 
   // The three kinds of hours make up the week.
@@ -189,6 +251,7 @@ pub fn system_costs(budget: Budget) -> List<SystemCost> {
       added_slots: on - painted_slots,
       off_slots: slots_in_week - on,
       cents: budget.system_cents[at],
+      net_cents: budget.net_cents[at],
     }
   })
 }

@@ -6,6 +6,8 @@
   font-variant-numeric: tabular-nums;
 }
 
+.teams :global(.totals) { font-weight: 700 }
+
 progress { width: 100% }
 
 @media print {

@@ -3,36 +3,112 @@ import extra/data_table { column }
 import ../rules/budget { Budget }
 import ../rules/money { Rate, in_dollars, write_rate }
 import ../rules/slots { in_hours }
-import ../rules/statement { size_costs, size_rates, system_costs, team_costs }
+import ../rules/statement {
+  TeamCost, recharge_rows, size_costs, size_rates, system_costs, team_costs, team_totals,
+}
 
 pub view TeamCosts(budget: Budget) {
+  live has_recharging = budget.plan.has_recharging()
   live columns = [
     column("team", "Team", cell_class: "wrap"),
     column("part", "Part of the total", cell_class: "wide-only", has_data: false),
     column("systems", "Systems"),
+    column("own_cents", "Its own systems", hidden: not @has_recharging),
+    column("charged_cents", "Other teams charge it", hidden: not @has_recharging),
+    column("passed_on_cents", "It charges them", hidden: not @has_recharging),
     column("cents", "Share"),
   ]
-  live table = data_table.table(team_costs(budget), row => row.team, @columns, is_paged: false)
+  live rows = team_costs(budget)
+  live table = data_table.table(@rows, row => row.team, @columns, is_paged: false)
 
   <section class="panel teams">
     <hgroup>
       <h2>"Each team's share"</h2>
-      <p>"Each machine size's bill is shared by the machine-hours that were used."</p>
+      <p>
+        "Each machine size's bill is shared by the machine-hours that were used."
+        if @has_recharging { " The charges leave out recharges within a team." }
+      </p>
     </hgroup>
     <data_table.Table table={@table} label="Teams" empty="No team has a system yet.">
+      view body() {
+        <data_table.Rows table={@table}>
+          view row(index, row) {
+            <data_table.TableRow table={@table} index={index} row={row}>
+              view cell(team, field) {
+                if field == "part" {
+                  <progress
+                    aria-label="{team.team}'s part"
+                    value={team.cents}
+                    max={max(budget.cents, 1)}
+                  ></progress>
+                } else {
+                  {team_cell(team, field)}
+                }
+              }
+            </data_table.TableRow>
+          }
+        </data_table.Rows>
+        // It isn't one of the table's records, so that it stays last however they're sorted.
+        if @has_recharging {
+          totals = team_totals(@rows)
+          <data_table.TableRow
+            class="totals"
+            table={@table}
+            index={@rows.size}
+            row={data_table.Row { id: "", label: totals.team, record: totals }}
+          >
+            view cell(row, field) { {team_cell(row, field)} }
+          </data_table.TableRow>
+        }
+      }
+    </data_table.Table>
+    if not @has_recharging { <Total cents={budget.cents}/> }
+  </section>
+}
+
+fn team_cell(row: TeamCost, field: Str) -> Text {
+  match field {
+    "team" => row.team
+    "systems" => "{row.systems}"
+    "own_cents" => in_dollars(row.own_cents)
+    "charged_cents" => in_dollars(row.charged_cents)
+    "passed_on_cents" => in_dollars(row.passed_on_cents)
+    "cents" => in_dollars(row.cents)
+    else => ""
+  }
+}
+
+pub view Recharges(budget: Budget) {
+  live columns = [
+    column("from", "System", cell_class: "wrap"),
+    column("from_team", "Its team", cell_class: "wrap"),
+    column("to", "Cause", cell_class: "wrap"),
+    column("to_team", "Cause's team", cell_class: "wrap"),
+    column("slots", "Hours caused"),
+    column("sole_slots", "Hours as the only cause"),
+    column("cents", "Amount"),
+  ]
+  live table = data_table.table(recharge_rows(budget), row => row.id, @columns, is_paged: false)
+
+  <section class="panel recharges">
+    <hgroup>
+      <h2>"Recharges"</h2>
+      <p>"Each system charges its supporting hours to their causes, which share them equally."</p>
+    </hgroup>
+    <data_table.Table
+      table={@table}
+      label="Recharges"
+      empty="There are no recharges, since no system that recharges has any supporting hours."
+    >
       view cell(row, field) {
         match field {
-          "part" => <progress
-            aria-label="{row.team}'s part"
-            value={row.cents}
-            max={max(budget.cents, 1)}
-          ></progress>
+          "slots" => "{in_hours(row.slots)}"
+          "sole_slots" => "{in_hours(row.sole_slots)}"
           "cents" => "{in_dollars(row.cents)}"
           else => "{@table.cell_text(row, field)}"
         }
       }
     </data_table.Table>
-    <Total cents={budget.cents}/>
   </section>
 }
 
@@ -103,6 +179,7 @@ pub view SystemCosts(budget: Budget) {
     column("added_slots", "Hours added"),
     column("off_slots", "Hours off"),
     column("cents", "Cost"),
+    column("net_cents", "After recharges", hidden: not budget.plan.has_recharging()),
   ]
   live table = data_table.table(system_costs(budget), row => "{row.id}", @columns, is_paged: false)
 
@@ -117,6 +194,7 @@ pub view SystemCosts(budget: Budget) {
           "painted_slots" => "{in_hours(row.painted_slots)}"
           "added_slots" => "{in_hours(row.added_slots)}"
           "off_slots" => "{in_hours(row.off_slots)}"
+          "net_cents" => "{in_dollars(row.net_cents)}"
           "cents" => "{in_dollars(row.cents)}"
           else => "{@table.cell_text(row, field)}"
         }

@@ -6,9 +6,18 @@
   gap: 1rem;
 }
 
+/* Recharges make tables of seven columns, which need the whole width, and headings that wrap. */
+.recharging .pair { grid-template-columns: minmax(0, 1fr) }
+.recharging :global(:is(th, th *)) { white-space: normal }
+.recharging :global(th.numeric span) { text-align: end }
+
 @media print {
   .buttons { display: none }
   .report, .pair { display: block }
+
+  /* A table that's wider than the sheet would lose its last columns. */
+  .recharging :global(.wrap) { min-width: 5rem }
+  .recharging :global(td) { font-size: 0.75rem }
 
   /* On paper the arrow for sorting follows its heading, and would push it away from its figures. */
   .report :global(th svg) { display: none }

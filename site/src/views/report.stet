@@ -1,16 +1,19 @@
 // The screen to print.
 import icons { Icon }
 import ../rules/budget { Budget }
-import ./costs { HourlyPrices, SizeCosts, SystemCosts, TeamCosts }
+import ./costs { HourlyPrices, Recharges, SizeCosts, SystemCosts, TeamCosts }
 import ./start_times { StartTimes }
 
 pub view Report(budget: Budget) {
-  <div class="report">
+  has_recharging = budget.plan.has_recharging()
+
+  <div class="report" class.recharging={has_recharging}>
     <div class="row buttons">
       <button class="primary" on.click={Window.print()}><Icon name={icons.printer}/>"Print"</button>
     </div>
     <div class="pair">
       <TeamCosts budget={budget}/>
+      if has_recharging { <Recharges budget={budget}/> }
       <SizeCosts budget={budget}/>
     </div>
     <HourlyPrices budget={budget}/>
