@@ -7,17 +7,20 @@ import ../rules/statement {
   TeamCost, recharge_rows, size_costs, size_rates, system_costs, team_costs, team_totals,
 }
 
+// A table has these columns only if some system recharges.
+const recharge_fields: List<Text> = ["own_cents", "charged_cents", "passed_on_cents", "net_cents"]
+
 pub view TeamCosts(budget: Budget) {
   live has_recharging = budget.plan.has_recharging()
   live columns = [
     column("team", "Team", cell_class: "wrap"),
     column("part", "Part of the total", cell_class: "wide-only", has_data: false),
     column("systems", "Systems"),
-    column("own_cents", "Its own systems", hidden: not @has_recharging),
-    column("charged_cents", "Other teams charge it", hidden: not @has_recharging),
-    column("passed_on_cents", "It charges them", hidden: not @has_recharging),
+    column("own_cents", "Its own systems"),
+    column("charged_cents", "Other teams charge it"),
+    column("passed_on_cents", "It charges them"),
     column("cents", "Share"),
-  ]
+  ].filter(it => @has_recharging or not recharge_fields.has(it.field))
   live rows = team_costs(budget)
   live table = data_table.table(@rows, row => row.team, @columns, is_paged: false)
 
@@ -179,8 +182,8 @@ pub view SystemCosts(budget: Budget) {
     column("added_slots", "Hours added"),
     column("off_slots", "Hours off"),
     column("cents", "Cost"),
-    column("net_cents", "After recharges", hidden: not budget.plan.has_recharging()),
-  ]
+    column("net_cents", "After recharges"),
+  ].filter(it => budget.plan.has_recharging() or not recharge_fields.has(it.field))
   live table = data_table.table(system_costs(budget), row => "{row.id}", @columns, is_paged: false)
 
   <section class="panel systems">
