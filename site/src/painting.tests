@@ -1,5 +1,8 @@
 import test_tabs { BrowserTab, css, open_blank_tab, role }
 import ./driving { drawn, open_with, small_plan, total }
+import ./rules/samples { at_a_dollar, database_and_users, plain }
+import ./rules/system { MachineSize }
+import ./rules/week { Area, painted }
 
 with test_tabs
 
@@ -120,7 +123,59 @@ test "pointing at an hour says why the system is on" {
   tab.click("System 2")
   point(tab, 0, 8)
   expect readout(tab)
-    == "Monday 08:00: off. 08:15: starting up. 08:30: on at small size for System 1."
+    == "Monday 08:00: off. 08:15: starting up, paid for by its own team, Platform. "
+      + "08:30: on at small size for System 1, paid for by its own team, Platform."
+}
+
+test "pointing at a supporting hour says who it's recharged to" {
+  var systems = database_and_users((8, 18), (16, 22))
+  systems[2].needs = [4]
+  tab = open_with(at_a_dollar(systems + [plain(4, "Queue", "Messaging", none, [1])]))
+  for (hour, said) in [
+    (7, "off"),
+    (15, "on at small size for Portal, recharged to Portal"),
+    (17, "on at small size for Portal and Queue, recharged to Portal and Batch"),
+    (18, "on at small size for Queue, recharged to Batch"),
+  ] {
+    point(tab, 0, hour)
+    expect readout(tab) == "Monday {hour.zero_pad(2)}:00: {said}."
+  }
+}
+
+test "pointing says which machines are recharged, and when none is" {
+  var systems = database_and_users((9, 10), (10, 11))
+  systems[0].details.startup_minutes = 60
+  systems[0].week = painted(systems[0].week, Area.of((0, 0), (10, 11)), :full)
+  (full_size, at_nine) = each(
+    (MachineSize.four_core, "with its small machines recharged to Portal"),
+    (MachineSize.two_core, "paid for by its own team, Platform"),
+  )
+
+  systems[0].details.full.size = full_size
+  tab = open_with(at_a_dollar(systems))
+  for (hour, said) in [
+    (8, "starting up, recharged to Portal"),
+    (9, "growing to full size, {at_nine}"),
+    (10, "on at full size, as painted"),
+  ] {
+    point(tab, 0, hour)
+    expect readout(tab) == "Monday {hour.zero_pad(2)}:00: {said}."
+  }
+}
+
+test "the open system's charges and the list's costs follow a stroke" {
+  tab = open_with(at_a_dollar(database_and_users((8, 18), (16, 22))))
+  expect tab.texts(css(".charges dt")) == ["Own cost", "Charged", "Passes on", "After recharges"]
+  expect tab.texts(css(".charges dd")) == ["$14.00", "$0.00", "$14.00", "$0.00"]
+  expect tab.texts(css(".figures")) == ["14 h · $0.00", "10 h · $19.00", "6 h · $11.00"]
+  point(tab, 0, 8)
+  tab.pointer_down()
+  point(tab, 0, 11)
+  expect tab.texts(css(".charges dd")) == ["$14.00", "$0.00", "$10.00", "$4.00"]
+  expect tab.texts(css(".figures")) == ["14 h · $4.00", "10 h · $15.00", "6 h · $11.00"]
+  tab.pointer_up()
+  tab.click(css(".system b", text: "Portal"))
+  expect tab.texts(css(".charges dd")) == ["$10.00", "$5.00", "$0.00", "$15.00"]
 }
 
 test "a pattern replaces the week" {

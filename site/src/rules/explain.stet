@@ -1,13 +1,17 @@
-// Says in words what a system is doing in some hour, and for whom.
+// Says in words what a system is doing in some hour, for whom, and who pays.
 import ./budget { Budget }
+import ./causes { Tracer }
+import ./names { in_a_list }
+import ./reasons { reason_at }
 import ./slots { slots_in_hour, time_of_day }
 import ./week { Cell, day_names }
 
 pub fn explain_hour(budget: Budget, at: Size, cell: Cell) -> Text {
   first = cell.hour_of_week() * slots_in_hour
+  causes = Tracer(budget.plan.systems).causes(at, budget.timelines[at])
   var text = day_names[cell.day], previous = ""
   for slot in first..first + slots_in_hour {
-    state = explain_slot(budget, at, slot)
+    state = explain_slot(budget, at, slot) + explain_payer(budget, at, slot, causes[slot])
     if state != previous { text.add(" {time_of_day(slot)}: {state}.") }
     previous = state
   }
@@ -26,6 +30,20 @@ fn explain_slot(budget: Budget, at: Size, slot: Int) -> Text {
     (:off, _, _) => "on at small size for {users_on(budget, system.id, slot).join(" and ")}"
     (level, _, _) => "on at {level.name} size, as painted"
   }
+}
+
+fn explain_payer(budget: Budget, at: Size, slot: Int, causes: [Size]) -> Text {
+  system = budget.plan.systems[at]
+  timeline = budget.timelines[at]
+  if system.recharges() and not causes.is_empty() {
+    what = if timeline.running[slot] == :both { "with its small machines " } else { "" }
+    names = causes.map(cause => Text(budget.plan.systems[cause].details.name))
+    return ", {what}recharged to {in_a_list(names)}"
+  }
+
+  // A slot that has no causes is still drawn as supporting, if it's needed as it starts for itself.
+  if causes.is_empty() and reason_at(system, timeline, slot, :small) != :supporting { return "" }
+  ", paid for by its own team, {system.details.team}"
 }
 
 fn users_on(budget: Budget, id: Int, slot: Int) -> List<Text> {

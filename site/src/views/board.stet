@@ -31,7 +31,7 @@ pub view Board(budget: Budget, on.add) {
             <b>{system.details.name}</b>" "<small>{system.details.team}</small>
           </span>
           <span class="figures">
-            "{in_hours(slots_on(timeline))} h · {in_dollars(budget.system_cents[at])}"
+            "{in_hours(slots_on(timeline))} h · {in_dollars(budget.net_cents[at])}"
           </span>
           <span class="week">
             <Strip system={system} timeline={timeline} from={0} slots={slots_in_week}/>

@@ -11,6 +11,17 @@ header p { width: 100%; margin: 0; font-size: 0.8125rem; overflow-wrap: anywhere
   font-size: 0.8125rem;
 }
 
+.charges {
+  display: grid;
+  grid-template-columns: repeat(auto-fit, minmax(7.5rem, 1fr));
+  gap: 0.5rem 1rem;
+  margin: 0;
+}
+
+.charges > div { display: block }
+.charges dt { font-size: 0.75rem; font-weight: 400; color: var(--muted-foreground) }
+.charges dd { margin: 0; font-weight: 600; font-variant-numeric: tabular-nums }
+
 /* It stays beside a long list of systems. */
 @media (min-width: 60rem) and (min-height: 42rem) {
   .editor { position: sticky; top: 1rem }
