@@ -44,25 +44,29 @@ pub fn Tracer.new(take systems: List<System>) -> Tracer {
 // `timeline` is that of the system at position `at`.
 pub fn Tracer.causes(self, at: Size, timeline: Timeline) -> Causes {
   system = @systems[at]
+  var causes: Causes = List.filled(slots_in_week, List<Size>())
+  if not @needs.any(needs => needs.has(system.id)) { return causes }
+
   startup = system.startup_slots()
   supporting = supporting_time(system, timeline)
   full: Marks = timeline.running.map(on => on.has(:full, system.details))
   is_full_ready: Marks = List.filled_by(slots_in_week, slot => has_been_on(full, slot, startup))
   leads = @leads_on(system.id)
-
-  var causes: Causes = List.filled(slots_in_week, List<Size>())
   for user, other in @systems {
-    if not other.is_painted() or not @needs[user].has(system.id) { continue }
+    if not @needs[user].has(system.id) or not other.is_painted() { continue }
     lead = leads[other.id]
     until_painted = @until_painted[user]
 
-    // Full machines that have started serve a need, without the small ones.
-    until_wanted = waits_for(
-      List.filled_by(slots_in_week, slot => until_painted[slot] <= lead and not is_full_ready[slot])
-    )
+    // It goes backward from the start of next week, which this one's last slots may be starting
+    // for.
+    var until_wanted = startup
+    for time in reverse 0..slots_in_week + startup {
+      slot = time % slots_in_week
 
-    for slot in 0..slots_in_week {
-      if supporting[slot] and until_wanted[slot] <= startup { causes[slot].push(user) }
+      // Full machines that have started serve a need, without the small ones.
+      is_wanted = until_painted[slot] <= lead and not is_full_ready[slot]
+      until_wanted = if is_wanted { 0 } else { until_wanted + 1 }
+      if time == slot and supporting[slot] and until_wanted <= startup { causes[slot].push(user) }
     }
   }
 

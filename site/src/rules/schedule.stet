@@ -140,7 +140,9 @@ fn needed_slots(id: Int, systems: [System], timelines: [Timeline]) -> List<Bool>
   for user, system in systems {
     if not system.needs.has(id) { continue }
     running = timelines[user].running
-    needed = List.filled_by(slots_in_week, slot => needed[slot] or running[slot] != :off)
+    for slot in 0..slots_in_week {
+      if running[slot] != :off { needed[slot] = true }
+    }
   }
 
   needed
