@@ -1,4 +1,4 @@
-import test_tabs { BrowserTab, css, open_blank_tab, role }
+import test_tabs { BrowserTab, css, open_blank_tab, role, wait }
 import ./driving { drawn, open_with, small_plan, total }
 import ./rules/samples { at_a_dollar, database_and_users, plain }
 import ./rules/system { MachineSize }
@@ -176,6 +176,25 @@ test "the open system's charges and the list's costs follow a stroke" {
   tab.pointer_up()
   tab.click(css(".system b", text: "Portal"))
   expect tab.texts(css(".charges dd")) == ["$10.00", "$5.00", "$0.00", "$15.00"]
+}
+
+test "at the end of a list of 60, naming an hour's many causes doesn't move the grid" {
+  set_time_limit(120s)
+  var systems = List.filled_by(58, id => plain(id + 3, "Claims test {id}", "Tax", (9, 10), [2]))
+  systems += [plain(2, "Queue", "Messaging", none, [1]), database_and_users(none, none)[0]]
+  tab = open_with(at_a_dollar(systems))
+  tab.resize(1280, 720)
+  tab.click(css(".system b", text: "Database"))
+  tab.scroll_by(css(".board"), 0.0, 9000.0)
+  wait(1s)
+  point(tab, 0, 8)
+  before = tab.bounding_box(grid)
+  point(tab, 0, 9)
+  expect readout(tab).ends_with("Claims test 56 and Claims test 57.")
+  expect tab.bounding_box(grid) == before
+  tab.pointer_down()
+  expect tab.texts(css(".charges dd")) == ["$1.00", "$0.00", "$0.00", "$1.00"]
+  expect tab.bounding_box(grid) == before
 }
 
 test "a pattern replaces the week" {

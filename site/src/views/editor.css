@@ -22,7 +22,16 @@ header p { width: 100%; margin: 0; font-size: 0.8125rem; overflow-wrap: anywhere
 .charges dt { font-size: 0.75rem; font-weight: 400; color: var(--muted-foreground) }
 .charges dd { margin: 0; font-weight: 600; font-variant-numeric: tabular-nums }
 
-/* It stays beside a long list of systems. */
-@media (min-width: 60rem) and (min-height: 42rem) {
-  .editor { position: sticky; top: 1rem }
+/* It stays beside a long list of systems. If it outgrew the window at the end of that list, as it
+   would to name many causes, its grid would move from under the pointer. */
+@media screen and (min-width: 60rem) and (min-height: 42rem) {
+  .editor {
+    position: sticky;
+    top: 1rem;
+    max-height: calc(100dvh - 4rem);
+    grid-auto-rows: max-content;
+    overflow-y: auto;
+    scrollbar-gutter: stable;
+    scrollbar-width: thin;
+  }
 }
