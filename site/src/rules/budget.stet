@@ -3,7 +3,9 @@ import ./lineup { Lineup }
 import ./money { to_cents }
 import ./plan { Plan }
 import ./pool { Demand, Pool }
-import ./recharge { Recharge, after_recharges, all_recharges, charged_to, passed_on_by }
+import ./recharge {
+  Recharge, after_recharges, all_recharges, charged_to, is_warranted, passed_on_by,
+}
 import ./schedule {
   Timeline, finishes_each_start, meets_every_need, schedule, serves_painted_hours,
 }
@@ -39,6 +41,10 @@ pub type Budget {
   claim every at, cents in @net_cents {
     cents == @system_cents[at] + charged_to(@recharges, at) - passed_on_by(@recharges, at)
   }
+  claim every recharge in @recharges { is_warranted(recharge, @plan.systems) }
+  // No system passes on more than its own cost, so none is paid to run.
+  claim every at, cents in @system_cents { passed_on_by(@recharges, at) <= cents }
+  claim @net_cents.all(cents => cents >= 0)
   claim @cents == @teams.values().sum()
   // A team pays what its own systems cost after recharges, and nothing else.
   claim every team: Text {
@@ -65,6 +71,13 @@ pub fn Budget.new(plan: Plan) -> Budget {
   pools = MachineSize.all.map(size => pool_for(size, plan, timelines))
   system_cents = by_system(pools, plan.systems.size)
   recharges = all_recharges(plan.systems, timelines, pools)
+  prove every at, cents in system_cents {
+    every pool in pools { pool.shares[at] <= cents }
+  } by {
+    prove cents
+      == pools[0].shares[at] + pools[1].shares[at] + pools[2].shares[at] + pools[3].shares[at]
+  }
+
   net_cents = after_recharges(system_cents, recharges)
   teams = by_team(plan.systems, net_cents)
   cents = pools.sum(pool => pool.cents)
@@ -99,6 +112,20 @@ spec fn is_pool_for(size: MachineSize, pool: Pool, plan: Plan, timelines: [Timel
 }
 
 pub fn Budget.pool(self, size: MachineSize) -> read Pool { @pools[Int(size)] }
+
+// What others charge the system at this position.
+pub fn Budget.charged_cents(self, at: Size) -> Int {
+  claim result == charged_to(@recharges, at)
+
+  @recharges.sum(recharge => if recharge.to == at { recharge.cents } else { 0 })
+}
+
+// What the system at this position charges others.
+pub fn Budget.passed_on_cents(self, at: Size) -> Int {
+  claim result == passed_on_by(@recharges, at)
+
+  @recharges.sum(recharge => if recharge.from == at { recharge.cents } else { 0 })
+}
 
 // What the same schedule would cost with nothing reserved.
 pub fn Budget.unreserved_cents(self) -> Int { @pools.sum(pool => pool.cents_with(0)) }

@@ -1,9 +1,10 @@
 // Which systems keep another's small machines on. The rule asks what the schedule would be with
 // just two systems painted. That's too slow to work out for every pair during a stroke, so this
 // adds up startup times along the chains of needs, which gives the same answer.
-import ./needs { all_needs }
+import ./needs { all_needs, are_all_needs }
 import ./schedule { Marks, Timeline, has_been_on, timeline_alone }
 import ./slots { slots_in_week }
+import ./split { are_positions }
 import ./system { System }
 
 // For each slot, how many pass before a marked one comes.
@@ -30,8 +31,13 @@ pub type Tracer {
   until_painted: List<Waits>,
   order: List<Size>,
 }
+  claim @systems.all_distinct(system => system.id) and @needs.size == @systems.size
+  claim every at, system in @systems { are_all_needs(@systems, system.id, @needs[at]) }
 
 pub fn Tracer.new(take systems: List<System>) -> Tracer {
+  proved require systems.all_distinct(system => system.id)
+  claim result.systems == systems
+
   needs = systems.map(system => all_needs(systems, system.id))
   until_painted = systems.map(system => {
     waits_for(List.filled_by(slots_in_week, slot => system.painted_at(slot) != :off))
@@ -41,8 +47,22 @@ pub fn Tracer.new(take systems: List<System>) -> Tracer {
   Tracer { systems, needs, until_painted, order }
 }
 
+// The system at `user` is painted, and needs the one at `at`, directly or through others.
+pub spec fn can_cause(systems: [System], user: Int, at: Int) -> Bool {
+  0 <= user < systems.size
+    and 0 <= at < systems.size
+    and systems[user].week.any(level => level != :off)
+    and any below: Set<Int> {
+      are_all_needs(systems, systems[user].id, below) and below.has(systems[at].id)
+    }
+}
+
 // `timeline` is that of the system at position `at`.
 pub fn Tracer.causes(self, at: Size, timeline: Timeline) -> Causes {
+  claim every users in result {
+    are_positions(users, @systems.size) and every user in users { can_cause(@systems, user, at) }
+  }
+
   system = @systems[at]
   var causes: Causes = List.filled(slots_in_week, List<Size>())
   if not @needs.any(needs => needs.has(system.id)) { return causes }
@@ -53,14 +73,23 @@ pub fn Tracer.causes(self, at: Size, timeline: Timeline) -> Causes {
   is_full_ready: Marks = List.filled_by(slots_in_week, slot => has_been_on(full, slot, startup))
   leads = @leads_on(system.id)
   for user, other in @systems {
+    invariant every users in causes {
+      are_positions(users, user) and every each in users { can_cause(@systems, each, at) }
+    }
+
     if not @needs[user].has(system.id) or not other.is_painted() { continue }
     lead = leads[other.id]
     until_painted = @until_painted[user]
 
-    // It goes backward from the start of next week, which this one's last slots may be starting
-    // for.
+    // It goes backward from early next week, since Sunday's last slots may be a start for Monday.
     var until_wanted = startup
+    prove can_cause(@systems, user, at)
     for time in reverse 0..slots_in_week + startup {
+      invariant every index, users in causes {
+        are_positions(users, if index >= time { user + 1 } else { user })
+          and every each in users { can_cause(@systems, each, at) }
+      }
+
       slot = time % slots_in_week
 
       // Full machines that have started serve a need, without the small ones.

@@ -6,7 +6,6 @@ import ../rules/budget { Budget }
 import ../rules/explain { explain_hour }
 import ../rules/money { in_dollars }
 import ../rules/names { in_a_list }
-import ../rules/recharge { charged_to, passed_on_by }
 import ../rules/system { Details, System }
 import ../rules/week { Area, Level, Pattern, day_names }
 import ../state/painting
@@ -51,8 +50,8 @@ pub view Editor(budget: Budget, at: Size) {
 view Charges(budget: Budget, at: Size) {
   <dl class="charges">
     <div><dt>"Own cost"</dt><dd>{in_dollars(budget.system_cents[at])}</dd></div>
-    <div><dt>"Charged"</dt><dd>{in_dollars(charged_to(budget.recharges, at))}</dd></div>
-    <div><dt>"Passes on"</dt><dd>{in_dollars(passed_on_by(budget.recharges, at))}</dd></div>
+    <div><dt>"Charged"</dt><dd>{in_dollars(budget.charged_cents(at))}</dd></div>
+    <div><dt>"Passes on"</dt><dd>{in_dollars(budget.passed_on_cents(at))}</dd></div>
     <div><dt>"After recharges"</dt><dd>{in_dollars(budget.net_cents[at])}</dd></div>
   </dl>
 }
