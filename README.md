@@ -78,9 +78,20 @@ The proofs stop at the rows that are handed to the views, so drawing them is onl
   (budget.stet).
 - **The teams' shares add up to the total, in whole cents,** and so do the rows for sizes and for
   systems. Each size's bill is split by machine-hours, to within a cent for each system (pool.stet).
-  Each team has one row, with the cost of its own systems and no others, and no share is negative.
-  A system's row has its own cost, and its hours painted, added and off (budget.stet,
-  statement.stet).
+  Each team has one row, and no share is negative. A share is the cost of the team's own systems,
+  plus what other teams charge it, less what it charges them, and the row has each of those. A
+  system's row has its own cost, its cost after recharges, and its hours painted, added and off
+  (budget.stet, statement.stet). The row of totals under the teams is only tested.
+- **Every cent that's passed on is charged to exactly one system,** so the costs after recharges add
+  up to the same total. Only a system that recharges passes anything on, and never more than its own
+  share of its small size's bill (recharge.stet, budget.stet). That the choice leaves the schedule,
+  and so the reservations and the total, as they were is only tested.
+- **A system is never charged if it's unpainted, or by one that it doesn't need,** directly or through
+  others (causes.stet, recharge.stet). Which quarter hours it causes is only tested, and so are the
+  hours in the table of recharges.
+- **Each recharge, and what the system keeps, is less than a cent from its exact part,** given who
+  was found to pay for each machine-hour, and however many share one (split.stet, recharge.stet).
+  Finding that is only tested, and so is that an unpainted system keeps nothing.
 - **The report says when it uses sample prices.** Each size's row has both of its prices. One is
   marked just if it equals its sample and the size is in use, and there's a warning just if one is
   marked. Without the warning, none of the week's cost comes from a size that has a sample price
@@ -113,7 +124,9 @@ These are only tested too:
   once.
 
 As a check on the claims themselves, tests follow the steps by the text of every column, for plans of
-up to 60 systems, and compare the schedule, the needs and the reservations with plain models.
+up to 60 systems, and compare the schedule, the needs and the reservations with plain models. The
+model for recharges works out a whole schedule for each pair of systems, as rule 2 says, and adds up
+exact fractions.
 
 ## What was decided where the brief is silent
 
@@ -144,11 +157,18 @@ These are the details, and the rest:
   samples are made up. So "If it were all left on", and the schedule's saving, can rest on an
   unmarked sample, for a full size that's never on.
 - Plans that were saved with four decimals still open. A release from before six decimals can't read
-  what this one saves.
+  what this one saves. One from before recharges can, but forgets who pays if it saves the plan again.
 - A system that's on only to support another runs small. Its own team pays for those hours, unless
   it recharges them.
+- A recharge's parts are rounded down, and the odd cents go to those that lost the most by it. Among
+  equals, that's the first in the list. A cause has its row even if its amount is $0.00.
+- The open system's charges include those within its own team, and are shown even if nothing
+  recharges. Pointing at a supporting hour names the system's own team, if that's who pays.
+- An hour can be violet and still stay with the system's team, if its machines are starting for its
+  own painted hours anyway. An amber one can be recharged, if they're starting for another's.
 - A "Ready by" that falls on the day after its step says "next day".
-- Removing a system says which systems lost their need for it.
+- Removing a system says which systems lost their need for it. Those are the ones that needed it
+  directly.
 - Every machine takes the startup time, and none takes time to stop. If full is the small machines
   and more of the same size, growing just adds the rest and shrinking stops them. Otherwise they're
   two sets, and both are on and billed while one starts to take over from the other.
