@@ -157,7 +157,8 @@ These are the details, and the rest:
   samples are made up. So "If it were all left on", and the schedule's saving, can rest on an
   unmarked sample, for a full size that's never on.
 - Plans that were saved with four decimals still open. A release from before six decimals can't read
-  what this one saves. One from before recharges can, but forgets who pays if it saves the plan again.
+  what this one saves. The last one before recharges can, but forgets who pays for supporting hours if
+  it saves the plan again.
 - A system that's on only to support another runs small. Its own team pays for those hours, unless
   it recharges them.
 - A recharge's parts are rounded down, and the odd cents go to those that lost the most by it. Among
