@@ -18,9 +18,9 @@ It opens with a made-up department. **Start your own** clears that.
 1. **Paint the hours.** Pick a system and a brush (Off, Small or Full, or the keys 1, 2 and 3), and
    drag across the week, or use the arrows, Shift and Space. Say which other systems it needs.
    Supporting hours appear in violet and startup time in amber. Point at an hour to see why it's on.
-2. **Reserve machines.** Enter your provider's prices. Each machine size shows its stacked demand,
-   the cheapest number to reserve, and what other numbers would cost. Press a system's name to
-   pick it out in the chart.
+2. **Reserve machines.** Enter your provider's prices, and any reservations that you already hold.
+   Each machine size shows its stacked demand, the cheapest number to reserve, and what other
+   numbers would cost. Press a system's name to pick it out in the chart.
 3. **Costs and start times** is the report to print. It gives the prices that it rests on.
 
 Undo takes back a change until the page is reloaded, or another tab changes the plan. The **Plan**
@@ -29,6 +29,31 @@ menu saves the plan as a file, or opens one. It asks before replacing a plan of 
 If the browser's saved plan can't be read, a warning offers its text to download, exactly as it is.
 The next change, or **Load the example**, sets that text aside. From then on the Plan menu offers it,
 along with any that were set aside before. If there's no room to set it aside, it stays where it is.
+
+## Reservations that are already held
+
+"Already held", beside each size's prices, takes a whole number from 0 to 9,999. It's 0 in a new plan,
+the example and plans that were saved before it. It's like a price for Undo, files and two tabs.
+
+1. Held machines are billed around the clock at their size's reserved price, and cover demand as any
+   reservation does. They never change the schedule.
+2. The page recommends how many more to reserve: the cheapest number, and the fewest on a tie. The
+   week's cost counts both, and the chart of costs begins no lower than the number held. When any are
+   held, the Reserve screen and "What to reserve" give the number held and the number more.
+3. Those held beyond what the page would otherwise reserve are spare. The Reserve screen says how
+   many, and what they add to the week's cost. Systems pay for them as for other idle reserved hours,
+   even if that's dearer for them than on demand.
+4. "Saved by reserving" is measured against reserving nothing, so it can be negative.
+
+**An open question for the owner: who pays for a held size that no system runs on?** It has no
+machine-hours to split its bill by, and the teams' shares still have to add up to the total. For now:
+
+- The painted systems share that bill, by their machine-hours of all sizes. It's part of their own
+  cost, and is never recharged. The Reserve screen and the report say so.
+- If nothing is painted, all the systems share it equally. Only then does an unpainted system that
+  recharges keep a cost.
+- If there are no systems, there's no team to pay. The week's cost still counts it, and the tables of
+  teams and systems give it a line of its own.
 
 ## Recharges
 
@@ -153,12 +178,16 @@ These are the details, and the rest:
   four, or more if it has them. It can be typed with your language's digits and decimal mark.
 - The sample prices are made up. A price that equals its sample is marked "same as the sample". A real
   price may happen to equal it too. The page can't tell the two apart, and marks both.
-- The report marks prices only for sizes in use, and then warns beside the week's cost that the
-  samples are made up. So "If it were all left on", and the schedule's saving, can rest on an
-  unmarked sample, for a full size that's never on.
+- The report marks prices only for sizes that are in use or held, and then warns beside the week's
+  cost that the samples are made up. So "If it were all left on", and the schedule's saving, can rest
+  on an unmarked sample, for a full size that's never on.
+- The number held can be typed with your language's digits. It can have a comma for thousands, as in
+  9,999, unless that's your decimal mark.
+- The report has a column for the number held if any size has one. The charts, and the machines under
+  "Saved by reserving", count those held and those more together.
 - Plans that were saved with four decimals still open. A release from before six decimals can't read
   what this one saves. The last one before recharges can, but forgets who pays for supporting hours if
-  it saves the plan again.
+  it saves the plan again. The last one before "Already held" forgets those numbers in the same way.
 - A system that's on only to support another runs small. Its own team pays for those hours, unless
   it recharges them.
 - A recharge's parts are rounded down, and the odd cents go to those that lost the most by it. Among
@@ -183,8 +212,9 @@ These are the details, and the rest:
 - If names clash in a file or in the browser's saved plan, it's mended and not refused. A second "A"
   becomes "A (2)", and a team is spelled as its first system has it. The page says so.
 - The form turns down a name that has only invisible characters. A saved plan with one still opens.
-- If two tabs change different details of a system, or different prices, both changes are kept. If
-  they change the same one, the later wins. A respelling doesn't take back another tab's move.
+- If two tabs change different details of a system, or different prices or numbers held, both changes
+  are kept. If they change the same one, the later wins. A respelling doesn't take back another tab's
+  move.
 - If two numbers of reservations cost exactly the same, the smaller is recommended.
 - Teams share the reservations. Each size's bill, idle reserved hours included, is rounded to the
   nearest cent and then split by machine-hours. Who gets an odd cent depends on the systems' order.
