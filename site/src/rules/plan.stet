@@ -8,7 +8,7 @@ import ./needs {
   a_safe_need_adds_no_circle, all_needs, has_circle, has_need, has_no_circle,
   no_new_need_no_new_circle, when_a_need_closes_a_circle, would_close_circle,
 }
-import ./reserve { Price }
+import ./reserve { Held, Price }
 import ./system { Details, MachineSize, System }
 import ./week { Area, Level, Week, all_week, painted }
 
@@ -23,7 +23,16 @@ pub const sample_prices: Prices = [
   Price { on_demand: 0.768, reserved: 0.392 },
 ]
 
-pub type Plan { pub readonly systems: List<System>, pub readonly prices: Prices }
+// The number that's held of each MachineSize, in order.
+type Holdings = List<Held> where it.size == 4, "must have a number for each machine size"
+
+const none_held: Holdings = [0, 0, 0, 0]
+
+pub type Plan {
+  pub readonly systems: List<System>,
+  pub readonly prices: Prices,
+  pub readonly held: Holdings,
+}
   claim @systems.all_distinct(system => system.id)
   // A need that named no system would never be scheduled.
   claim every system in @systems {
@@ -35,7 +44,11 @@ pub type Plan { pub readonly systems: List<System>, pub readonly prices: Prices 
   claim has_clear_names(@systems)
 
 // What a file or the browser holds. It has just the claims that can be tested as it's read.
-pub type SavedPlan { pub readonly systems: List<System>, pub readonly prices: Prices }
+pub type SavedPlan {
+  pub readonly systems: List<System>,
+  pub readonly prices: Prices,
+  pub readonly held: Holdings = none_held,
+}
   // allow(slow-guard): A department has tens of systems, so testing this as a plan is read is quick.
   claim every later in 0..@systems.size {
     every earlier in 0..later { @systems[earlier].id != @systems[later].id }
@@ -47,12 +60,12 @@ pub type SavedPlan { pub readonly systems: List<System>, pub readonly prices: Pr
 
 pub SavedPlan is Json { is_saved = true }
 
-pub fn Plan.new() -> Plan { Plan { systems: [], prices: sample_prices } }
+pub fn Plan.new() -> Plan { Plan { systems: [], prices: sample_prices, held: none_held } }
 
 pub fn Plan.saved(self) -> SavedPlan {
   claim result.opened() == self
 
-  SavedPlan { systems: @systems, prices: @prices }
+  SavedPlan { systems: @systems, prices: @prices, held: @held }
 }
 
 // Returns none if a need is listed twice, or goes round in a circle. Names that clash are mended
@@ -60,6 +73,7 @@ pub fn Plan.saved(self) -> SavedPlan {
 pub fn SavedPlan.opened(self) -> Plan? {
   claim if result is some(plan) {
     plan.prices == @prices
+      and plan.held == @held
       and plan.systems.size == @systems.size
       and every at, system in @systems { is_renaming(plan.systems[at], system) }
   }
@@ -67,7 +81,7 @@ pub fn SavedPlan.opened(self) -> Plan? {
   if @systems.any(system => has_repeat(system.needs)) or has_circle(@systems) { return none }
   systems = with_clear_names(@systems)
   proof no_new_need_no_new_circle(@systems, systems)
-  Plan { systems, prices: @prices }
+  Plan { systems, prices: @prices, held: @held }
 }
 
 fn has_repeat(ids: [Int]) -> Bool {
@@ -98,6 +112,8 @@ pub fn Plan.position(self, id: Int) -> Size? { @systems.find_where(system => sys
 
 pub fn Plan.price(self, size: MachineSize) -> Price { @prices[Int(size)] }
 
+pub fn Plan.holds_any(self) -> Bool { @held.any(count => count > 0) }
+
 pub fn Plan.has_recharging(self) -> Bool { @systems.any(system => system.recharges()) }
 
 pub spec fn Plan.has(self, id: Int) -> Bool { @systems.any(system => system.id == id) }
@@ -105,6 +121,7 @@ pub spec fn Plan.has(self, id: Int) -> Bool { @systems.any(system => system.id =
 // Whether this is `before` with `change` made to the system that has `id`, and with nothing else.
 spec fn Plan.is_edit_of(self, before: Plan, id: Int, change: fn(System) -> System) -> Bool {
   @prices == before.prices
+    and @held == before.held
     and @systems.size == before.systems.size
     and every at, system in before.systems {
       @systems[at] == if system.id == id { change(system) } else { system }
@@ -112,7 +129,7 @@ spec fn Plan.is_edit_of(self, before: Plan, id: Int, change: fn(System) -> Syste
 }
 
 pub fn Plan.set_price(edit self, size: MachineSize, price: Price) {
-  claim @systems == old @systems
+  claim @systems == old @systems and @held == old @held
   claim every each: MachineSize {
     @price(each) == if each == size { price } else { old @price(each) }
   }
@@ -120,10 +137,19 @@ pub fn Plan.set_price(edit self, size: MachineSize, price: Price) {
   @prices[Int(size)] = price
 }
 
+pub fn Plan.set_held(edit self, size: MachineSize, count: Held) {
+  claim @systems == old @systems and @prices == old @prices
+  claim every each: MachineSize {
+    @held[Int(each)] == if each == size { count } else { (old @held)[Int(each)] }
+  }
+
+  @held[Int(size)] = count
+}
+
 // Adds a system that's off all week, and returns its id, or none if its name is taken.
 pub fn Plan.add(edit self, entered: Details) -> Int? {
   claim (result is none) == is_name_taken(old @systems, entered.name, none)
-  claim @prices == old @prices
+  claim @prices == old @prices and @held == old @held
   claim if result is some(id) {
     details = in_known_team(old @systems, entered, none)
     @systems == old @systems + [System { id, details, needs: [], week: all_week(:off) }]
@@ -164,7 +190,7 @@ pub fn Plan.change_details(edit self, before: System, entered: Details) -> Bool 
   spec respells =
     result and (old self).has(before.id) and is_respelling(before.details.team, entered.team)
   claim result or self == old self
-  claim @prices == old @prices and @systems.size == (old @systems).size
+  claim @prices == old @prices and @held == old @held and @systems.size == (old @systems).size
 
   // A respelling reaches every system in the team, and moves none to another.
   claim if respells {
@@ -233,7 +259,7 @@ pub fn Plan.paint(edit self, id: Int, area: Area, level: Level) {
 // The systems that needed it no longer do.
 pub fn Plan.remove(edit self, id: Int) {
   spec others = (old @systems).filter(system => system.id != id)
-  claim @prices == old @prices and @systems.size == others.size
+  claim @prices == old @prices and @held == old @held and @systems.size == others.size
   claim every at, system in others {
     @systems[at] == System { ..system, needs: system.needs.filter(need => need != id) }
   }
@@ -279,6 +305,7 @@ pub fn Plan.remove_need(edit self, id: Int, need: Int) {
 
 spec fn Plan.differs_only_by_need(self, before: Plan, id: Int, need: Int) -> Bool {
   @prices == before.prices
+    and @held == before.held
     and @systems.size == before.systems.size
     and every at, system in before.systems {
       needs = @systems[at].needs

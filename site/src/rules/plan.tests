@@ -92,6 +92,14 @@ test "a plan reads back as it was written" {
   expect read_plan(write_plan(example_plan())) == example_plan()
 }
 
+test "each size keeps its own number held, and a plan starts with none" {
+  var plan = example_plan()
+  expect plan.held == [0, 0, 0, 0] and Plan().held == [0, 0, 0, 0]
+  plan.set_held(:four_core, 3)
+  plan.set_held(:sixteen_core, 9999)
+  expect plan.held == [0, 3, 0, 9999] and read_plan(write_plan(plan)) == plan
+}
+
 test "a file from the first release is read, and written back with six decimals and its own team paying" {
   week = List.filled(168, `"small"`).join(",")
   systems = `{"systems":[{"id":7,"details":{"name":"Grants","team":"Arts",`
@@ -107,7 +115,7 @@ test "a file from the first release is read, and written back with six decimals 
       + `"prices":[{"stet_version":2,"on_demand":0.096000,"reserved":0.060500},`
       + `{"stet_version":2,"on_demand":0.192000,"reserved":0.121000},`
       + `{"stet_version":2,"on_demand":0.384000,"reserved":0.215000},`
-      + `{"stet_version":2,"on_demand":0.768000,"reserved":0.392000}]}`
+      + `{"stet_version":2,"on_demand":0.768000,"reserved":0.392000}],"held":[0,0,0,0]}`
 }
 
 test "a damaged plan isn't read" {
@@ -123,6 +131,10 @@ test "a damaged plan isn't read" {
     (`"support_payer":"own_team"`, `"support_payer":"nobody"`),
     (`"on_demand":0.096000`, `"on_demand":-1`),
     (`"on_demand":0.096000`, `"on_demand":0.0960001`),
+    (`"held":[0,`, `"held":[-1,`),
+    (`"held":[0,`, `"held":[2.5,`),
+    (`"held":[0,`, `"held":[10000,`),
+    (`"held":[0,`, `"held":[`),
   )
 
   expect read_plan(text.replace(good, bad)) is none

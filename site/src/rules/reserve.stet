@@ -24,6 +24,9 @@ type RateV1 = DollarsV1 where 0 <= it <= 1000, "must be from 0 to 1,000"
 data PriceV1 { on_demand: RateV1, reserved: RateV1 }
 pub PriceV1 is Json
 
+// How many reservations of one size have already been bought.
+pub type Held = Int where 0 <= it <= 9999, "must be a whole number from 0 to 9,999"
+
 // What the provider charges, slot by slot, in ticks.
 pub spec fn invoice(demand: [Size], price: Price, reserved: Int) -> Int {
   demand.sum(on => reserved * price.reserved.units + max(on - reserved, 0) * price.on_demand.units)
