@@ -57,6 +57,15 @@ pub fn best_count(demand: [Size], price: Price) -> Size {
 
   claim result == 0 or demand.any(on => on >= result)
 
+  // So if more than this are already held, it's cheapest to add none.
+  claim every held: Size {
+    every other: Size {
+      if result <= held <= other {
+        invoice(demand, price, held) <= invoice(demand, price, other)
+      }
+    }
+  }
+
   reservation = demand.size * price.reserved.units
   var count: Size = 0
   while busy_slots(demand, count + 1) * price.on_demand.units > reservation {

@@ -4,10 +4,10 @@ import ./budget { Budget, by_team, owed_by }
 import ./lineup { Lineup }
 import ./money { Rate }
 import ./plan { sample_prices }
-import ./pool { invoice_cents }
+import ./pool { invoice_cents, is_cheapest }
 import ./reasons { slots_on }
 import ./recharge { Recharge, charged_to, passed_on_by }
-import ./reserve { Price, invoice }
+import ./reserve { Price }
 import ./slots { slots_in_hour, slots_in_week }
 import ./system { MachineSize, System }
 import ./week { Level }
@@ -211,7 +211,7 @@ pub fn size_costs(budget: Budget) -> List<SizeCost> {
     demand = budget.pools[at].demand
     price = budget.plan.prices[at]
     row.size == MachineSize.all[at].label
-      and is_cheapest(row.reserved, demand, price)
+      and is_cheapest(row.reserved, budget.pools[at].held, demand, price)
       and is_bill_for(row, demand, price)
   }
 
@@ -225,14 +225,6 @@ pub fn size_costs(budget: Budget) -> List<SizeCost> {
       cents: pool.cents,
     }
   })
-}
-
-// No other number of reservations costs less, and no smaller one costs the same.
-spec fn is_cheapest(reserved: Int, demand: [Size], price: Price) -> Bool {
-  cost = invoice(demand, price, reserved)
-  reserved >= 0
-    and (every other: Size { cost <= invoice(demand, price, other) })
-    and (every fewer in 0..reserved { cost < invoice(demand, price, fewer) })
 }
 
 // The row has the cost of the number that it says to reserve, in two parts that add up.
