@@ -11,18 +11,22 @@ import ./schedule {
 }
 import ./slots { slots_in_week }
 import ./system { MachineSize, System }
+import ./unused { share_unused }
 
 // `timelines` has an item for each system, and `pools` one for each machine size. A system's cost
 // is in `system_cents` before recharges, and in `net_cents` after them. `teams` has each team's
-// share, in the order in which the plan first names them.
+// share, in the order in which the plan first names them. `unowned_cents` is what held machines
+// cost while there's no system, and so no team, to pay for them.
 pub type Budget {
   pub readonly plan: Plan,
   pub readonly timelines: List<Timeline>,
   pub readonly pools: List<Pool>,
+  pub readonly unused_shares: List<Int>,
   pub readonly system_cents: List<Int>,
   pub readonly recharges: List<Recharge>,
   pub readonly net_cents: List<Int>,
   pub readonly teams: Map<Text, Int>,
+  pub readonly unowned_cents: Int,
   pub readonly cents: Int,
 }
   claim @timelines.size == @plan.systems.size and meets_every_need(@plan.systems, @timelines)
@@ -30,14 +34,19 @@ pub type Budget {
   claim every at, system in @plan.systems { finishes_each_start(system, @timelines[at]) }
   claim @pools.size == MachineSize.all.size
   claim every index, size in MachineSize.all { is_pool_for(size, @pools[index], @plan, @timelines) }
-  // A system pays its share of each size's bill.
+  // A system pays its share of each size's bill, and of any for held sizes that no system uses.
   claim every pool in @pools { pool.shares.size == @plan.systems.size }
-  claim @system_cents.size == @plan.systems.size
-  claim every at, cents in @system_cents { cents == @pools.sum(pool => pool.shares[at]) }
+  claim @system_cents.size == @plan.systems.size and @unused_shares.size == @plan.systems.size
+  claim every at, cents in @system_cents {
+    cents == @pools.sum(pool => pool.shares[at]) + @unused_shares[at]
+  }
+  claim @unused_shares.all(share => share >= 0)
+  claim @pools.any(pool => pool.unused_cents > 0) or @unused_shares.all(share => share == 0)
   claim @cents == @pools.sum(pool => pool.cents)
-  claim @cents == @system_cents.sum()
+  claim @cents == @system_cents.sum() + @unowned_cents
+  claim @unowned_cents == 0 or (@plan.systems.is_empty() and @plan.holds_any())
   // Every cent that's passed on is charged to one system.
-  claim @net_cents.size == @plan.systems.size and @cents == @net_cents.sum()
+  claim @net_cents.size == @plan.systems.size and @cents == @net_cents.sum() + @unowned_cents
   claim every at, cents in @net_cents {
     cents == @system_cents[at] + charged_to(@recharges, at) - passed_on_by(@recharges, at)
   }
@@ -45,7 +54,7 @@ pub type Budget {
   // No system passes on more than its own cost, so none is paid to run.
   claim every at, cents in @system_cents { passed_on_by(@recharges, at) <= cents }
   claim @net_cents.all(cents => cents >= 0)
-  claim @cents == @teams.values().sum()
+  claim @cents == @teams.values().sum() + @unowned_cents
   // A team pays what its own systems cost after recharges, and nothing else.
   claim every team: Text {
     @teams.has(team) == @plan.systems.any(it => it.details.team == team)
@@ -69,19 +78,36 @@ pub fn Budget.new(plan: Plan) -> Budget {
 
   timelines = schedule(plan.systems)
   pools = MachineSize.all.map(size => pool_for(size, plan, timelines))
-  system_cents = by_system(pools, plan.systems.size)
+  unused_shares = share_unused(plan.systems, pools)
+  system_cents = by_system(pools, unused_shares)
   recharges = all_recharges(plan.systems, timelines, pools)
   prove every at, cents in system_cents {
     every pool in pools { pool.shares[at] <= cents }
   } by {
     prove cents
-      == pools[0].shares[at] + pools[1].shares[at] + pools[2].shares[at] + pools[3].shares[at]
+      == pools[0].shares[at]
+        + pools[1].shares[at]
+        + pools[2].shares[at]
+        + pools[3].shares[at]
+        + unused_shares[at]
   }
 
   net_cents = after_recharges(system_cents, recharges)
   teams = by_team(plan.systems, net_cents)
   cents = pools.sum(pool => pool.cents)
-  Budget { plan, timelines, pools, system_cents, recharges, net_cents, teams, cents }
+  unowned_cents = if plan.systems.is_empty() { cents } else { 0 }
+  Budget {
+    plan,
+    timelines,
+    pools,
+    unused_shares,
+    system_cents,
+    recharges,
+    net_cents,
+    teams,
+    unowned_cents,
+    cents,
+  }
 }
 
 fn pool_for(size: MachineSize, plan: Plan, timelines: [Timeline]) -> Pool {
@@ -89,12 +115,14 @@ fn pool_for(size: MachineSize, plan: Plan, timelines: [Timeline]) -> Pool {
   claim is_pool_for(size, result, plan, timelines)
 
   uses = List.filled_by(timelines.size, at => use_of(size, plan.systems[at], timelines[at]))
-  Pool(uses, plan.price(size))
+  Pool(uses, plan.price(size), held: plan.held[Int(size)])
 }
 
-// The pool has this size's price, and just the machines of this size that the schedule has on.
+// The pool has this size's price and number held, and just the machines of this size that the
+// schedule has on.
 spec fn is_pool_for(size: MachineSize, pool: Pool, plan: Plan, timelines: [Timeline]) -> Bool {
   pool.price == plan.prices[Int(size)]
+    and pool.held == plan.held[Int(size)]
     and pool.uses.size == plan.systems.size
     and every at, system in plan.systems {
       every slot in 0..slots_in_week {
@@ -142,14 +170,19 @@ fn use_of(size: MachineSize, system: System, timeline: Timeline) -> Demand {
   timeline.running.map(on => on.count_of(size, system.details))
 }
 
-fn by_system(pools: [Pool], system_count: Size) -> List<Int> {
-  proved require every pool in pools { pool.shares.size == system_count }
-  claim result.size == system_count and result.sum() == pools.sum(pool => pool.cents)
-  claim every at in 0..system_count { result[at] == pools.sum(pool => pool.shares[at]) }
+fn by_system(pools: [Pool], unused_shares: [Int]) -> List<Int> {
+  proved require every pool in pools { pool.shares.size == unused_shares.size }
+  claim result.size == unused_shares.size
+  claim result.sum() == pools.sum(pool => pool.cents - pool.unused_cents) + unused_shares.sum()
+  claim every at, share in unused_shares {
+    result[at] == pools.sum(pool => pool.shares[at]) + share
+  }
 
-  var cents = List.filled(system_count, 0)
+  var cents: List<Int> = unused_shares
   for done, pool in pools {
-    invariant cents.size == system_count and cents.sum() == pools[..done].sum(each => each.cents)
+    invariant cents.size == unused_shares.size
+    invariant cents.sum()
+      == pools[..done].sum(each => each.cents - each.unused_cents) + unused_shares.sum()
 
     for at, share in pool.shares { cents[at] += share }
   }

@@ -1,7 +1,8 @@
 import ./money { Dollars, Rate }
-import ./reserve { Price }
+import ./reserve { Held, Price }
 import ./samples { Few, Sketch, from_sketches, plan_of, sample }
 import ./system { Details }
+import ./timetable { timetable }
 import ./week { Area, Hour }
 
 const every_hour = Area.of((0, 6), (0, 23))
@@ -69,6 +70,32 @@ test "a bill with more ticks than an Int can hold is priced exactly" {
 }
 
 expect Budget(Plan()).cents == 0
+
+test "what's held is billed in full and shared out, and leaves the schedule alone" (
+  sketches: List<Sketch>,
+  price: Price,
+  held: (Held, Few, Few, Held),
+) {
+  var plan = plan_of(from_sketches(sketches))
+  for size in MachineSize.all { plan.set_price(size, price) }
+  before = Budget(plan)
+  counts: List<Held> = [held.0, Held(held.1), Held(held.2), held.3]
+  for at, size in MachineSize.all { plan.set_held(size, counts[at]) }
+
+  after = Budget(plan)
+  expect after.timelines == before.timelines and timetable(after) == timetable(before)
+  expect after.cents == before.cents + after.pools.sum(pool => pool.spare_cents())
+  expect plan.systems.is_empty() or after.teams.values().sum() == after.cents
+  for at, pool in after.pools {
+    expect pool.cents >= counts[at] * 168 * price.reserved.units / 10_000
+  }
+
+  if plan.systems.any(system => system.is_painted()) {
+    for at, system in plan.systems {
+      if system.recharges() and not system.is_painted() { expect after.net_cents[at] == 0 }
+    }
+  }
+}
 
 test "sharing never costs a system more than going alone on demand" (
   sketches: List<Sketch>,

@@ -26,7 +26,7 @@ pub data TeamCost {
 pub TeamCost is fields.Fields
 
 pub fn team_costs(budget: Budget) -> List<TeamCost> {
-  claim result.sum(row => row.cents) == budget.cents
+  claim result.sum(row => row.cents) + budget.unowned_cents == budget.cents
 
   // Each team that has a system has one row, with what its own systems cost after recharges.
   spec systems = budget.plan.systems
@@ -305,17 +305,18 @@ pub data SystemCost {
 pub SystemCost is fields.Fields
 
 pub fn system_costs(budget: Budget) -> List<SystemCost> {
-  claim result.size == budget.plan.systems.size and result.sum(row => row.cents) == budget.cents
+  claim result.size == budget.plan.systems.size
+  claim result.sum(row => row.cents) + budget.unowned_cents == budget.cents
   claim every at, row in result {
     system = budget.plan.systems[at]
     row.id == system.id
       and row.name == system.details.name
       and row.team == system.details.team
-      and row.cents == budget.pools.sum(pool => pool.shares[at])
+      and row.cents == budget.pools.sum(pool => pool.shares[at]) + budget.unused_shares[at]
       and row.net_cents == budget.net_cents[at]
   }
 
-  claim result.sum(row => row.net_cents) == budget.cents
+  claim result.sum(row => row.net_cents) + budget.unowned_cents == budget.cents
 
   // The three kinds of hours make up the week.
   claim every at, row in result {
