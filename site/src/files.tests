@@ -79,9 +79,12 @@ test "one click on the menu can't lose a plan for good" {
 }
 
 test "however a person's own plan is replaced, it's only after they agree" {
+  set_time_limit(120s)
   var prices_alone = Plan()
   prices_alone.set_price(:two_core, Price { on_demand: 2, reserved: 1 })
-  own = each(small_plan(), prices_alone)
+  var held_alone = Plan()
+  held_alone.set_held(:two_core, 1)
+  own = each(small_plan(), prices_alone, held_alone)
   tab = open_with(own)
   (item, other) = each(
     ("Start an empty plan", Plan()),

@@ -45,7 +45,7 @@ test "the keys can pick out each system's layer, even where the colors repeat" {
   all_week = Area.of((0, 6), (0, 23))
   tab = open_with(plan_of(List.filled_by(10, id => sample(id, [(all_week, :small)]))))
   tab.click("Reserve machines")
-  tab.focus("Reserved, $ an hour")
+  tab.focus("Already held")
   for id in 0..10 {
     tab.press("tab")
     expect tab.is_focused(css(".legend li:nth-child({id + 1}) > *"))

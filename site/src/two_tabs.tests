@@ -15,7 +15,11 @@ const details = [
   ("Who pays for its supporting hours", "The systems that cause them"),
 ]
 
-const prices = [("On demand, $ an hour", "0.5"), ("Reserved, $ an hour", "0.25")]
+const prices = [
+  ("On demand, $ an hour", "0.5"),
+  ("Reserved, $ an hour", "0.25"),
+  ("Already held", "3"),
+]
 
 fn saved(tab: BrowserTab) -> Text { tab.stored(:local, "plan") else panic("a plan is saved") }
 
@@ -49,7 +53,7 @@ test "each of a system's details can be changed while another tab changes the re
   expect_no_loss("Edit", details, each(0..details.size), tab => tab.click("Save"))
 }
 
-test "each price can be changed while another tab changes the other" {
+test "each price, and the number held, can be changed while another tab changes the rest" {
   expect_no_loss("Reserve machines", prices, each(0..prices.size), tab => tab.press("tab"))
 }
 

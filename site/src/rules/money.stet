@@ -27,8 +27,8 @@ pub fn write_rate(rate: Rate) -> Text {
   rate.text().without_trailing_zeros()
 }
 
-// Reads a rate in any language's digits, with a point or with the person's own decimal mark.
-pub fn read_rate(typed: Str, decimal_mark: Str) -> Rate? {
+// Respells an entry with the digits 0 to 9, and with a point for its decimal mark.
+pub fn in_plain_digits(typed: Str, decimal_mark: Str) -> Text {
   var number = ""
   for character in unicode.trim(typed).chars {
     if unicode.digit_value(character) is some(digit) {
@@ -39,6 +39,13 @@ pub fn read_rate(typed: Str, decimal_mark: Str) -> Rate? {
       number.push_char(character)
     }
   }
+
+  number
+}
+
+// Reads a rate in any language's digits, with a point or with the person's own decimal mark.
+pub fn read_rate(typed: Str, decimal_mark: Str) -> Rate? {
+  var number = in_plain_digits(typed, decimal_mark)
 
   // Only the highest rate has thousands. Where decimals follow a comma, it could be taken for 1.
   if number == "1.000" and decimal_mark == "," { return none }

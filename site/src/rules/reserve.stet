@@ -1,6 +1,6 @@
 // How many machines of one size to reserve. `demand` has the number that are on in each slot.
 import json { Json }
-import ./money { Dollars, Rate }
+import ./money { Dollars, Rate, in_plain_digits }
 
 // What a machine costs for an hour. A reserved one is billed even while it's off.
 pub data Price { on_demand: Rate, reserved: Rate }
@@ -26,6 +26,13 @@ pub PriceV1 is Json
 
 // How many reservations of one size have already been bought.
 pub type Held = Int where 0 <= it <= 9999, "must be a whole number from 0 to 9,999"
+
+// Reads a number in any language's digits. It may have a comma for thousands, as 9,999 does.
+pub fn read_held(typed: Str, decimal_mark: Str) -> Held? {
+  var number = in_plain_digits(typed, decimal_mark)
+  if number.bytes is ['1'..='9', ',', _, _, _] { number = "{number[..1]}{number[2..]}" }
+  Held.of(try number.bytes.parse_digits(10))
+}
 
 // What the provider charges, slot by slot, in ticks.
 pub spec fn invoice(demand: [Size], price: Price, reserved: Int) -> Int {

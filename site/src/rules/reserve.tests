@@ -24,3 +24,18 @@ test "it finds what trying every count does" (machines: List<u8>, price: Price) 
   costs = List.filled_by(257, count => cost(demand, price, count))
   expect costs.find(costs.min() else 0) == best_count(demand, price)
 }
+
+test "a number held is read with or without its comma" (held: Held) {
+  expect read_held(" {held} ", each(".", ",")) == held
+  expect read_held(held.with_commas(), ".") == held
+}
+
+test "nothing but a whole number from 0 to 9,999 is read as the number held" {
+  entry =
+    each("-1", "−1", "2.5", "2,5", "10000", "10,000", "two", "", "1e3", "1.000", "0,005", "1,,00")
+  expect read_held(entry, each(".", ",")) is none
+}
+
+// Where decimals follow a comma, this could be 1 or 1,000.
+expect read_held("1,000", ",") is none
+expect read_held("١٢", ".") == Held(12)

@@ -38,7 +38,13 @@
 h3 { margin: 0; font-size: 0.875rem }
 .pool > header > hgroup { flex-basis: 18rem }
 .advice { max-width: 36rem }
-.prices { display: grid; grid-template-columns: repeat(2, minmax(0, 9.5rem)); gap: 0.25rem 0.75rem }
+
+.prices {
+  display: grid;
+  grid-template-columns: repeat(2, minmax(0, 9.5rem)) minmax(0, 6rem);
+  gap: 0.25rem 0.75rem;
+}
+
 .prices > small { grid-column: 1 / -1 }
 .prices label { font-size: 0.8125rem }
 .rate .badge { margin-top: 0.375rem }

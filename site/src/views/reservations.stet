@@ -6,7 +6,7 @@ import ../rules/advice { advice }
 import ../rules/budget { Budget }
 import ../rules/money { Rate, in_dollars, read_rate, write_rate }
 import ../rules/plan { sample_prices }
-import ../rules/reserve { Price }
+import ../rules/reserve { Held, Price, read_held }
 import ../rules/system { MachineSize }
 import ../state/store
 import ./cost_curve { CostCurve }
@@ -52,7 +52,7 @@ view PoolDetails(budget: Budget, size: MachineSize) {
         <h2>"Reserve {pool.reserved} × {size.label}"</h2>
         <p class="advice">{advice(pool)}</p>
       </hgroup>
-      <Prices size={size} price={pool.price}/>
+      <Prices size={size} price={pool.price} held={pool.held}/>
     </header>
     if pool.peak() > 0 {
       <h3>"Machines that are on through the week"</h3>
@@ -67,7 +67,7 @@ view PoolDetails(budget: Budget, size: MachineSize) {
   </section>
 }
 
-view Prices(size: MachineSize, price: Price) {
+view Prices(size: MachineSize, price: Price, held: Held) {
   sample = sample_prices[Int(size)]
 
   <div class="prices">
@@ -83,6 +83,7 @@ view Prices(size: MachineSize, price: Price) {
       sample={sample.reserved}
       on.enter={save_reserved(size, value)}
     />
+    <HeldField held={held} on.enter={save_held(size, value)}/>
     if price.on_demand == sample.on_demand or price.reserved == sample.reserved {
       <small class="muted">"The samples are made up, so enter your provider's."</small>
     }
@@ -112,6 +113,23 @@ view RateField(kind: Str, rate: Rate, sample: Rate, on.enter: Rate) {
   </div>
 }
 
+const held_refusal = "The number held wasn't changed. Enter a whole number from 0 to 9,999."
+
+// It holds text too, so that it can say why it refuses an entry.
+view HeldField(held: Held, on.enter: Held) {
+  fn read(typed: Str) {
+    if read_held(typed, own_decimal_mark()) is some(entered) {
+      on.enter(entered)
+    } else {
+      toasts.show(held_refusal, kind: :error, duration: 10s)
+    }
+  }
+
+  <div>
+    <label>"Already held" <input inputmode="numeric" value="{held}" on.change={read(value)}/></label>
+  </div>
+}
+
 // `locale.decimal_mark` would give that of the page's language, which is always English.
 fn own_decimal_mark() -> Str {
   if NumberFormat(navigator.language).format(0.5).has(',') { "," } else { "." }
@@ -125,3 +143,5 @@ fn save_on_demand(size: MachineSize, on_demand: Rate) {
 fn save_reserved(size: MachineSize, reserved: Rate) {
   store.change(plan => plan.set_price(size, Price { ..plan.price(size), reserved }))
 }
+
+fn save_held(size: MachineSize, count: Held) { store.change(plan => plan.set_held(size, count)) }

@@ -37,7 +37,8 @@ pub view Summary(budget: Budget, is_report: Bool) {
     </dl>
     <div class="bar" aria-hidden="true">
       <span class="paid" style.flex-grow="{budget.cents}"></span>
-      <span class="reserving" style.flex-grow="{@by_reserving}"></span>
+      // Reserving can lose money, if held machines are spare.
+      <span class="reserving" style.flex-grow="{max(@by_reserving, 0)}"></span>
       // The schedule can lose money, if a system's small machines cost more than its full ones.
       <span class="scheduling" style.flex-grow="{max(@by_schedule, 0)}"></span>
     </div>
