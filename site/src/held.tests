@@ -48,6 +48,72 @@ fn hold(tab: BrowserTab, entry: Str) {
   tab.press("tab")
 }
 
+// What the Reserve screen says of the open size.
+fn advised(tab: BrowserTab) -> List<Text> { tab.texts(css(".pool h2, .spare")) }
+
+test "the Reserve screen says how many more to reserve, and how many are spare" {
+  tab = open_four_cores(batch_and_portal(0))
+  expect advised(tab) == ["Reserve 4 × 4-core"] and total(tab) == "$456.00"
+  (held, more, spare, cost) = each(
+    (1, 3, "No held machine is spare.", "$456.00"),
+    (4, 0, "No held machine is spare.", "$456.00"),
+    (5, 0, "1 held machine is spare, and adds $24.00 to the week's cost.", "$480.00"),
+    (8, 0, "4 held machines are spare, and add $216.00 to the week's cost.", "$672.00"),
+  )
+
+  hold(tab, "{held}")
+  expect advised(tab) == ["{held} × 4-core held, so reserve {more} more", "{spare}"]
+  expect total(tab) == cost
+  expect tab.texts(css(".size"))[..2] == [
+    "2-core Reserve 0 more 0 held · Peak of 0 · $0.00",
+    "4-core Reserve {more} more {held} held · Peak of 6 · {cost}",
+  ]
+  expect tab.has_text(
+    css(".advice"),
+    "Machine 4 is busy for 120, but machine 5 would be busy for 60.",
+  )
+}
+
+test "a held machine that only breaks even is spare, and no more are recommended" {
+  portal = on_four_cores(1, "Portal", "Benefits", 2, Area.of((0, 6), (8, 19)))
+  tab = open_four_cores(at_half_price([portal], 1))
+  expect total(tab) == "$168.00"
+  expect advised(tab) == [
+    "1 × 4-core held, so reserve 0 more",
+    "1 held machine is spare, and adds $0.00 to the week's cost.",
+  ]
+}
+
+test "the chart of costs begins at the number held, even past the peak" {
+  (held, last, first_cost) =
+    each((1, 7, "$564.00"), (5, 7, "$480.00"), (8, 9, "$672.00"), (9999, 10_000, "$839,916.00"))
+  tab = open_four_cores(batch_and_portal(Held(held)))
+  expect tab.texts(css(".curve b")) == List.filled_by(last - held + 1, at => "{held + at}")
+  expect tab.texts(css(".curve small"))[0] == first_cost
+  expect tab.texts(css(".best b")) == ["{max(held, 4)}"]
+}
+
+test "a number that was tried is dropped once more than that are held" {
+  tab = open_four_cores(batch_and_portal(1))
+  tab.click("Try 3, for $492.00")
+  expect tab.is_visible(
+    "Reserving 2 more, for 3 in all, would cost $36.00 more a week, so the budget keeps 4 in all."
+  )
+  hold(tab, "5")
+  expect tab.is_visible("5 reserved") and tab.has_text(css(".verdict"), "No other number")
+}
+
+test "the Reserve screen says who pays for a held size that no system runs on" {
+  tab = open_four_cores(batch_and_portal(0))
+  show_size(tab, "16-core")
+  hold(tab, "2")
+  expect total(tab) == "$587.71"
+  expect advised(tab) == [
+    "2 × 16-core held, so reserve 0 more",
+    "2 held machines are spare, and add $131.71 to the week's cost. Held machines of a size that's never on are shared by the painted systems' machine-hours of all sizes.",
+  ]
+}
+
 test "the number held is kept by a reload and by a file" {
   tab = open_four_cores(batch_and_portal(0))
   hold(tab, "5")
@@ -58,6 +124,8 @@ test "the number held is kept by a reload and by a file" {
   for page in [tab, other] {
     show_size(page, "4-core")
     expect total(page) == "$480.00" and page.value("Already held") == "5"
+    expect advised(page)[1] == "1 held machine is spare, and adds $24.00 to the week's cost."
+    expect page.texts(css(".curve b"))[0] == "5"
     show_size(page, "2-core")
     expect page.value("Already held") == "0"
   }
@@ -88,6 +156,7 @@ test "one tab can hold machines while another changes their price" {
   for page in [tab, other] {
     expect page.value("Already held") == "2" and page.value("Reserved, $ an hour") == "1.5000"
     expect total(page) == "$864.00"
+    expect advised(page)[1] == "2 held machines are spare, and add $264.00 to the week's cost."
   }
 }
 

@@ -20,3 +20,15 @@ pub fn share_unused(systems: [System], pools: [Pool]) -> List<Int> {
 
   share_out(cents, if weights.sum() > 0 { weights } else { List.filled(systems.size, Size(1)) })
 }
+
+pub fn describe_unused(systems: [System]) -> Text {
+  who = if systems.any(system => system.is_painted()) {
+    "are shared by the painted systems' machine-hours of all sizes"
+  } else if systems.is_empty() {
+    "have nobody to pay for them until there's a system"
+  } else {
+    "are shared equally by all the systems, while none is painted"
+  }
+
+  "Held machines of a size that's never on {who}."
+}

@@ -28,9 +28,10 @@ pub view CostCurve(pool: Pool, tried: Size, on.try_count: Size) {
 }
 
 // Past the peak, each reservation only adds cost. A large pool shows the counts around its best.
+// Those that are held can't be given back, so no count is below theirs.
 fn counts_to_show(pool: Pool) -> List<Size> {
-  end = min(pool.peak() + 2, max(pool.reserved + most_bars / 2 + 1, most_bars))
-  start = max(end - most_bars, 0)
+  end = min(max(pool.peak(), pool.held) + 2, max(pool.reserved + most_bars / 2 + 1, pool.held + most_bars))
+  start = max(end - most_bars, pool.held)
   List.filled_by(end - start, at => Size(start + at))
 }
 
@@ -41,5 +42,9 @@ fn verdict(pool: Pool, tried: Size) -> Text {
 
   extra = pool.cents_with(tried) - pool.cents
   difference = if extra == 0 { "the same" } else { "{in_dollars(extra)} more a week" }
+  if pool.held > 0 {
+    return "Reserving {tried - pool.held} more, for {tried} in all, would cost {difference}, so the budget keeps {pool.reserved} in all."
+  }
+
   "Reserving {tried} would cost {difference}, so the budget keeps {pool.reserved}."
 }

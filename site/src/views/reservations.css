@@ -38,6 +38,7 @@
 h3 { margin: 0; font-size: 0.875rem }
 .pool > header > hgroup { flex-basis: 18rem }
 .advice { max-width: 36rem }
+.spare { margin: 0; font-size: 0.875rem }
 
 .prices {
   display: grid;

@@ -2,12 +2,13 @@
 import browser
 import widgets/tabs
 import widgets/toasts
-import ../rules/advice { advice }
+import ../rules/advice { advice, describe_spare }
 import ../rules/budget { Budget }
 import ../rules/money { Rate, in_dollars, read_rate, write_rate }
 import ../rules/plan { sample_prices }
 import ../rules/reserve { Held, Price, read_held }
 import ../rules/system { MachineSize }
+import ../rules/unused { describe_unused }
 import ../state/store
 import ./cost_curve { CostCurve }
 import ./demand_chart { DemandChart }
@@ -29,8 +30,14 @@ pub view Reservations(budget: Budget) {
         pool = budget.pool(each)
         <span class="size">
           <b>{each.label}</b>" "
-          <span class="badge" class.primary={pool.reserved > 0}>"Reserve {pool.reserved}"</span>" "
-          <small>"Peak of {pool.peak()} · {in_dollars(pool.cents)}"</small>
+          <span class="badge" class.primary={pool.more() > 0}>
+            "Reserve {pool.more()}"
+            if budget.plan.holds_any() { " more" }
+          </span>" "
+          <small>
+            if budget.plan.holds_any() { "{pool.held} held · " }
+            "Peak of {pool.peak()} · {in_dollars(pool.cents)}"
+          </small>
         </span>
       }
     </tabs.Tabs>
@@ -44,20 +51,35 @@ view PoolDetails(budget: Budget, size: MachineSize) {
   var tried: Size? = none
 
   pool = budget.pool(size)
-  shown = @tried else pool.reserved
+
+  // The number held may have gone past the one that was tried.
+  shown = if @tried is some(count) and count >= pool.held { count } else { pool.reserved }
 
   <section class="panel pool">
     <header>
       <hgroup>
-        <h2>"Reserve {pool.reserved} × {size.label}"</h2>
+        if pool.held > 0 {
+          <h2>"{pool.held} × {size.label} held, so reserve {pool.more()} more"</h2>
+        } else {
+          <h2>"Reserve {pool.more()} × {size.label}"</h2>
+        }
         <p class="advice">{advice(pool)}</p>
       </hgroup>
       <Prices size={size} price={pool.price} held={pool.held}/>
     </header>
+    if pool.held > 0 {
+      <p class="spare">
+        <b>{describe_spare(pool)}</b>
+        if pool.unused_cents > 0 { " {describe_unused(budget.plan.systems)}" }
+      </p>
+    }
     if pool.peak() > 0 {
       <h3>"Machines that are on through the week"</h3>
       <DemandChart pool={pool} systems={budget.plan.systems} reserved={shown}/>
-      <h3>"The week's cost for each number of reservations"</h3>
+      <h3>
+        "The week's cost for each number of reservations"
+        if pool.held > 0 { ", counting the {pool.held} held" }
+      </h3>
       <CostCurve
         pool={pool}
         tried={shown}
