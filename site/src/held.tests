@@ -1,7 +1,8 @@
 // Reservations that are already held.
 import test_tabs { BrowserTab, css, open_tab }
-import ./driving { open_file, open_with, pick, set_price, total }
-import ./rules/plan { Plan }
+import ./driving { open_file, open_with, open_report, pick, rows, set_price, total }
+import ./rules/example { example_plan }
+import ./rules/plan { Plan, write_plan }
 import ./rules/reserve { Held, Price }
 import ./rules/samples { plan_of, sample }
 import ./rules/system { MachineCount, Machines, Name, System }
@@ -166,4 +167,90 @@ test "reserving can lose money, and then has no part of the summary's bar" {
   expect tab.texts(css(".summary .amount")) == ["$672.00", "−$72.00", "$408.00", "$1,008.00"]
   expect tab.is_visible("8 machines reserved")
   expect (tab.attribute(css(".bar .reserving"), "style") else "").contains("flex-grow: 0")
+}
+
+test "the report gives the number held and the number more, and each team's share" {
+  (held, machines, revenue, benefits) = each(
+    (1, "1 | 3 | $336.00 | $120.00 | $456.00", "$364.80", "$91.20"),
+    (4, "4 | 0 | $336.00 | $120.00 | $456.00", "$364.80", "$91.20"),
+    (5, "5 | 0 | $420.00 | $60.00 | $480.00", "$384.00", "$96.00"),
+    (8, "8 | 0 | $672.00 | $0.00 | $672.00", "$537.60", "$134.40"),
+  )
+
+  tab = open_report(batch_and_portal(0))
+  times = rows(tab, "times")
+  expect tab.texts(css(".machines th")) == ["Size", "Reserve", "Reservations", "On demand", "Cost"]
+  expect rows(tab, "machines")[1] == "4-core | 4 | $336.00 | $120.00 | $456.00"
+  expect rows(tab, "teams") == ["Revenue |  | 1 | $364.80", "Benefits |  | 1 | $91.20"]
+
+  show_size(tab, "4-core")
+  hold(tab, "{held}")
+  tab.click("Costs and start times")
+  expect tab.texts(css(".machines th"))[..3] == ["Size", "Held", "Reserve more"]
+  expect rows(tab, "machines")[..2]
+    == ["2-core | 0 | 0 | $0.00 | $0.00 | $0.00", "4-core | {machines}"]
+  expect rows(tab, "teams") == ["Revenue |  | 1 | {revenue}", "Benefits |  | 1 | {benefits}"]
+  expect rows(tab, "times") == times and times.size == 4
+}
+
+test "an open report that's sorted by the number held follows another tab that clears it" {
+  tab = open_report(batch_and_portal(5))
+  tab.click("Held")
+  tab.store(:local, "plan", write_plan(batch_and_portal(0)))
+  expect tab.texts(css(".machines th"))[..3] == ["Size", "Reserve", "Reservations"]
+  expect rows(tab, "machines").has("4-core | 4 | $336.00 | $120.00 | $456.00")
+}
+
+// Each team's share in cents, without the row of totals.
+fn shares(tab: BrowserTab) -> List<Int> {
+  tab.click("Costs and start times")
+  tab.texts(css(".teams tbody tr:not(.totals) td:last-child")).map(amount => {
+    amount.replace("$", "").replace(".", "").to_int() else panic("it's an amount")
+  })
+}
+
+test "buying what the example recommends, and then removing a system, leaves three spare" {
+  tab = open_tab("/")
+  before = shares(tab)
+  if each(false, true) {
+    older = write_plan(example_plan()).replace(`,"held":[0,0,0,0]`, "")
+    expect not older.contains("held")
+    tab.click("Start your own")
+    open_file(tab, older)
+  }
+
+  expect tab.is_visible("Start your own")
+  for (size, count) in [("2-core", 0), ("4-core", 3), ("8-core", 0), ("16-core", 2)] {
+    show_size(tab, size)
+    expect tab.value("Already held") == "0"
+    hold(tab, "{count}")
+  }
+
+  expect tab.texts(css(".size .badge")).all(badge => badge == "Reserve 0 more")
+  expect total(tab) == "$561.03" and shares(tab) == before
+
+  tab.click("Paint the hours")
+  tab.click("Remove")
+  show_size(tab, "4-core")
+  expect total(tab) == "$464.61"
+  expect advised(tab)[1] == "3 held machines are spare, and add $48.02 to the week's cost."
+  after = shares(tab)
+  for at, share in [14_375, 24_348, 2212, 5525] { expect (after[at] - share).abs() <= 5 }
+}
+
+test "the report's tables add up when a held size is never on, whoever there is to pay" {
+  cases: List<(Plan, List<Int>, Int, Text)> = [
+    (batch_and_portal(0), [47_016, 11_755], 0, "are shared by the painted systems'"),
+    (plan_of([sample(1), sample(2, team: "Roads")]), [6585, 6586], 0, "are shared equally"),
+    (Plan(), [], 2, "have nobody to pay"),
+  ]
+
+  (plan, shares_paid, unowned, note) = cases[each(0..3)]
+  tab = open_with(plan)
+  show_size(tab, "16-core")
+  hold(tab, "2")
+  expect shares(tab) == shares_paid and tab.has_text(css(".teams hgroup"), note)
+  expect rows(tab, "machines")[3] == "16-core | 2 | 0 | $131.71 | $0.00 | $131.71"
+  expect tab.texts(css(".unowned span")) == List.filled(unowned, "$131.71")
+  expect tab.texts(css(".total span")) == List.filled(3, total(tab))
 }

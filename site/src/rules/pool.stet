@@ -22,7 +22,8 @@ pub type Pool {
 }
   claim every slot, on in @demand { on == @uses.sum(use => use[slot]) }
   claim @cents == invoice_cents(@demand, @price, @reserved)
-  claim @reserved >= @held
+  claim @reserved == max(@held, @ideal)
+  claim @ideal == 0 or @demand.any(on => on >= @ideal)
   claim every other: Size {
     other < @held or @cents <= invoice_cents(@demand, @price, other)
   }

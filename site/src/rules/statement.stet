@@ -195,9 +195,11 @@ pub fn recharge_rows(budget: Budget) -> List<RechargeRow> {
   })
 }
 
+// `more` are to be reserved on top of those `held`, and `reserved_cents` pays for both.
 pub data SizeCost {
   size: Text,
-  reserved: Int,
+  held: Int,
+  more: Int,
   reserved_cents: Int,
   on_demand_cents: Int,
   cents: Int,
@@ -211,15 +213,22 @@ pub fn size_costs(budget: Budget) -> List<SizeCost> {
     demand = budget.pools[at].demand
     price = budget.plan.prices[at]
     row.size == MachineSize.all[at].label
-      and is_cheapest(row.reserved, budget.pools[at].held, demand, price)
+      and row.held == budget.plan.held[at]
+      and is_cheapest(row.held + row.more, row.held, demand, price)
       and is_bill_for(row, demand, price)
+  }
+
+  // Nobody is told to buy a machine that would never be on, given those that they already have.
+  claim every at, row in result {
+    row.more == 0 or budget.pools[at].demand.any(on => on >= budget.plan.held[at] + row.more)
   }
 
   MachineSize.all.map(size => {
     pool = budget.pool(size)
     SizeCost {
       size: size.label,
-      reserved: pool.reserved,
+      held: pool.held,
+      more: pool.more(),
       reserved_cents: pool.reserved_cents(),
       on_demand_cents: pool.cents - pool.reserved_cents(),
       cents: pool.cents,
@@ -227,10 +236,10 @@ pub fn size_costs(budget: Budget) -> List<SizeCost> {
   })
 }
 
-// The row has the cost of the number that it says to reserve, in two parts that add up.
+// The row has the cost of those held and those that it says to reserve, in two parts that add up.
 spec fn is_bill_for(row: SizeCost, demand: [Size], price: Price) -> Bool {
-  row.cents == invoice_cents(demand, price, row.reserved)
-    and row.reserved_cents == (row.reserved * 168 * price.reserved.units + 5000) / 10_000
+  row.cents == invoice_cents(demand, price, row.held + row.more)
+    and row.reserved_cents == ((row.held + row.more) * 168 * price.reserved.units + 5000) / 10_000
     and row.reserved_cents + row.on_demand_cents == row.cents
     and row.on_demand_cents >= 0
 }

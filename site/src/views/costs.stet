@@ -6,6 +6,7 @@ import ../rules/slots { in_hours }
 import ../rules/statement {
   TeamCost, recharge_rows, size_costs, size_rates, system_costs, team_costs, team_totals,
 }
+import ../rules/unused { describe_unused }
 
 // A table has these columns only if some system recharges.
 const recharge_fields: List<Text> = ["own_cents", "charged_cents", "passed_on_cents", "net_cents"]
@@ -30,6 +31,7 @@ pub view TeamCosts(budget: Budget) {
       <p>
         "Each machine size's bill is shared by the machine-hours that were used."
         if @has_recharging { " The charges leave out recharges within a team." }
+        if budget.pools.any(pool => pool.unused_cents > 0) { " {describe_unused(budget.plan.systems)}" }
       </p>
     </hgroup>
     <data_table.Table table={@table} label="Teams" empty="No team has a system yet.">
@@ -65,6 +67,7 @@ pub view TeamCosts(budget: Budget) {
         }
       }
     </data_table.Table>
+    <Unowned cents={budget.unowned_cents}/>
     if not @has_recharging { <Total cents={budget.cents}/> }
   </section>
 }
@@ -116,19 +119,24 @@ pub view Recharges(budget: Budget) {
 }
 
 pub view SizeCosts(budget: Budget) {
+  live holds_any = budget.plan.holds_any()
   live columns = [
     column("size", "Size"),
-    column("reserved", "Reserve"),
+    column("held", "Held"),
+    column("more", if @holds_any { "Reserve more" } else { "Reserve" }),
     column("reserved_cents", "Reservations"),
     column("on_demand_cents", "On demand"),
     column("cents", "Cost"),
-  ]
+  ].filter(it => @holds_any or it.field != "held")
   live table = data_table.table(size_costs(budget), row => row.size, @columns)
 
   <section class="panel machines">
     <hgroup>
       <h2>"What to reserve"</h2>
-      <p>"Reserved machines are billed around the clock, and the rest while they're on."</p>
+      <p>
+        "Reserved machines are billed around the clock, and the rest while they're on."
+        if @holds_any { " The costs include those that are already held." }
+      </p>
     </hgroup>
     <data_table.Table table={@table} label="Machine sizes">
       view cell(row, field) {
@@ -203,8 +211,15 @@ pub view SystemCosts(budget: Budget) {
         }
       }
     </data_table.Table>
+    <Unowned cents={budget.unowned_cents}/>
     <Total cents={budget.cents}/>
   </section>
+}
+
+view Unowned(cents: Int) {
+  if cents > 0 {
+    <p class="unowned">"Held machines, with no system to pay for them " <span>{in_dollars(cents)}</span></p>
+  }
 }
 
 view Total(cents: Int) {
