@@ -50,6 +50,20 @@ test "each sample price is marked, and the cost has a warning, until it's replac
   expect reported(tab) == (["2-core | $0.067006 | $0.042214"] + unused, false)
 }
 
+test "a held size's sample prices are marked, even if it's never on" {
+  var plan = batch_plan(Area.of((0, 4), (8, 17)))
+  plan.set_price(:two_core, Price { on_demand: 1, reserved: 1 })
+  expect not reported(open_with(plan)).1
+  plan.set_held(:eight_core, 1)
+  (lines, warns) = reported(open_with(plan))
+  expect warns
+  expect lines[1..] == [
+    "4-core | $0.1920 | $0.1210",
+    "8-core | same as the sample $0.3840 | same as the sample $0.2150",
+    "16-core | $0.7680 | $0.3920",
+  ]
+}
+
 // One hour is painted on a 2-core machine. The other sizes are only on to support that.
 fn using_every_size() -> Plan {
   plan_of(MachineSize.all.map(size => {

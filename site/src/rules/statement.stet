@@ -244,7 +244,7 @@ spec fn is_bill_for(row: SizeCost, demand: [Size], price: Price) -> Bool {
     and row.on_demand_cents >= 0
 }
 
-// A rate is marked if it's the same as its sample, and a machine of its size is ever on.
+// A rate is marked if it's the same as its sample, and a machine of its size is ever on or held.
 pub data SizeRates {
   size: Text,
   on_demand: Rate,
@@ -259,7 +259,7 @@ pub fn size_rates(budget: Budget) -> List<SizeRates> {
   claim result.size == MachineSize.all.size
   claim every at, row in result {
     (price, sample) = (budget.plan.prices[at], sample_prices[at])
-    is_used = budget.pools[at].demand.any(on => on > 0)
+    is_used = budget.pools[at].demand.any(on => on > 0) or budget.plan.held[at] > 0
     row.size == MachineSize.all[at].label
       and row.on_demand == price.on_demand
       and row.reserved == price.reserved
@@ -270,12 +270,13 @@ pub fn size_rates(budget: Budget) -> List<SizeRates> {
   MachineSize.all.map(size => {
     pool = budget.pool(size)
     sample = sample_prices[Int(size)]
+    is_billed = pool.peak() > 0 or pool.held > 0
     SizeRates {
       size: size.label,
       on_demand: pool.price.on_demand,
       reserved: pool.price.reserved,
-      marks_on_demand: pool.peak() > 0 and pool.price.on_demand == sample.on_demand,
-      marks_reserved: pool.peak() > 0 and pool.price.reserved == sample.reserved,
+      marks_on_demand: is_billed and pool.price.on_demand == sample.on_demand,
+      marks_reserved: is_billed and pool.price.reserved == sample.reserved,
     }
   })
 }
@@ -283,7 +284,7 @@ pub fn size_rates(budget: Budget) -> List<SizeRates> {
 // Whether the report has to warn about the week's cost.
 pub fn rests_on_samples(budget: Budget) -> Bool {
   claim result == any at, pool in budget.pools {
-    pool.demand.any(on => on > 0) and shares_a_rate(budget.plan.prices[at], sample_prices[at])
+    (pool.demand.any(on => on > 0) or budget.plan.held[at] > 0) and shares_a_rate(budget.plan.prices[at], sample_prices[at])
   }
 
   // Without the warning, not a cent comes from a size that still has a made-up price.
