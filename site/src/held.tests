@@ -5,7 +5,7 @@ import ./rules/example { example_plan }
 import ./rules/plan { Plan, write_plan }
 import ./rules/reserve { Held, Price }
 import ./rules/samples { plan_of, sample }
-import ./rules/system { MachineCount, Machines, Name, System }
+import ./rules/system { MachineCount, MachineSize, Machines, Name, System }
 import ./rules/week { Area }
 
 with test_tabs
@@ -66,8 +66,8 @@ test "the Reserve screen says how many more to reserve, and how many are spare" 
   expect advised(tab) == ["{held} × 4-core held, so reserve {more} more", "{spare}"]
   expect total(tab) == cost
   expect tab.texts(css(".size"))[..2] == [
-    "2-core Reserve 0 more 0 held · Peak of 0 · $0.00",
-    "4-core Reserve {more} more {held} held · Peak of 6 · {cost}",
+    "2-core Reserve 0 more 0 held Peak of 0 · $0.00",
+    "4-core Reserve {more} more {held} held Peak of 6 · {cost}",
   ]
   expect tab.has_text(
     css(".advice"),
@@ -253,4 +253,33 @@ test "the report's tables add up when a held size is never on, whoever there is 
   expect rows(tab, "machines")[3] == "16-core | 2 | 0 | $131.71 | $0.00 | $131.71"
   expect tab.texts(css(".unowned span")) == List.filled(unowned, "$131.71")
   expect tab.texts(css(".total span")) == List.filled(3, total(tab))
+}
+
+test "held machines fit a phone's Reserve screen" {
+  tab = open_four_cores(batch_and_portal(5))
+  tab.resize(360, 740)
+  expect not tab.overflows_horizontally(css("html"))
+  expect not tab.overflows_horizontally(css(".rate:first-child"))
+}
+
+test "the most that can be held, at the highest price, is priced exactly and fits the report" {
+  var plan = batch_and_portal(0)
+  for size in MachineSize.all {
+    plan.set_price(size, Price { on_demand: 1000, reserved: 1000 })
+    plan.set_held(size, 9999)
+  }
+
+  // That's 4 × 9,999 × 168 hours at $1,000, shared four to one.
+  tab = open_report(plan)
+  expect total(tab) == "$6,719,328,000.00"
+  expect rows(tab, "teams")
+    == ["Revenue |  | 1 | $5,375,462,400.00", "Benefits |  | 1 | $1,343,865,600.00"]
+  if each(false, true) {
+    tab.resize(700, 1000)
+    tab.set_printing(true)
+  }
+
+  panel = tab.bounding_box(css(".machines"))
+  expect tab.bounding_boxes(css(".machines th"))
+    .all(box => box.x + box.width <= panel.x + panel.width)
 }

@@ -37,7 +37,8 @@ fn counts_to_show(pool: Pool) -> List<Size> {
 
 fn verdict(pool: Pool, tried: Size) -> Text {
   if tried == pool.reserved {
-    return "No other number costs less. Pick a bar to compare it."
+    number = if pool.held > 0 { "number of further reservations" } else { "number" }
+    return "No other {number} costs less. Pick a bar to compare it."
   }
 
   extra = pool.cents_with(tried) - pool.cents

@@ -11,6 +11,9 @@
 .recharging :global(:is(th, th *)) { white-space: normal }
 .recharging :global(th.numeric span) { text-align: end }
 
+/* With a column for those held, the table of sizes needs the whole width too. */
+.holding .pair { grid-template-columns: minmax(0, 1fr) }
+
 @media print {
   .buttons { display: none }
   .report, .pair { display: block }

@@ -7,7 +7,7 @@ import ./start_times { StartTimes }
 pub view Report(budget: Budget) {
   has_recharging = budget.plan.has_recharging()
 
-  <div class="report" class.recharging={has_recharging}>
+  <div class="report" class.recharging={has_recharging} class.holding={budget.plan.holds_any()}>
     <div class="row buttons">
       <button class="primary" on.click={Window.print()}><Icon name={icons.printer}/>"Print"</button>
     </div>

@@ -54,3 +54,7 @@ h3 { margin: 0; font-size: 0.875rem }
   .reservations { grid-template-columns: minmax(0, 1fr) }
   .sizes { grid-template-columns: repeat(2, minmax(0, 1fr)) }
 }
+
+@media (max-width: 32rem) {
+  .prices { grid-template-columns: repeat(2, minmax(0, 9.5rem)) }
+}

@@ -34,10 +34,8 @@ pub view Reservations(budget: Budget) {
             "Reserve {pool.more()}"
             if budget.plan.holds_any() { " more" }
           </span>" "
-          <small>
-            if budget.plan.holds_any() { "{pool.held} held · " }
-            "Peak of {pool.peak()} · {in_dollars(pool.cents)}"
-          </small>
+          if budget.plan.holds_any() { <small>"{pool.held} held"</small>" " }
+          <small>"Peak of {pool.peak()} · {in_dollars(pool.cents)}"</small>
         </span>
       }
     </tabs.Tabs>
