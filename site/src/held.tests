@@ -66,8 +66,8 @@ test "the Reserve screen says how many more to reserve, and how many are spare" 
   expect advised(tab) == ["{held} × 4-core held, so reserve {more} more", "{spare}"]
   expect total(tab) == cost
   expect tab.texts(css(".size"))[..2] == [
-    "2-core Reserve 0 more 0 held Peak of 0 · $0.00",
-    "4-core Reserve {more} more {held} held Peak of 6 · {cost}",
+    "2-core Reserve 0 more 0 held · Peak of 0 · $0.00",
+    "4-core Reserve {more} more {held} held · Peak of 6 · {cost}",
   ]
   expect tab.has_text(
     css(".advice"),
@@ -253,6 +253,15 @@ test "the report's tables add up when a held size is never on, whoever there is 
   expect rows(tab, "machines")[3] == "16-core | 2 | 0 | $131.71 | $0.00 | $131.71"
   expect tab.texts(css(".unowned span")) == List.filled(unowned, "$131.71")
   expect tab.texts(css(".total span")) == List.filled(3, total(tab))
+}
+
+test "the sizes stay still when a click on another one ends the entry" {
+  tab = open_four_cores(batch_and_portal(0))
+  before = tab.bounding_boxes(css(".size"))
+  tab.type("Already held", "5")
+  tab.click(css(".size b", text: "16-core"))
+  expect tab.bounding_boxes(css(".size")) == before
+  expect advised(tab) == ["Reserve 0 × 16-core"] and total(tab) == "$480.00"
 }
 
 test "held machines fit a phone's Reserve screen" {

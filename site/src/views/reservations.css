@@ -32,7 +32,7 @@
   text-align: start;
 }
 
-.size small { width: 100%; font-weight: 400; color: var(--muted-foreground) }
+.size small { width: 100%; font-weight: 400; color: var(--muted-foreground); white-space: normal }
 .size-panel { margin: 0; padding: 0 }
 
 h3 { margin: 0; font-size: 0.875rem }

@@ -34,8 +34,10 @@ pub view Reservations(budget: Budget) {
             "Reserve {pool.more()}"
             if budget.plan.holds_any() { " more" }
           </span>" "
-          if budget.plan.holds_any() { <small>"{pool.held} held"</small>" " }
-          <small>"Peak of {pool.peak()} · {in_dollars(pool.cents)}"</small>
+          <small>
+            if budget.plan.holds_any() { "{pool.held} held · " }
+            "Peak of {pool.peak()} · {in_dollars(pool.cents)}"
+          </small>
         </span>
       }
     </tabs.Tabs>
