@@ -81,20 +81,16 @@ pub fn Budget.new(plan: Plan) -> Budget {
   unused_shares = share_unused(plan.systems, pools)
   system_cents = by_system(pools, unused_shares)
   recharges = all_recharges(plan.systems, timelines, pools)
-  prove every at, cents in system_cents {
-    every pool in pools { pool.shares[at] <= cents }
-  } by {
-    prove cents
-      == pools[0].shares[at]
-        + pools[1].shares[at]
-        + pools[2].shares[at]
-        + pools[3].shares[at]
-        + unused_shares[at]
-  }
-
+  proof each_share_is_within_the_cost(pools, unused_shares, system_cents)
   net_cents = after_recharges(system_cents, recharges)
+  prove every at, own in system_cents { passed_on_by(recharges, at) <= own }
+  prove every at in 0..net_cents.size { charged_to(recharges, at) >= 0 and net_cents[at] >= 0 }
   teams = by_team(plan.systems, net_cents)
   cents = pools.sum(pool => pool.cents)
+  prove if plan.systems.is_empty() {
+    every at, pool in pools { pool.cents == 0 or plan.held[at] > 0 }
+  }
+
   unowned_cents = if plan.systems.is_empty() { cents } else { 0 }
   Budget {
     plan,
@@ -107,6 +103,20 @@ pub fn Budget.new(plan: Plan) -> Budget {
     teams,
     unowned_cents,
     cents,
+  }
+}
+
+// So a system that passes on its share of one size's bill passes on no more than its own cost.
+proof fn each_share_is_within_the_cost(pools: [Pool], unused_shares: [Int], system_cents: [Int]) {
+  require pools.size == 4 and unused_shares.size == system_cents.size
+  require unused_shares.all(share => share >= 0)
+  require every pool in pools { pool.shares.size == system_cents.size }
+  require every at, cents in system_cents {
+    cents == pools.sum(pool => pool.shares[at]) + unused_shares[at]
+  }
+
+  claim every at, cents in system_cents {
+    every pool in pools { pool.shares[at] <= cents }
   }
 }
 

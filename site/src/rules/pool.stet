@@ -81,6 +81,7 @@ pub fn Pool.new(take uses: List<Demand>, price: Price, held: Held = 0) -> Pool {
     if weights.sum() <= 0 { unused_pool_is_free(uses, weights, demand, price) }
   }
 
+  prove weights.sum() == uses.sum(use => use.sum())
   unused_cents = if weights.sum() > 0 { 0 } else { cents }
   shares = share_out(cents - unused_cents, weights)
   Pool { price, uses, demand, held, ideal, reserved, cents, shares, unused_cents }

@@ -95,6 +95,19 @@ pub fn best_count(demand: [Size], price: Price) -> Size {
     saving_is_bounded(demand, price, fewer, count)
   }
 
+  prove every held: Size {
+    every other: Size {
+      if count <= held <= other {
+        invoice(demand, price, held) <= invoice(demand, price, other)
+      }
+    }
+  } by {
+    if count <= held <= other {
+      saving_is_bounded(demand, price, held, other)
+      later_machines_save_less(demand, price, count + 1, held + 1)
+    }
+  }
+
   count
 }
 
@@ -125,6 +138,11 @@ proof fn saving_is_bounded(demand: [Size], price: Price, low: Int, high: Int) {
   // With both of them split in that way, only the change in the overflow is left to bound.
   invoice_in_two_parts(demand, price, high)
   overflow_is_bounded(demand, low, high)
+}
+
+proof fn later_machines_save_less(demand: [Size], price: Price, earlier: Int, later: Int) {
+  require earlier <= later
+  claim saving(demand, price, later) <= saving(demand, price, earlier)
 }
 
 proof fn overflow_is_bounded(demand: [Size], low: Int, high: Int) {

@@ -284,7 +284,8 @@ pub fn size_rates(budget: Budget) -> List<SizeRates> {
 // Whether the report has to warn about the week's cost.
 pub fn rests_on_samples(budget: Budget) -> Bool {
   claim result == any at, pool in budget.pools {
-    (pool.demand.any(on => on > 0) or budget.plan.held[at] > 0) and shares_a_rate(budget.plan.prices[at], sample_prices[at])
+    (pool.demand.any(on => on > 0) or budget.plan.held[at] > 0)
+      and shares_a_rate(budget.plan.prices[at], sample_prices[at])
   }
 
   // Without the warning, not a cent comes from a size that still has a made-up price.

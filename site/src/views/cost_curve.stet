@@ -30,7 +30,10 @@ pub view CostCurve(pool: Pool, tried: Size, on.try_count: Size) {
 // Past the peak, each reservation only adds cost. A large pool shows the counts around its best.
 // Those that are held can't be given back, so no count is below theirs.
 fn counts_to_show(pool: Pool) -> List<Size> {
-  end = min(max(pool.peak(), pool.held) + 2, max(pool.reserved + most_bars / 2 + 1, pool.held + most_bars))
+  end = min(
+    max(pool.peak(), pool.held) + 2,
+    max(pool.reserved + most_bars / 2 + 1, pool.held + most_bars),
+  )
   start = max(end - most_bars, pool.held)
   List.filled_by(end - start, at => Size(start + at))
 }

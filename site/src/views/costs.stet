@@ -31,7 +31,9 @@ pub view TeamCosts(budget: Budget) {
       <p>
         "Each machine size's bill is shared by the machine-hours that were used."
         if @has_recharging { " The charges leave out recharges within a team." }
-        if budget.pools.any(pool => pool.unused_cents > 0) { " {describe_unused(budget.plan.systems)}" }
+        if budget.pools.any(pool => pool.unused_cents > 0) {
+          " {describe_unused(budget.plan.systems)}"
+        }
       </p>
     </hgroup>
     <data_table.Table table={@table} label="Teams" empty="No team has a system yet.">
@@ -218,7 +220,9 @@ pub view SystemCosts(budget: Budget) {
 
 view Unowned(cents: Int) {
   if cents > 0 {
-    <p class="unowned">"Held machines, with no system to pay for them " <span>{in_dollars(cents)}</span></p>
+    <p class="unowned">
+      "Held machines, with no system to pay for them " <span>{in_dollars(cents)}</span>
+    </p>
   }
 }
 

@@ -148,7 +148,9 @@ view HeldField(held: Held, on.enter: Held) {
   }
 
   <div>
-    <label>"Already held" <input inputmode="numeric" value="{held}" on.change={read(value)}/></label>
+    <label>
+      "Already held" <input inputmode="numeric" value="{held}" on.change={read(value)}/>
+    </label>
   </div>
 }
 
