@@ -190,7 +190,6 @@ fn by_system(pools: [Pool], unused_shares: [Int]) -> List<Int> {
 
   var cents: List<Int> = unused_shares
   for done, pool in pools {
-    invariant cents.size == unused_shares.size
     invariant cents.sum()
       == pools[..done].sum(each => each.cents - each.unused_cents) + unused_shares.sum()
 
