@@ -97,16 +97,24 @@ The proofs stop at the rows that are handed to the views, so drawing them is onl
   its step's time, days, system, action, machines and "Ready by", and the lists of what's already on
   or never switched name just those systems, the first with their machines (timetable.stet). Picking
   out one day's rows is only tested, and so is wording such as "Mon–Fri" and "2 × 4-core".
-- **The number under "Reserve" costs no more than any other number,** both exactly and after
-  rounding to cents, and its row has what that number costs (reserve.stet, pool.stet,
-  statement.stet). The demand that's priced is just the machines that the schedule has on
-  (budget.stet).
+- **The number to reserve costs no more than any other number of further reservations,** both exactly
+  and after rounding to cents, and it's the fewest on a tie. It never includes a machine that would
+  never be on (reserve.stet, pool.stet, statement.stet). The demand that's priced is just the
+  machines that the schedule has on (budget.stet).
+- **Every held machine is in the week's cost, for all 168 hours, just once.** Each size's row has the
+  number held, the number more, and what both cost (statement.stet). The spare ones are those held
+  beyond the cheapest number with none held, and they add the difference between the two bills. No
+  more of a size are recommended while some of it are spare (pool.stet). The schedule comes from the
+  systems alone, so what's held never changes it (budget.stet, plan.stet).
 - **The teams' shares add up to the total, in whole cents,** and so do the rows for sizes and for
-  systems. Each size's bill is split by machine-hours, to within a cent for each system (pool.stet).
-  Each team has one row, and no share is negative. A share is the cost of the team's own systems,
-  plus what other teams charge it, less what it charges them, and the row has each of those. A
-  system's row has its own cost, its cost after recharges, and its hours painted, added and off
-  (budget.stet, statement.stet). The row of totals under the teams is only tested.
+  systems. The one exception is a plan that holds machines and has no systems, and so no teams. The
+  bill of each size that's in use is split by machine-hours, to within a cent for each system
+  (pool.stet). The systems' parts of held sizes that are never on add up to those bills (unused.stet), but
+  who gets which part is only tested. Each team has one row, and no share is negative. A share is the
+  cost of the team's own systems, plus what other teams charge it, less what it charges them, and the
+  row has each of those. A system's row has its own cost, its cost after recharges, and its hours
+  painted, added and off (budget.stet, statement.stet). The row of totals under the teams is only
+  tested.
 - **Every cent that's passed on is charged to exactly one system,** so the costs after recharges add
   up to the same total. Only a system that recharges passes anything on, and never more than its own
   share of its small size's bill (recharge.stet, budget.stet). That the choice leaves the schedule,
@@ -118,8 +126,8 @@ The proofs stop at the rows that are handed to the views, so drawing them is onl
   was found to pay for each machine-hour, and however many share one (split.stet, recharge.stet).
   Finding that is only tested, and so is that an unpainted system keeps nothing.
 - **The report says when it uses sample prices.** Each size's row has both of its prices. One is
-  marked just if it equals its sample and the size is in use, and there's a warning just if one is
-  marked. Without the warning, none of the week's cost comes from a size that has a sample price
+  marked just if it equals its sample and the size is in use or held, and there's a warning just if
+  one is marked. Without the warning, none of the week's cost comes from a size that has a sample price
   (statement.stet). The marks on the Reserve screen are only tested.
 - **No plan has a circle of needs,** however it was edited or opened. Every need names a system in
   the plan, once. A need between two systems is refused only if it would close a circle (plan.stet,
@@ -141,7 +149,9 @@ These are only tested too:
 - that the calculation ends without a panic, which is tried with up to 60 systems;
 - reading a typed price and showing it, and opening a plan that was saved with four decimals, though
   it's proved that converting its prices keeps their amounts;
-- that sharing reservations costs no system over a cent more, for each size, than on demand would;
+- reading a typed number held, and that an older plan opens with none;
+- that with none held, sharing reservations costs no system over a cent more, for each size, than on
+  demand would;
 - the names that a file's clashing systems and teams are given;
 - the savings, the explanations, the charts and all else that's drawn, which page tests compare with
   figures that were worked out by hand;
