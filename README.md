@@ -82,64 +82,73 @@ supporting hour to see who pays for it.
 ## The rules that it keeps
 
 These are proved for every plan, whenever the calculation returns. The files are in site/src/rules.
-The proofs stop at the rows that are handed to the views, so drawing them is only tested.
+The proofs cover the calculation and the edits to a plan, but not the screen. So it's only tested that
+the page draws what was calculated, and that each control asks for the right edit to the right system.
+REVIEWS.md has cases where that goes wrong.
 
-- **A system is never on while something that it needs is off.** That includes the time in which
-  it's starting, and what it needs has finished its own startup by then. Every painted hour is served
-  at its size or above, from its first minute. A system is only on for a painted hour, for another
-  that's on, or to start in time for one of those (schedule.stet). In each needed or painted hour,
-  the bill has enough machines that have finished starting, even across a change of size
+The schedule:
+
+- **A system is never on while something that it needs is off.** What it needs is ready before it
+  even begins to start (schedule.stet).
+- **Every painted hour is served from its first minute,** at its size or above. The machines for each
+  painted or needed hour are in the bill, and have finished starting, even across a change of size
   (serving.stet).
-- **The start times are the schedule.** Each change in it has one step, and there are no others
-  (switches.stet). If you begin a day as the schedule left the last, and take that day's steps in
-  order, you get the schedule. Nothing is on while a need is off, even between two steps in the same
-  minute, and each system has had all its startup time by "Ready by" (following.stet). Each row has
-  its step's time, days, system, action, machines and "Ready by", and the lists of what's already on
-  or never switched name just those systems, the first with their machines (timetable.stet). Picking
-  out one day's rows is only tested, and so is wording such as "Mon–Fri" and "2 × 4-core".
-- **The number to reserve costs no more than any other number of further reservations,** both exactly
-  and after rounding to cents, and it's the fewest on a tie. It never includes a machine that would
-  never be on (reserve.stet, pool.stet, statement.stet). The demand that's priced is just the
-  machines that the schedule has on (budget.stet).
-- **Every held machine is in the week's cost, for all 168 hours, just once.** Each size's row has the
-  number held, the number more, and what both cost (statement.stet). The spare ones are those held
-  beyond the cheapest number with none held, and they add the difference between the two bills. No
-  more of a size are recommended while some of it are spare (pool.stet). The schedule comes from the
-  systems alone, so what's held never changes it (budget.stet, plan.stet).
+- **Nothing is on without a reason.** A system is only on for a painted hour, for another system
+  that's on, or to start in time for one of those (schedule.stet).
+- **Following the start times gives the schedule.** Each change has one step, and there are no others.
+  If you take a day's steps in order, nothing is on without what it needs, even within one minute, and
+  each system is ready by its "Ready by" (switches.stet, following.stet). Each row says what its step
+  does, and the lists of systems that are already on or never switched are right (timetable.stet).
+  Picking out one day's rows is only tested, and so is wording such as "Mon–Fri" and "2 × 4-core".
+
+Reservations:
+
+- **No other number of further reservations costs less,** either exactly or in cents, for the machines
+  that the schedule has on. On an exact tie, it's the fewest. You're never told to buy a machine that
+  would never be on (reserve.stet, pool.stet, budget.stet, statement.stet).
+- **Every held machine is in the week's cost, for all 168 hours, just once** (statement.stet). What's
+  held never changes the schedule (budget.stet, plan.stet).
+- **The spare machines are those held beyond the cheapest number,** and they add the difference between
+  the two bills. You're never told to buy more of a size while some of it are spare (pool.stet).
+- **The report warns when the week's cost rests on sample prices.** It marks a price just if that
+  equals its sample and the size is in use or held, and it warns just if a price is marked
+  (statement.stet). "If it were all left on" and the schedule's saving can still rest on an unmarked
+  sample. The marks on the Reserve screen are only tested.
+
+Who pays:
+
 - **The teams' shares add up to the total, in whole cents,** and so do the rows for sizes and for
-  systems. The one exception is a plan that holds machines and has no systems, and so no teams. The
-  bill of each size that's in use is split by machine-hours, to within a cent for each system
-  (pool.stet). The systems' parts of held sizes that are never on add up to those bills (unused.stet), but
-  who gets which part is only tested. Each team has one row, and no share is negative. A share is the
-  cost of the team's own systems, plus what other teams charge it, less what it charges them, and the
-  row has each of those. A system's row has its own cost, its cost after recharges, and its hours
-  painted, added and off (budget.stet, statement.stet). The row of totals under the teams is only
+  systems. The one exception is a plan that holds machines and has no systems to pay for them
+  (budget.stet, statement.stet).
+- **Each size's bill is split by machine-hours,** to within a cent for each system (pool.stet). The
+  bill for a held size that's never on is shared out in full (unused.stet), but who pays which part of
+  it is only tested.
+- **A team's share is what its own systems cost,** plus what other teams charge it, less what it charges
+  them. It's never negative. The report has one row for each team with those figures, and one for
+  each system with its costs and hours (statement.stet). The teams' row of totals is only tested.
+- **Every cent that's passed on is charged to exactly one system.** Only a system that recharges passes
+  anything on, and never more than its own share of its small size's bill (recharge.stet,
+  budget.stet). That recharging leaves the schedule, the reservations and the total alone is only
   tested.
-- **Every cent that's passed on is charged to exactly one system,** so the costs after recharges add
-  up to the same total. Only a system that recharges passes anything on, and never more than its own
-  share of its small size's bill (recharge.stet, budget.stet). That the choice leaves the schedule,
-  and so the reservations and the total, as they were is only tested.
-- **A system is never charged if it's unpainted, or by one that it doesn't need,** directly or through
-  others (causes.stet, recharge.stet). Which quarter hours it causes is only tested, and so are the
-  hours in the table of recharges.
-- **Each recharge, and what the system keeps, is less than a cent from its exact part,** given who
-  was found to pay for each machine-hour, and however many share one (split.stet, recharge.stet).
-  Finding that is only tested, and so is that an unpainted system keeps nothing.
-- **The report says when it uses sample prices.** Each size's row has both of its prices. One is
-  marked just if it equals its sample and the size is in use or held, and there's a warning just if
-  one is marked. Without the warning, none of the week's cost comes from a size that has a sample price
-  (statement.stet). The marks on the Reserve screen are only tested.
-- **No plan has a circle of needs,** however it was edited or opened. Every need names a system in
-  the plan, once. A need between two systems is refused only if it would close a circle (plan.stet,
-  needs.stet).
-- **No two systems have the same name, and no team is spelled in two ways,** however the plan was
-  edited or opened (plan.stet, names.stet). Which spellings count as the same name, or as no name,
-  is only tested.
-- **Respelling a team reaches all of its systems, and moves none to another team** (plan.stet). Which
-  edits count as a respelling is only tested, and so is that one changes nobody's share.
+- **A system pays a recharge only if it's painted, and only to a system that it needs,** directly or
+  through others (causes.stet, recharge.stet).
+- **Each recharge, and what the system keeps, is less than a cent from its exact part.** Only the
+  dividing and rounding are proved (split.stet, recharge.stet). It's only tested that the right amount
+  is divided among the right causes for the right hours, that no recharge is left out, and that an
+  unpainted system keeps nothing.
+
+The plan, however it was edited or opened (plan.stet, needs.stet, names.stet):
+
+- **It has no circle of needs.** Every need names a system in the plan, once. A need between two
+  systems is refused only if it would close a circle.
+- **No two systems have the same name, and no team is spelled in two ways.** Which spellings count as
+  the same name, or as no name, is only tested.
+- **Respelling a team reaches all of its systems, and moves none to another team.** Which edits count as
+  a respelling is only tested, and so is that one changes nobody's share.
 - **An edit makes its own change and no other.** Removing a system also removes the needs for it.
-  A saved plan reads back as it was, and opening any other can change only names (plan.stet). Which
-  hours a stroke covers is only tested, as is that each control asks for the right edit.
+  Which system and hours an edit is aimed at isn't proved, and a form that's left open while another
+  tab replaces the plan can change the wrong system.
+- **A saved plan reads back as it was.** Opening any other can change only names.
 
 A file, or the browser's saved plan, is checked each time that it's read. It's refused if its layout,
 numbers, ids or needs are wrong, and it's proved that whatever is let in keeps the rules above.
