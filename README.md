@@ -45,8 +45,8 @@ the example and plans that were saved before it. It's like a price for Undo, fil
    even if that's dearer for them than on demand.
 4. "Saved by reserving" is measured against reserving nothing, so it can be negative.
 
-**An open question for the owner: who pays for a held size that no system runs on?** It has no
-machine-hours to split its bill by, and the teams' shares still have to add up to the total. For now:
+A held size that no system runs on has no machine-hours to split its bill by, and the teams' shares
+still have to add up to the total. The owner has decided who pays for it:
 
 - The painted systems share that bill, by their machine-hours of all sizes. It's part of their own
   cost, and is never recharged. The Reserve screen and the report say so.
@@ -185,6 +185,13 @@ The owner has decided these:
 - There are four machine sizes.
 - A size is in use if one of its machines is ever on.
 - An older release needn't read a newer plan.
+- A held size that no system runs on is paid for as "Reservations that are already held" describes.
+- A tab on an older release can save over the numbers held, so reload open tabs after an update.
+- The report marks sample prices only for sizes that are in use or held.
+- Names that differ in punctuation, even a straight or curly apostrophe, are different names.
+- On a touch screen, touching an hour paints it.
+- Backspace in an empty "Needs running" removes the last need, and Undo brings it back.
+- A typed price or number held counts once you press Enter or leave its field.
 
 These are the details, and the rest:
 
@@ -197,9 +204,9 @@ These are the details, and the rest:
   four, or more if it has them. It can be typed with your language's digits and decimal mark.
 - The sample prices are made up. A price that equals its sample is marked "same as the sample". A real
   price may happen to equal it too. The page can't tell the two apart, and marks both.
-- The report marks prices only for sizes that are in use or held, and then warns beside the week's
-  cost that the samples are made up. So "If it were all left on", and the schedule's saving, can rest
-  on an unmarked sample, for a full size that's never on.
+- When the report marks a price, it warns beside the week's cost that the samples are made up. "If it
+  were all left on", and the schedule's saving, can rest on an unmarked sample, for a full size that's
+  never on.
 - The number held can be typed with your language's digits. It can have a comma for thousands, as in
   9,999, unless that's your decimal mark.
 - The report has a column for the number held if any size has one. The charts, and the machines under
