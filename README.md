@@ -164,8 +164,8 @@ These are only tested too:
 - the names that a file's clashing systems and teams are given;
 - the savings, the explanations, the charts and all else that's drawn, which page tests compare with
   figures that were worked out by hand;
-- painting, the forms, Undo, the browser's storage, recovering an unreadable plan, and two tabs at
-  once.
+- painting, double clicks, the forms, Undo, the browser's storage, recovering an unreadable plan, and
+  two tabs at once.
 
 As a check on the claims themselves, tests follow the steps by the text of every column, for plans of
 up to 60 systems, and compare the schedule, the needs and the reservations with plain models. The
@@ -197,6 +197,9 @@ These are the details, and the rest:
 
 - The week repeats, so a system that's due early on Monday may start on Sunday. There are no
   holidays, time zones or clock changes.
+- If the first half of a double click or tap closes or moves what it was on, the rest does nothing.
+  A press in the same place paints again after half a second, unless the browser still counts it as
+  part of the double click.
 - You paint whole hours. Startup time and billing go by quarters of an hour, and startup is billed.
 - Small and full are each a number of machines of one size. A system has 1 to 999 machines and starts
   within four hours.
@@ -248,8 +251,8 @@ These are the details, and the rest:
 
 ## The code
 
-In site/src, rules/ has the plain functions and their proofs, state/ has the saved plan and the
-brush, and views/ draws them. The page tests are beside app.stet.
+In site/src, rules/ has the plain functions and their proofs, state/ has the saved plan, the
+brush and the latest press, and views/ draws them. The page tests are beside app.stet.
 
 It uses Stet's look, icons, data_table, undo and uploads, and its dialog, toasts, tabs, menus,
 tooltips, shortcuts and combobox widgets. It leaves these parts:

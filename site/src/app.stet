@@ -3,6 +3,7 @@ import widgets/dialog
 import widgets/tabs
 import widgets/toasts
 import widgets/tooltips
+import ./state/double_clicks
 import ./state/keys
 import ./state/painting
 import ./state/store
@@ -27,7 +28,7 @@ tested claim if painting.stroke is some(stroke) {
 }
 
 view Page() {
-  <div class="page" on.keydown={keys.press(event)}>
+  <div class="page" on.mount={double_clicks.listen()} on.keydown={keys.press(event)}>
     <header>
       <h1><Icon name={icons.server}/>"Server Hours Budget"</h1>
       <div class="notice"><ExampleNotice/></div>
