@@ -1,5 +1,6 @@
-import test_tabs { BrowserTab }
-import ./driving { open_with, small_plan, total }
+import test_tabs { BrowserTab, css, open_tab }
+import ./driving { open_file, open_with, pick, small_plan, total }
+import ./rules/example { example_plan }
 import ./rules/plan { write_plan }
 
 with test_tabs
@@ -65,4 +66,57 @@ test "a stroke is dropped if another tab removes its system" {
   without.remove(1)
   for plan in [without, small_plan()] { tab.store(:local, "plan", write_plan(plan)) }
   expect total(tab) == "$15.23"
+}
+
+const batch_has_gone =
+  "This wasn't saved, since Batch has been removed, replaced or renamed in another tab."
+
+fn add_system(tab: BrowserTab, name: Str) {
+  tab.click("Add system")
+  tab.type("Name", name)
+  tab.type("Team that pays", "Revenue")
+  tab.click("Save")
+}
+
+// The plan's only system is Batch.
+fn open_batch() -> BrowserTab {
+  tab = open_tab("/")
+  tab.click("Start your own")
+  add_system(tab, "Batch")
+  tab
+}
+
+test "a form isn't saved once another tab has replaced its plan, and says why" {
+  first = open_batch()
+  second = open_tab("/")
+  first.click("Edit")
+  (field, entry) = each(("Machines when full", "20"), ("Team that pays", "Arts"))
+  first.type(field, entry)
+  if each(true, false) {
+    pick(second, "Load the example")
+  } else {
+    open_file(second, write_plan(example_plan()))
+  }
+
+  second.click("Replace it")
+  first.click("Save")
+  for tab in [first, second] {
+    expect total(tab) == "$561.03"
+    expect tab.texts(css(".editor header > p"))
+      == ["Benefits · small is 2 × 4-core · full is 8 × 4-core · starts in 30 min"]
+  }
+
+  expect first.texts(css("form .alert")) == [batch_has_gone]
+}
+
+test "two tabs' forms for one system both count" {
+  (first, second) = (open_tab("/"), open_tab("/"))
+  for tab in [first, second] { tab.click("Edit") }
+  first.type("Machines when full", "20")
+  second.type("Team that pays", "Arts")
+  for tab in [second, first] { tab.click("Save") }
+  for tab in [first, second] {
+    expect total(tab) == "$658.95"
+    expect tab.is_visible("Arts · small is 2 × 4-core · full is 20 × 4-core · starts in 30 min")
+  }
 }
