@@ -1,7 +1,7 @@
 import test_tabs { BrowserTab, css, open_tab }
 import ./driving { open_file, open_with, pick, small_plan, total }
 import ./rules/example { example_plan }
-import ./rules/plan { write_plan }
+import ./rules/plan { Plan, write_plan }
 
 with test_tabs
 
@@ -119,4 +119,80 @@ test "two tabs' forms for one system both count" {
     expect total(tab) == "$658.95"
     expect tab.is_visible("Arts · small is 2 × 4-core · full is 20 × 4-core · starts in 30 min")
   }
+}
+
+// Every way of changing one system.
+type Change = save_form | use_pattern | paint | add_need | drop_need | remove
+
+fn begin(tab: BrowserTab, change: Change) {
+  match change {
+    :save_form => {
+      tab.click("Edit")
+      tab.type("Machines when full", "20")
+    }
+    :use_pattern => tab.click("Use a pattern")
+    :paint => for key in ["down", "shift+down"] { tab.press_in("Week to paint", key) }
+    :add_need => tab.type("Needs running", "3")
+    :drop_need | :remove => {}
+  }
+}
+
+// It does nothing if the page no longer offers to.
+fn finish(tab: BrowserTab, change: Change) {
+  target = match change {
+    :save_form => css("form .primary")
+    :use_pattern => css("[role=menuitem]", text: "Always off")
+    :paint => return tab.press("enter")
+    :add_need => css("[role=option]")
+    :drop_need => css(".chip-remove")
+    :remove => css(".actions button", text: "Remove")
+  }
+
+  if tab.count(target) > 0 { tab.click(target) }
+}
+
+test "no change reaches a system that has taken the place of the one that it was aimed at" {
+  set_time_limit(120s)
+  change = Change.all[each(0..Change.all.size)]
+
+  // Nothing is under way before a single click, so that goes by what the tab shows.
+  is_heard = if change is :drop_need | :remove { false } else { each(true, false) }
+  own = write_plan(small_plan())
+  (theirs, is_there) = each(
+    (own.replace("System 1", "Payroll"), false),
+    (own.replace(`"id":1`, `"id":7`), false),
+    (write_plan(Plan()), false),
+    (own.replace("Platform", "Arts"), true),
+  )
+
+  tab = open_with(small_plan())
+  begin(tab, change)
+  tab.store(:local, "plan", theirs, is_heard: is_heard)
+  finish(tab, change)
+  expect (saved(tab) != theirs) == is_there
+  if change == :save_form or not is_heard {
+    expect tab.screen().contains("This wasn't saved, since System 1 has been") == not is_there
+  }
+}
+
+test "no need is added or dropped for a system that has taken the place of the one that was meant" {
+  (change, needed) = each((Change.add_need, "System 3"), (Change.drop_need, "System 2"))
+  theirs = write_plan(small_plan()).replace(needed, "Payroll")
+  tab = open_with(small_plan())
+  begin(tab, change)
+  tab.store(:local, "plan", theirs, is_heard: false)
+  finish(tab, change)
+  expect saved(tab) == theirs and tab.screen().contains("This wasn't saved, since {needed} has")
+}
+
+test "a form isn't saved to a system that's added in the place of its own, whatever its name" {
+  first = open_batch()
+  second = open_tab("/")
+  first.click("Edit")
+  first.type("Machines when full", "20")
+  second.click("Remove")
+  add_system(second, each("Batch", "Payroll"))
+  theirs = saved(second)
+  first.click("Save")
+  expect saved(first) == theirs and first.texts(css("form .alert")) == [batch_has_gone]
 }

@@ -192,6 +192,13 @@ pub fn Plan.change_details(edit self, before: System, entered: Details) -> Bool 
   claim result or self == old self
   claim @prices == old @prices and @held == old @held and @systems.size == (old @systems).size
 
+  // A form is never saved unless the plan has the system that it names, whatever has its id.
+  claim if result {
+    any it in old @systems {
+      it.id == before.id and key_of(it.details.name) == key_of(before.details.name)
+    }
+  }
+
   // A respelling reaches every system in the team, and moves none to another.
   claim if respells {
     every at, system in old @systems {
