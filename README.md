@@ -26,6 +26,11 @@ It opens with a made-up department. **Start your own** clears that.
 Undo takes back a change until the page is reloaded, or another tab changes the plan. The **Plan**
 menu saves the plan as a file, or opens one. It asks before replacing a plan of your own.
 
+A change is saved only if the plan still has the system that you aimed it at: the same entry, under
+the same name. If another tab has removed or replaced it, nothing changes, and the page says why. The
+page can't tell a renamed system from a replaced one, so it refuses then too, unless only the name's
+case or spacing changed. Cancel the form, and make the change again.
+
 If the browser's saved plan can't be read, a warning offers its text to download, exactly as it is.
 The next change, or **Load the example**, sets that text aside. From then on the Plan menu offers it,
 along with any that were set aside before. If there's no room to set it aside, it stays where it is.
@@ -84,7 +89,6 @@ supporting hour to see who pays for it.
 These are proved for every plan, whenever the calculation returns. The files are in site/src/rules.
 The proofs cover the calculation and the edits to a plan, but not the screen. So it's only tested that
 the page draws what was calculated, and that each control asks for the right edit to the right system.
-REVIEWS.md has cases where that goes wrong.
 
 The schedule:
 
@@ -146,8 +150,9 @@ The plan, however it was edited or opened (plan.stet, needs.stet, names.stet):
 - **Respelling a team reaches all of its systems, and moves none to another team.** Which edits count as
   a respelling is only tested, and so is that one changes nobody's share.
 - **An edit makes its own change and no other.** Removing a system also removes the needs for it.
-  Which system and hours an edit is aimed at isn't proved, and a form that's left open while another
-  tab replaces the plan can change the wrong system.
+- **A form is saved only to a system with the id and the name that it was opened on.** If the plan has
+  none, nothing changes. It's only tested that painting, patterns, needs and Remove check this too,
+  that the page says why, and that a stroke reaches just the hours that were pointed at.
 - **A saved plan reads back as it was.** Opening any other can change only names.
 
 A file, or the browser's saved plan, is checked each time that it's read. It's refused if its layout,
@@ -242,8 +247,13 @@ These are the details, and the rest:
   becomes "A (2)", and a team is spelled as its first system has it. The page says so.
 - The form turns down a name that has only invisible characters. A saved plan with one still opens.
 - If two tabs change different details of a system, or different prices or numbers held, both changes
-  are kept. If they change the same one, the later wins. A respelling doesn't take back another tab's
-  move.
+  are kept, unless the first to save renamed the system. If they change the same one, the later wins.
+  A respelling doesn't take back another tab's move.
+- An entry is known by its id. A new system's is random, so one that's removed and added again is
+  another system. The example's and those from earlier releases count from 1, so if two such plans
+  have the same name under the same number, that counts as one system.
+- If another tab takes a system away, a stroke, menu or list of needs that's open on it is dropped.
+  Its form stays open, with what was typed.
 - If two numbers of reservations cost exactly the same, the smaller is recommended.
 - Teams share the reservations. Each size's bill, idle reserved hours included, is rounded to the
   nearest cent and then split by machine-hours. Who gets an odd cent depends on the systems' order.

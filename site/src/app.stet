@@ -24,7 +24,9 @@ var screen = Screen.hours
 
 // A stroke counts in every figure, so it mustn't outlast the grid that can finish or cancel it.
 tested claim if painting.stroke is some(stroke) {
-  @screen == :hours and store.plan.systems.get(store.open_at)?.id == stroke.id
+  @screen == :hours
+    and store.plan.systems.get(store.open_at)?.id == stroke.system.id
+    and store.plan.still_has(stroke.system)
 }
 
 view Page() {

@@ -51,7 +51,11 @@ fn expect_no_loss(opener: Str, entries: [(Str, Str)], own: Size, submit: fn(Brow
 
 test "each of a system's details can be changed while another tab changes the rest" {
   set_time_limit(120s)
-  expect_no_loss("Edit", details, each(0..details.size), tab => tab.click("Save"))
+  own = each(0..details.size)
+
+  // The other tab only respells the name, since a renamed system counts as another.
+  name = if own == 0 { "Grants" } else { "SYSTEM 1" }
+  expect_no_loss("Edit", [("Name", name)] + details[1..], own, tab => tab.click("Save"))
 }
 
 test "each price, and the number held, can be changed while another tab changes the rest" {
@@ -87,6 +91,7 @@ fn open_batch() -> BrowserTab {
 }
 
 test "a form isn't saved once another tab has replaced its plan, and says why" {
+  set_time_limit(120s)
   first = open_batch()
   second = open_tab("/")
   first.click("Edit")

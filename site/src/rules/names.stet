@@ -17,6 +17,15 @@ pub fn key_of(name: Str) -> Text {
   unicode.name_key(unicode.words(shown).join(" "))
 }
 
+// What a system is known by, once another tab may have changed the plan. The id alone won't do,
+// since different plans can have the same ids. So a renamed system counts as another.
+pub fn identity(system: System) -> (Int, Text) { (system.id, key_of(system.details.name)) }
+
+// Says why a change to this system was refused.
+pub fn describe_gone(system: System) -> Text {
+  "This wasn't saved, since {system.details.name} has been removed, replaced or renamed in another tab."
+}
+
 // Two systems with one name would have steps that can't be told apart, and a team that was spelled
 // two ways would get two bills.
 pub spec fn has_clear_names(systems: [System]) -> Bool {

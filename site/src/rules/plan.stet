@@ -1,7 +1,7 @@
 // All that a person enters. Everything else on the page is worked out from it.
 import json { Json }
 import ./names {
-  has_clear_names, in_known_team, is_name_taken, is_renaming, is_respelling, key_of,
+  has_clear_names, identity, in_known_team, is_name_taken, is_renaming, is_respelling, key_of,
   with_clear_names, with_team_spelled,
 }
 import ./needs {
@@ -110,6 +110,15 @@ pub fn Plan.was_mended_from(self, text: Str) -> Bool {
 
 pub fn Plan.position(self, id: Int) -> Size? { @systems.find_where(system => system.id == id) }
 
+// Whether a system that was seen earlier is still here, though its details may have changed.
+pub fn Plan.still_has(self, seen: System) -> Bool {
+  claim result == any it in @systems {
+    it.id == seen.id and key_of(it.details.name) == key_of(seen.details.name)
+  }
+
+  @systems.any(system => system.id == seen.id and identity(system) == identity(seen))
+}
+
 pub fn Plan.price(self, size: MachineSize) -> Price { @prices[Int(size)] }
 
 pub fn Plan.holds_any(self) -> Bool { @held.any(count => count > 0) }
@@ -146,8 +155,9 @@ pub fn Plan.set_held(edit self, size: MachineSize, count: Held) {
   @held[Int(size)] = count
 }
 
-// Adds a system that's off all week, and returns its id, or none if its name is taken.
-pub fn Plan.add(edit self, entered: Details) -> Int? {
+// Adds a system that's off all week, and returns its id, or none if its name is taken. That's the
+// first id from `least_id` on that's free.
+pub fn Plan.add(edit self, entered: Details, least_id: Int = 1) -> Int? {
   claim (result is none) == is_name_taken(old @systems, entered.name, none)
   claim @prices == old @prices and @held == old @held
   claim if result is some(id) {
@@ -160,7 +170,7 @@ pub fn Plan.add(edit self, entered: Details) -> Int? {
 
   if is_name_taken(@systems, entered.name, none) { return none }
   details = in_known_team(@systems, entered, none)
-  var id = 1
+  var id = least_id
   while @systems.any(system => system.id == id) { id += 1 }
   @systems.push(System { id, details, needs: [], week: all_week(:off) })
   proof no_new_need_no_new_circle(old @systems, @systems)
@@ -185,10 +195,10 @@ pub fn Plan.set_details(edit self, id: Int, entered: Details) -> Bool {
 }
 
 // Saves a form that was opened on `before`. Only the details that differ from that are changed,
-// since another tab may have changed the rest. Returns false if the name is taken.
+// since another tab may have changed the rest. Returns false if the system has gone, or if the name
+// is taken.
 pub fn Plan.change_details(edit self, before: System, entered: Details) -> Bool {
-  spec respells =
-    result and (old self).has(before.id) and is_respelling(before.details.team, entered.team)
+  spec respells = result and is_respelling(before.details.team, entered.team)
   claim result or self == old self
   claim @prices == old @prices and @held == old @held and @systems.size == (old @systems).size
 
@@ -214,7 +224,7 @@ pub fn Plan.change_details(edit self, before: System, entered: Details) -> Bool 
       or @systems[at] == System { ..system, details: Details { ..system.details, team } }
   }
 
-  // The system itself takes what was entered, unless another has that name.
+  // The system itself takes what was entered, if it's still here and no other has that name.
   claim every at, system in old @systems {
     wanted = system.details.with_changes(before.details, entered)
     details = if respells {
@@ -224,14 +234,16 @@ pub fn Plan.change_details(edit self, before: System, entered: Details) -> Bool 
     }
 
     system.id != before.id
-      or if is_name_taken(old @systems, wanted.name, before.id) {
-        not result
-      } else {
-        result and @systems[at] == System { ..system, details }
-      }
+      or if not (old self).still_has(before)
+          or is_name_taken(old @systems, wanted.name, before.id) {
+            not result
+          } else {
+            result and @systems[at] == System { ..system, details }
+          }
   }
 
-  at = @position(before.id) else return true
+  if not @still_has(before) { return false }
+  at = @position(before.id) else panic("the plan still has it")
   details = @systems[at].details.with_changes(before.details, entered)
   if not is_respelling(before.details.team, entered.team) {
     return @set_details(before.id, details)

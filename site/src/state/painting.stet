@@ -2,10 +2,11 @@
 // saved when it's finished.
 import ../rules/budget { Budget }
 import ../rules/plan { Plan }
+import ../rules/system { System }
 import ../rules/week { Area, Cell, Level }
 import ./store
 
-pub data Stroke { id: Int, area: Area }
+pub data Stroke { system: System, area: Area }
 
 pub var brush = Level.full
 pub var cursor: Cell? = none
@@ -23,7 +24,7 @@ pub live budget = if @stroke is some(made) {
 pub live stroke_cents = @budget.cents - @saved_budget.cents
 
 fn budget_with(take plan: Plan, made: Stroke, level: Level) -> Budget {
-  plan.paint(made.id, made.area, level)
+  plan.paint(made.system.id, made.area, level)
   Budget(plan)
 }
 
@@ -31,22 +32,22 @@ pub fn pick_brush(level: Level) { @brush = level }
 
 pub fn point_at(cell: Cell?) { @cursor = cell }
 
-pub fn begin(id: Int, cell: Cell) {
+pub fn begin(system: System, cell: Cell) {
   @cursor = cell
-  @stroke = Stroke { id, area: Area { from: cell, to: cell } }
+  @stroke = Stroke { system, area: Area { from: cell, to: cell } }
 }
 
 pub fn extend_to(cell: Cell) {
   @cursor = cell
   if @stroke is some(made) and made.area.to != cell {
-    @stroke = Stroke { id: made.id, area: Area { from: made.area.from, to: cell } }
+    @stroke = Stroke { ..made, area: Area { from: made.area.from, to: cell } }
   }
 }
 
 pub fn finish() {
   made = @stroke.take() else return
   level = @brush
-  store.change(plan => plan.paint(made.id, made.area, level))
+  _ = store.change_systems([made.system], plan => plan.paint(made.system.id, made.area, level))
 }
 
 pub fn cancel() { @stroke = none }

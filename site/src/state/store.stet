@@ -2,9 +2,11 @@
 import json
 import storage
 import extra/undo
+import widgets/toasts
 import ../rules/example { example_plan }
+import ../rules/names { describe_gone }
 import ../rules/plan { Plan, SavedPlan }
-import ../rules/system { Details }
+import ../rules/system { Details, System }
 
 const plan_key = "plan"
 
@@ -87,9 +89,20 @@ pub fn change<R: Owned>(make_change: pure fn(edit Plan) -> R) -> R {
   outcome
 }
 
+// Makes a change that's aimed at these systems, as they were drawn. If another tab has since taken
+// one away, it says so instead, and returns none.
+pub fn change_systems<R: Owned>(seen: [System], make_change: pure fn(edit Plan) -> R) -> R? {
+  @saved.read_again()
+  gone = seen.first_where(system => not @plan.still_has(system)) else return change(make_change)
+  toasts.show(describe_gone(gone), kind: :error, duration: 10s)
+  none
+}
+
 // Adds a system, and opens it. Returns false if its name is taken.
 pub fn add(details: Details) -> Bool {
-  id = change(it => it.add(details)) else return false
+  // It's drawn by lot, so that the system isn't taken for one that had its name before.
+  least_id = Random.below(1_000_000_000)
+  id = change(it => it.add(details, least_id)) else return false
   @chosen_id = id
   true
 }

@@ -5,7 +5,7 @@ import widgets/toasts
 import ../rules/budget { Budget }
 import ../rules/explain { explain_hour }
 import ../rules/money { in_dollars }
-import ../rules/names { in_a_list }
+import ../rules/names { identity, in_a_list }
 import ../rules/system { Details, System }
 import ../rules/week { Area, Level, Pattern, day_names }
 import ../state/painting
@@ -13,22 +13,24 @@ import ../state/store
 import ./grid { Grid }
 import ./needs { Needs }
 import ./strip { StripLegend }
-import ./system_form { SystemForm }
 
-pub view Editor(budget: Budget, at: Size) {
+pub view Editor(budget: Budget, at: Size, on.edit) {
   system = budget.plan.systems[at]
+
+  // An open menu or list, or a stroke, ends if another system takes this one's place.
+  aimed_at = identity(system)
 
   <section id="editor" class="panel editor" aria-label="Open system">
     <header>
       <h2>{system.details.name}</h2>
-      <Actions system={system}/>
+      <Actions system={system} on.edit={on.edit()}/>
       <p class="muted">{describe_details(system.details)}</p>
     </header>
     <div class="row">
       <Brushes/>
-      <PatternMenu id={system.id}/>
+      <PatternMenu key={aimed_at} system={system}/>
     </div>
-    <Grid system={system} timeline={budget.timelines[at]}/>
+    <Grid key={aimed_at} system={system} timeline={budget.timelines[at]}/>
     <StripLegend/>
     <p class="readout" role="status">
       if painting.stroke is some(stroke) {
@@ -42,7 +44,7 @@ pub view Editor(budget: Budget, at: Size) {
       }
     </p>
     <Charges budget={budget} at={at}/>
-    <Needs system={system}/>
+    <Needs key={aimed_at} system={system}/>
   </section>
 }
 
@@ -56,34 +58,29 @@ view Charges(budget: Budget, at: Size) {
   </dl>
 }
 
-view Actions(system: System) {
-  var is_editing = false
-
+view Actions(system: System, on.edit) {
   fn remove() {
     id = system.id
     name = copy system.details.name
 
     // They're found as the change is made, since another tab may have just changed the needs.
-    users = store.change(plan => {
+    users = store.change_systems([system], plan => {
       names = plan.systems.filter(user => user.needs.has(id)).map(user => Text(user.details.name))
       plan.remove(id)
       names
-    })
+    }) else return
 
     toasts.show(describe_removal(name, users), duration: 5s + 2s * users.size)
   }
 
   <div class="row actions">
-    <button class="ghost small" on.click={@is_editing = true}>
+    <button class="ghost small" on.click={on.edit()}>
       <Icon name={icons.pencil}/>"Edit"
     </button>
     <button class="ghost small" on.click={remove()}>
       <Icon name={icons.trash_2}/>"Remove"
     </button>
   </div>
-  if @is_editing {
-    <SystemForm key={system.id} system={copy system} on.close={@is_editing = false}/>
-  }
 }
 
 view Brushes() {
@@ -101,11 +98,11 @@ view Brushes() {
   </div>
 }
 
-view PatternMenu(id: Int) {
+view PatternMenu(system: System) {
   <menus.Menu class="ghost end">
     view label() { "Use a pattern"<Icon name={icons.chevron_down}/> }
     for pattern in Pattern.all {
-      <menus.MenuItem on.click={store.change(plan => plan.set_week(id, pattern.week()))}>
+      <menus.MenuItem on.click={_ = store.change_systems([system], plan => plan.set_week(system.id, pattern.week()))}>
         {pattern.label}
       </menus.MenuItem>
     }

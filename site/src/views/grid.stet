@@ -14,7 +14,7 @@ pub view Grid(system: System, timeline: Timeline) {
     <div class="day-names" aria-hidden="true">
       for day in 0..7 { <span>{short_day_name(day)}</span> }
     </div>
-    <Surface id={system.id}>
+    <Surface system={system}>
       for day in 0..7 {
         <div class="day">
           <Strip
@@ -37,7 +37,7 @@ pub view Grid(system: System, timeline: Timeline) {
   </div>
 }
 
-view Surface(id: Int, children: view()) {
+view Surface(system: System, children: view()) {
   // The pointer that's painting. Any other, such as a second finger, is ignored.
   var held: Int? = none
 
@@ -61,7 +61,7 @@ view Surface(id: Int, children: view()) {
     on.pointerdown={
       if event.button != 0 or @held is not none { return }
       @held = event.id
-      painting.begin(id, cell_under(event))
+      painting.begin(system, cell_under(event))
     }
     on.pointermove={
       if @held == event.id {
@@ -81,7 +81,7 @@ view Surface(id: Int, children: view()) {
       let_go()
       painting.point_at(none)
     }
-    on.keydown={press(id, event)}
+    on.keydown={press(system, event)}
   >
     children()
   </div>
@@ -104,16 +104,16 @@ fn cell_under(event: PointerEvent) -> Cell {
   }
 }
 
-fn press(id: Int, event: KeyEvent) {
+fn press(system: System, event: KeyEvent) {
   if event.ctrl or event.alt or event.meta { return }
   match event.key {
-    "ArrowUp" => step(id, -1, 0, event.shift)
-    "ArrowDown" => step(id, 1, 0, event.shift)
-    "ArrowLeft" => step(id, 0, -1, event.shift)
-    "ArrowRight" => step(id, 0, 1, event.shift)
+    "ArrowUp" => step(system, -1, 0, event.shift)
+    "ArrowDown" => step(system, 1, 0, event.shift)
+    "ArrowLeft" => step(system, 0, -1, event.shift)
+    "ArrowRight" => step(system, 0, 1, event.shift)
     "Escape" => painting.cancel()
     " " | "Enter" => {
-      if painting.stroke is none and painting.cursor is some(cell) { painting.begin(id, cell) }
+      if painting.stroke is none and painting.cursor is some(cell) { painting.begin(system, cell) }
       painting.finish()
     }
     else => return
@@ -123,13 +123,13 @@ fn press(id: Int, event: KeyEvent) {
 }
 
 // The first arrow only brings the cursor into view.
-fn step(id: Int, days: Int, hours: Int, is_marking: Bool) {
+fn step(system: System, days: Int, hours: Int, is_marking: Bool) {
   from = painting.cursor else return painting.point_at(Cell { day: 0, hour: 0 })
   to = Cell { day: (from.day + days).clamp(0, 6), hour: (from.hour + hours).clamp(0, 23) }
   if not is_marking {
     painting.cancel()
   } else if painting.stroke is none {
-    painting.begin(id, from)
+    painting.begin(system, from)
   }
 
   painting.extend_to(to)

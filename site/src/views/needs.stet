@@ -24,11 +24,11 @@ pub view Needs(system: System) {
       is_wanted = picked.has(option_for(other))
       if is_wanted == system.needs.has(need) { continue }
       if not is_wanted {
-        store.change(plan => plan.remove_need(id, need))
+        _ = store.change_systems([system, other], plan => plan.remove_need(id, need))
       } else if all_needs(store.plan.systems, need).has(id) {
         @refusal = "{other.details.name} already relies on {system.details.name}, so neither could start first."
       } else {
-        store.change(plan => _ = plan.add_need(id, need))
+        _ = store.change_systems([system, other], plan => plan.add_need(id, need))
       }
     }
   }

@@ -2,14 +2,14 @@
 import text_search
 import widgets/combobox
 import widgets/dialog
-import ../rules/names { is_name_taken, is_respelling, read_name }
+import ../rules/names { describe_gone, is_name_taken, is_respelling, read_name }
 import ../rules/slots { minutes_in_slot }
 import ../rules/system {
   Details, MachineCount, MachineSize, Machines, Name, Payer, StartupMinutes, System,
 }
 import ../state/store
 
-// `system` is none for a new one.
+// `system` is as it was when the form opened, or none for a new one.
 pub view SystemForm(system: System?, on.close) {
   var name: Text = system?.details.name else ""
   var team: Text = system?.details.team else ""
@@ -20,7 +20,6 @@ pub view SystemForm(system: System?, on.close) {
   var startup_minutes: StartupMinutes = system?.details.startup_minutes else 15
   var support_payer: Payer = system?.details.support_payer else Payer.own_team
   var problem = ""
-  var opened_with: System? = system
 
   live title = if system is none { "Add a system" } else { "Edit the system" }
   live others = store.plan.systems.filter(other => other.id != system?.id)
@@ -40,19 +39,24 @@ pub view SystemForm(system: System?, on.close) {
   }
 
   fn save() {
-    details = entered() catch found {
-      @problem = found.advice
-      return
-    }
-
-    is_saved = if @opened_with is some(before) {
+    details = entered() catch found { return refuse(found) }
+    is_saved = if system is some(before) {
       store.change(plan => plan.change_details(before, details))
     } else {
       store.add(details)
     }
 
-    // Another tab may have just taken the name.
-    if is_saved { on.close() } else { @problem = Problem.taken.advice }
+    // Another tab may have just taken the name, or the system.
+    if is_saved { on.close() } else { refuse(:taken) }
+  }
+
+  // No advice would help once the system has gone.
+  fn refuse(found: Problem) {
+    @problem = if system is some(before) and not store.plan.still_has(before) {
+      describe_gone(before)
+    } else {
+      found.advice
+    }
   }
 
   // A stray click outside mustn't lose what's been typed.
@@ -78,7 +82,7 @@ pub view SystemForm(system: System?, on.close) {
         </select>
       </label>
       // It's not under the team's field, where the suggestions would cover it.
-      if @opened_with?.details.team is some(spelled)
+      if system?.details.team is some(spelled)
           and read_name(@team) is some(typed)
           and is_respelling(spelled, typed) {
         <p class="alert" role="status">
