@@ -71,4 +71,76 @@ await withTab(async ({ send, run, load, click }) => {
     systems[6].week.fill("small");
   });
   await expectAlreadyOn([queue, database], `${queue} (3 × 4-core), ${database} (2 × 16-core)`);
+
+  async function type(selector, entry) {
+    await run(it => document.querySelector(it).select(), selector);
+    await send("Input.insertText", { text: entry });
+    await run(() => {});
+  }
+
+  async function pointAt(day, hour) {
+    const box = await run(() => document.querySelector(".surface").getBoundingClientRect().toJSON());
+    const [x, y] = [box.x + (box.width * (hour + 0.5)) / 24, box.y + (box.height * (day + 0.5)) / 7];
+    await send("Input.dispatchMouseEvent", { type: "mouseMoved", x, y });
+    await run(() => {});
+  }
+
+  // Besides scripts that run from right to left, a pasted name can have characters that don't show:
+  // ones that turn the text round, open or close an isolate, or end the paragraph.
+  const spellings = [
+    letter => `שרת ${letter}`,
+    letter => `3 خادم (${letter}) ٤٢`,
+    letter => `Tax \u202e${letter}`,
+    letter => `Tax \u2067${letter}\u2067`,
+    letter => `Tax \u2069\u2069\u202e${letter}`,
+    letter => `Tax \u2029\u202e${letter}`,
+  ];
+
+  // Every system and team has such a name, on every screen and in every message that gives one.
+  for (const spell of spellings) {
+    const systemNames = [..."אבגדהוזח"].map(spell), teams = [..."טיכל"].map(spell);
+    const names = [...systemNames, ...teams].flatMap(it => [it, it.replace("\u2029", " ")]);
+    const [signIn, records] = [systemNames[5], systemNames[7]];
+
+    async function expectShown(selector, words) {
+      assert.match(await text(selector), words);
+      await expectInOrder(names);
+    }
+
+    await open(systems => {
+      for (const [at, system] of systems.entries()) {
+        Object.assign(system.details, { name: systemNames[at], team: teams[at % 4] });
+      }
+
+      for (const system of systems.slice(3, 5)) system.week.fill("small");
+      systems[5].week.fill("off");
+      systems[5].details.support_payer = "own_team";
+    });
+
+    await click("Costs and start times");
+    await expectShown(".times", /Already on.*Small all week/s);
+    await click("Reserve machines");
+    await expectShown(".demand", /reserved/);
+    await click("Paint the hours");
+    await expectShown(".editor", /small is 2 × 4-core/);
+    for (const [name, payer] of [[signIn, /its own team/], [records, /recharged to/]]) {
+      await click(name);
+      await pointAt(0, 10);
+      await expectShown(".readout", payer);
+    }
+
+    await type("#needs", "א");
+    await expectShown("[role=listbox]", /א/);
+    await run(() => document.querySelector("[role=option]").click());
+    await expectShown(".needs", /already relies on/);
+    await click("Remove");
+    await expectShown(".toast", /no longer need it/);
+
+    await click("Edit");
+    await type("#team", `${teams[0]}\u200b`);
+    await expectShown("form", /takes the spelling/);
+    await run(text => (localStorage.plan = text), example);
+    await click("Save");
+    await expectShown("form", /wasn't saved/);
+  }
 });
