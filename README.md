@@ -103,7 +103,8 @@ The schedule:
   If you take a day's steps in order, nothing is on without what it needs, even within one minute, and
   each system is ready by its "Ready by" (switches.stet, following.stet). Each row says what its step
   does, and the lists of systems that are already on or never switched are right (timetable.stet).
-  Picking out one day's rows is only tested, and so is wording such as "Mon–Fri" and "2 × 4-core".
+  Picking out one day's rows is only tested, and so is wording such as "Mon–Fri" and "2 × 4-core",
+  and how a name is written in those lists.
 
 Reservations:
 
@@ -166,6 +167,8 @@ These are only tested too:
 - reading a typed number held, and that an older plan opens with none;
 - that with none held, sharing reservations costs no system over a cent more, for each size, than on
   demand would;
+- that a name leaves the words and figures round it in order, which test/reading_order.mjs measures
+  in Chromium, on screen and in print;
 - the names that a file's clashing systems and teams are given;
 - the savings, the explanations, the charts and all else that's drawn, which page tests compare with
   figures that were worked out by hand;
@@ -240,6 +243,8 @@ These are the details, and the rest:
 - Needs can't go round in a circle, since no system in one could start first.
 - Names that differ only in case, spacing or invisible characters are the same. Letters from
   different alphabets that merely look alike are not.
+- A name can be in any script, and never rearranges what's round it. Within a line of text, a
+  right-to-left name is drawn between invisible marks that keep it apart. They aren't saved.
 - If an edit changes only the spelling of a system's own team, every system in the team takes the new
   spelling, as one step for Undo. The form says so first. A new system, or one that moves, takes its
   team's spelling, and changes no other system.
@@ -262,7 +267,9 @@ These are the details, and the rest:
 ## The code
 
 In site/src, rules/ has the plain functions and their proofs, state/ has the saved plan, the
-brush and the latest press, and views/ draws them. The page tests are beside app.stet.
+brush and the latest press, and views/ draws them. The page tests are beside app.stet. A name that
+shares a line with other text goes through `set_apart`, and a change to a system goes through
+`store.change_systems`, unless it's the form's.
 
 It uses Stet's look, icons, data_table, undo and uploads, and its dialog, toasts, tabs, menus,
 tooltips, shortcuts and combobox widgets. It leaves these parts:

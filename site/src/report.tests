@@ -1,4 +1,4 @@
-import test_tabs { BrowserTab, css, role }
+import test_tabs { BrowserTab, css, open_tab, role }
 import ./driving { open_report, rows, small_plan }
 import ./rules/budget { Budget }
 import ./rules/example { example_plan }
@@ -166,4 +166,16 @@ test "each numeric heading ends where its figures do, on screen and on paper" {
       expect (heading - figures).abs() < 1.0
     }
   }
+}
+
+test "a right-to-left name is saved, and comes back to its form, just as it was typed" {
+  name = "قاعدة السجلات"
+  tab = open_tab("/")
+  tab.click("Records database")
+  tab.click("Edit")
+  tab.type("Name", name)
+  tab.click("Save")
+  expect tab.stored(:local, "plan") == write_plan(example_plan()).replace("Records database", name)
+  tab.click("Edit")
+  expect tab.value("Name") == name
 }

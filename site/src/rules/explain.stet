@@ -1,7 +1,7 @@
 // Says in words what a system is doing in some hour, for whom, and who pays.
 import ./budget { Budget }
 import ./causes { Tracer }
-import ./names { in_a_list }
+import ./names { in_a_list, set_apart }
 import ./reasons { reason_at }
 import ./slots { slots_in_hour, time_of_day }
 import ./week { Cell, day_names }
@@ -43,14 +43,14 @@ fn explain_payer(budget: Budget, at: Size, slot: Int, causes: [Size]) -> Text {
 
   // A slot that has no causes is still drawn as supporting, if it's needed as it starts for itself.
   if causes.is_empty() and reason_at(system, timeline, slot, :small) != :supporting { return "" }
-  ", paid for by its own team, {system.details.team}"
+  ", paid for by its own team, {set_apart(system.details.team)}"
 }
 
 fn users_on(budget: Budget, id: Int, slot: Int) -> List<Text> {
   var names = List<Text>()
   for at, user in budget.plan.systems {
     if user.needs.has(id) and budget.timelines[at].running[slot] != :off {
-      names.push(user.details.name)
+      names.push(set_apart(user.details.name))
     }
   }
 

@@ -2,6 +2,7 @@
 import fields
 import ./budget { Budget }
 import ./lineup { Lineup }
+import ./names { set_apart }
 import ./slots { is_clock_time, slots_in_day, time_of_day }
 import ./switches { Switch, lineup_at, switches }
 import ./system { Details, System }
@@ -132,7 +133,7 @@ pub fn on_before(budget: Budget, day: Day) -> List<Text> {
   claim every line: Text {
     result.has(line) == any at, system in budget.plan.systems {
       on = lineup_at(budget.timelines[at].running, day, -1)
-      on != :off and line == "{system.details.name} ({on.machines(system.details)})"
+      on != :off and line == "{set_apart(system.details.name)} ({on.machines(system.details)})"
     }
   }
 
@@ -140,7 +141,7 @@ pub fn on_before(budget: Budget, day: Day) -> List<Text> {
   for at, system in budget.plan.systems {
     on = lineup_at(budget.timelines[at].running, day, -1)
     if on != :off {
-      lines.push("{system.details.name} ({on.machines(system.details)})")
+      lines.push("{set_apart(system.details.name)} ({on.machines(system.details)})")
     }
   }
 

@@ -2,6 +2,7 @@
 import icons { Icon }
 import ../rules/budget { Budget }
 import ../rules/money { in_dollars }
+import ../rules/names { set_apart }
 import ../rules/reasons { slots_on }
 import ../rules/slots { in_hours, slots_in_week }
 import ../rules/week { hours_in_week, short_day_name }
@@ -28,7 +29,7 @@ pub view Board(budget: Budget, on.add) {
           on.click={open(system.id)}
         >
           <span class="title">
-            <b>{system.details.name}</b>" "<small>{system.details.team}</small>
+            <b>{set_apart(system.details.name)}</b>" "<small>{set_apart(system.details.team)}</small>
           </span>
           <span class="figures">
             "{in_hours(slots_on(timeline))} h · {in_dollars(budget.net_cents[at])}"

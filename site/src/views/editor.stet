@@ -5,7 +5,7 @@ import widgets/toasts
 import ../rules/budget { Budget }
 import ../rules/explain { explain_hour }
 import ../rules/money { in_dollars }
-import ../rules/names { identity, in_a_list }
+import ../rules/names { identity, in_a_list, set_apart }
 import ../rules/system { Details, System }
 import ../rules/week { Area, Level, Pattern, day_names }
 import ../state/painting
@@ -118,13 +118,13 @@ fn describe_details(details: Details) -> Text {
   }
 
   payer = if details.support_payer == :causes { " · recharges its supporting hours" } else { "" }
-  "{details.team} · {sizes} · starts {startup}{payer}"
+  "{set_apart(details.team)} · {sizes} · starts {startup}{payer}"
 }
 
 fn describe_removal(name: Str, users: [Text]) -> Text {
-  if users.is_empty() { return "Removed {name}. Undo brings it back." }
+  if users.is_empty() { return "Removed {set_apart(name)}. Undo brings it back." }
   verb = if users.size == 1 { "needs" } else { "need" }
-  "Removed {name}. {in_a_list(users)} no longer {verb} it. Undo brings it back."
+  "Removed {set_apart(name)}. {in_a_list(users)} no longer {verb} it. Undo brings it back."
 }
 
 fn describe_change(cents: Int) -> Text {

@@ -1,6 +1,7 @@
 // What the open system needs running, and what needs it.
 import text_search
 import widgets/combobox { Option }
+import ../rules/names { set_apart }
 import ../rules/needs { all_needs }
 import ../rules/system { System }
 import ../state/store
@@ -26,7 +27,8 @@ pub view Needs(system: System) {
       if not is_wanted {
         _ = store.change_systems([system, other], plan => plan.remove_need(id, need))
       } else if all_needs(store.plan.systems, need).has(id) {
-        @refusal = "{other.details.name} already relies on {system.details.name}, so neither could start first."
+        (user, needed) = (set_apart(other.details.name), set_apart(system.details.name))
+        @refusal = "{user} already relies on {needed}, so neither could start first."
       } else {
         _ = store.change_systems([system, other], plan => plan.add_need(id, need))
       }

@@ -1,6 +1,7 @@
 import extra/data_table { column }
 import ../rules/budget { Budget }
 import ../rules/lineup { Lineup }
+import ../rules/names { set_apart }
 import ../rules/timetable { describe_days, never_switched, on_before, timetable }
 import ../rules/week { Day, day_names }
 
@@ -55,7 +56,7 @@ pub view StartTimes(budget: Budget) {
       }
     </data_table.Table>
     for lineup in Lineup.all {
-      names = never_switched(budget, lineup)
+      names = never_switched(budget, lineup).map(name => set_apart(name))
       if not names.is_empty() {
         <p class="steady"><b>"{lineup.label} all week: "</b>{names.join(", ")}</p>
       }

@@ -2,7 +2,7 @@
 import text_search
 import widgets/combobox
 import widgets/dialog
-import ../rules/names { describe_gone, is_name_taken, is_respelling, read_name }
+import ../rules/names { describe_gone, is_name_taken, is_respelling, read_name, set_apart }
 import ../rules/slots { minutes_in_slot }
 import ../rules/system {
   Details, MachineCount, MachineSize, Machines, Name, Payer, StartupMinutes, System,
@@ -86,7 +86,7 @@ pub view SystemForm(system: System?, on.close) {
           and read_name(@team) is some(typed)
           and is_respelling(spelled, typed) {
         <p class="alert" role="status">
-          "When you save, every system in “{spelled}” takes the spelling “{typed}”."
+          "When you save, every system in “{set_apart(spelled)}” takes the spelling “{set_apart(typed)}”."
         </p>
       }
       if not @problem.is_empty() { <p class="alert danger" role="alert">{@problem}</p> }
