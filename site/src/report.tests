@@ -2,7 +2,7 @@ import test_tabs { BrowserTab, css, open_tab, role }
 import ./driving { open_report, rows, small_plan }
 import ./rules/budget { Budget }
 import ./rules/example { example_plan }
-import ./rules/plan { Plan, write_plan }
+import ./rules/plan { Plan, read_plan, write_plan }
 import ./rules/samples { department, plan_of, sample }
 import ./rules/system { MachineSize, Machines, System }
 import ./rules/timetable { Step, describe_days, timetable }
@@ -178,4 +178,27 @@ test "a right-to-left name is saved, and comes back to its form, just as it was 
   expect tab.stored(:local, "plan") == write_plan(example_plan()).replace("Records database", name)
   tab.click("Edit")
   expect tab.value("Name") == name
+}
+
+// Upright A4 is this many pixels wide, inside Chromium's usual margins.
+const a4_width = 717
+
+fn print_on_a4(tab: BrowserTab) {
+  tab.resize(a4_width, 1000)
+  tab.set_printing(true)
+}
+
+test "long names are printed whole, and leave each recharge's amount on the sheet" {
+  portal = "benefits_claims_portal_preprod_integration_test_region_west_02"
+  database = "platform_records_database_preprod_integration_test_region_west_02"
+  text = write_plan(example_plan())
+    .replace("Claims portal test", portal)
+    .replace("Records database", database)
+  tab = open_report(read_plan(text) else panic("only names have changed"))
+  print_on_a4(tab)
+  listed = rows(tab, "recharges")
+  expect listed.size == 10
+  expect listed[4] == "{database} | Platform | {portal} | Benefits | 99 | 21.5 | $52.87"
+  expect right_edges(tab, ".report table").all(edge => edge <= F64(a4_width))
+  expect not tab.overflows_horizontally(css("html, .report td"))
 }
