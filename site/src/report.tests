@@ -3,10 +3,11 @@ import ./driving { open_report, rows, small_plan }
 import ./rules/budget { Budget }
 import ./rules/example { example_plan }
 import ./rules/plan { Plan, read_plan, write_plan }
-import ./rules/samples { department, plan_of, sample }
-import ./rules/system { MachineSize, Machines, System }
+import ./rules/reserve { Price }
+import ./rules/samples { department, plan_of, recharging, sample }
+import ./rules/system { Details, MachineSize, Machines, System }
 import ./rules/timetable { Step, describe_days, timetable }
-import ./rules/week { Area, Day, Level, day_names }
+import ./rules/week { Area, Day, Level, all_week, day_names }
 
 with test_tabs
 
@@ -201,4 +202,41 @@ test "long names are printed whole, and leave each recharge's amount on the shee
   expect listed[4] == "{database} | Platform | {portal} | Benefits | 99 | 21.5 | $52.87"
   expect right_edges(tab, ".report table").all(edge => edge <= F64(a4_width))
   expect not tab.overflows_horizontally(css("html, .report td"))
+}
+
+// The example, in which each name is this word and a number. One system is never on.
+fn named_after(word: Str, is_dearest: Bool) -> Plan {
+  var plan = example_plan()
+  for at, system in copy plan.systems {
+    var details = Details { ..system.details, name: "{word}{at}", team: "{word}{at % 3}" }
+    if is_dearest { (details.small.count, details.full.count) = (999, 999) }
+    expect plan.set_details(system.id, details)
+  }
+
+  plan.set_week(plan.systems[2].id, all_week(:off))
+  if is_dearest {
+    for size in MachineSize.all {
+      plan.set_price(size, Price { on_demand: 1000, reserved: 999.999999 })
+      plan.set_held(size, 9999)
+    }
+  }
+
+  plan
+}
+
+test "whatever the names, nothing in the report is cut short or off the page, on screen or on paper" {
+  set_time_limit(120s)
+  word = each("W".repeat(300), "Grants\u{a0}".repeat(12), "خادم".repeat(20), "Tax")
+  plan = named_after(word, is_dearest: each(false, true))
+  tab = open_report(if each(true, false) { plan } else { recharging(plan, _ => false) })
+  for width in [1280, 800, 360] {
+    tab.resize(width, 900)
+    expect not tab.overflows_horizontally(css("html, .report td, .carried, .steady"))
+  }
+
+  print_on_a4(tab)
+  expect not tab.overflows_horizontally(
+    css("html, .summary, .data-table, .report td, .carried, .steady")
+  )
+  expect right_edges(tab, ".report table").all(edge => edge <= F64(a4_width))
 }
