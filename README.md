@@ -103,8 +103,7 @@ The schedule:
   If you take a day's steps in order, nothing is on without what it needs, even within one minute, and
   each system is ready by its "Ready by" (switches.stet, following.stet). Each row says what its step
   does, and the lists of systems that are already on or never switched are right (timetable.stet).
-  Picking out one day's rows is only tested, and so is wording such as "Mon–Fri" and "2 × 4-core",
-  and how a name is written in those lists.
+  Picking out one day's rows is only tested, and so is wording such as "Mon–Fri" and "2 × 4-core".
 
 Reservations:
 
@@ -169,6 +168,7 @@ These are only tested too:
   demand would;
 - that a name leaves the words and figures round it in order, which test/reading_order.mjs measures
   in Chromium, on screen and in print;
+- that the report's names and figures are whole, and fit upright A4;
 - the names that a file's clashing systems and teams are given;
 - the savings, the explanations, the charts and all else that's drawn, which page tests compare with
   figures that were worked out by hand;
@@ -245,6 +245,8 @@ These are the details, and the rest:
   different alphabets that merely look alike are not.
 - A name can be in any script, and never rearranges what's round it. Within a line of text, a
   right-to-left name is drawn between invisible marks that keep it apart. They aren't saved.
+- A name can be any length. In the report it runs over as many lines as it needs, and may break in the
+  middle of a word.
 - If an edit changes only the spelling of a system's own team, every system in the team takes the new
   spelling, as one step for Undo. The form says so first. A new system, or one that moves, takes its
   team's spelling, and changes no other system.

@@ -21,6 +21,9 @@ html, body { background: var(--paper) }
 h1, h2 { font-family: var(--font-heading); letter-spacing: -0.01em }
 h2 { font-size: 1.35rem }
 
+/* These hold names, which can be any length, with no space to break at. */
+p, td.wrap, .legend, .users, .toast { overflow-wrap: anywhere }
+
 .panel {
   display: grid;
   grid-template-columns: minmax(0, 1fr);

@@ -1,5 +1,5 @@
 import test_tabs { BrowserTab, css, open_tab, role }
-import ./driving { open_report, rows, small_plan }
+import ./driving { open_report, open_with, rows, small_plan }
 import ./rules/budget { Budget }
 import ./rules/example { example_plan }
 import ./rules/plan { Plan, read_plan, write_plan }
@@ -181,8 +181,8 @@ test "a right-to-left name is saved, and comes back to its form, just as it was 
   expect tab.value("Name") == name
 }
 
-// Upright A4 is this many pixels wide, inside Chromium's usual margins.
-const a4_width = 717
+// Upright A4 is just over this many pixels wide, inside its margins.
+const a4_width = 700
 
 fn print_on_a4(tab: BrowserTab) {
   tab.resize(a4_width, 1000)
@@ -202,6 +202,9 @@ test "long names are printed whole, and leave each recharge's amount on the shee
   expect listed[4] == "{database} | Platform | {portal} | Benefits | 99 | 21.5 | $52.87"
   expect right_edges(tab, ".report table").all(edge => edge <= F64(a4_width))
   expect not tab.overflows_horizontally(css("html, .report td"))
+
+  // "(2 × 16-core)" isn't split between two lines.
+  expect tab.bounding_box(css(".carried span")).height == tab.bounding_box(css(".carried b")).height
 }
 
 // The example, in which each name is this word and a number. One system is never on.
@@ -222,6 +225,16 @@ fn named_after(word: Str, is_dearest: Bool) -> Plan {
   }
 
   plan
+}
+
+test "a long name doesn't widen the other screens" {
+  tab = open_with(named_after("W".repeat(60), is_dearest: false))
+  tab.resize(360, 740)
+  tab.click(css(".system:last-of-type"))
+  tab.hover("Week to paint")
+  expect not tab.overflows_horizontally(css("html, .readout, .needs"))
+  tab.click("Reserve machines")
+  expect not tab.overflows_horizontally(css("html"))
 }
 
 test "whatever the names, nothing in the report is cut short or off the page, on screen or on paper" {

@@ -2,7 +2,6 @@
 import fields
 import ./budget { Budget }
 import ./lineup { Lineup }
-import ./names { set_apart }
 import ./slots { is_clock_time, slots_in_day, time_of_day }
 import ./switches { Switch, lineup_at, switches }
 import ./system { Details, System }
@@ -128,20 +127,20 @@ pub fn never_switched(budget: Budget, lineup: Lineup) -> List<Text> {
   names
 }
 
-// Lists the systems that are still on from the day before, each with its machines.
-pub fn on_before(budget: Budget, day: Day) -> List<Text> {
-  claim every line: Text {
+// Lists the name and the machines of each system that's still on from the day before.
+pub fn on_before(budget: Budget, day: Day) -> List<(Text, Text)> {
+  claim every line: (Text, Text) {
     result.has(line) == any at, system in budget.plan.systems {
       on = lineup_at(budget.timelines[at].running, day, -1)
-      on != :off and line == "{set_apart(system.details.name)} ({on.machines(system.details)})"
+      on != :off and line == (Text(system.details.name), on.machines(system.details))
     }
   }
 
-  var lines = List<Text>()
+  var lines = List<(Text, Text)>()
   for at, system in budget.plan.systems {
     on = lineup_at(budget.timelines[at].running, day, -1)
     if on != :off {
-      lines.push("{set_apart(system.details.name)} ({on.machines(system.details)})")
+      lines.push((Text(system.details.name), on.machines(system.details)))
     }
   }
 

@@ -134,9 +134,10 @@ fn follow_the_steps(plan: Plan) {
   var ready_at = systems.map(_ => 0)
   for day in 0..7 {
     still_on = systems.filter(system => lineups[system.id - 1] != :off)
-    expect on_before(budget, day) == still_on.map(system => {
-      "{system.details.name} ({written(sets_in(lineups[system.id - 1], system.details))})"
-    })
+    expect on_before(budget, day).map(((name, machines)) => "{name} ({machines})")
+      == still_on.map(system => {
+        "{system.details.name} ({written(sets_in(lineups[system.id - 1], system.details))})"
+      })
 
     todays = steps.filter(step => read_days(describe_days(step.days)).has(day))
     var done = 0

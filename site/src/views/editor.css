@@ -1,5 +1,5 @@
 .editor > header { row-gap: 0.125rem }
-header p { width: 100%; margin: 0; font-size: 0.8125rem; overflow-wrap: anywhere }
+header p { width: 100%; margin: 0; font-size: 0.8125rem }
 .actions { --gap: 0.125rem }
 
 .readout {

@@ -37,7 +37,11 @@ pub view StartTimes(budget: Budget) {
     carried = on_before(budget, first_day)
     if not carried.is_empty() {
       <p class="carried">
-        <b>"Already on as {day_names[first_day]} begins: "</b>{carried.join(", ")}
+        <b>"Already on as {day_names[first_day]} begins: "</b>
+        for at, (name, machines) in carried key at {
+          if at > 0 { ", " }
+          "{set_apart(name)} "<span>"({machines})"</span>
+        }
       </p>
     }
     <data_table.Table

@@ -1,20 +1,22 @@
 .summary { display: grid; gap: 0.75rem }
 
 dl {
-  display: grid;
-  grid-template-columns: repeat(4, auto);
+  display: flex;
+  flex-wrap: wrap;
   justify-content: space-between;
   gap: 0.75rem 1.5rem;
   margin: 0;
 }
 
-dl > div { display: block }
+/* The notes wrap first, and figures that still don't fit go on another line. */
+dl > div { display: block; flex: 1 1 min-content; max-width: max-content }
 dt, .note { margin: 0; font-size: 0.8125rem; font-weight: 400; color: var(--muted-foreground) }
 
 .amount {
   margin: 0;
   font: 400 1.75rem / 2.5rem var(--font-heading);
   font-variant-numeric: lining-nums tabular-nums;
+  white-space: nowrap;
 }
 
 /* It mustn't widen its column, which would squeeze the other figures on paper. */
@@ -43,7 +45,7 @@ dt, .note { margin: 0; font-size: 0.8125rem; font-weight: 400; color: var(--mute
 .bar span { background: var(--color); transition: flex-grow 150ms }
 
 @media screen and (max-width: 46rem) {
-  dl { grid-template-columns: 1fr 1fr }
+  dl > div { flex-basis: 40%; max-width: none }
   .whole { text-align: start }
   .amount, .paid .amount { font-size: 1.4rem; line-height: 1.3 }
   .note { display: none }
