@@ -99,3 +99,20 @@ test "the menu has what another tab has set aside, oldest first" {
   for number in 1..=3 { pick(tab, "Download unreadable plan {number}") }
   expect downloaded(tab) == ["first", "second", "tenth"]
 }
+
+const unreadable = "The plan that's saved in this browser couldn't be read, so this is"
+
+fn warning(tab: BrowserTab) -> List<Text> { tab.texts(css(".notice .alert")) }
+
+test "a tab whose saved text is damaged keeps its plan, and only calls it the example after a reload" {
+  tab = open_tab("/")
+  tab.click("Remove")
+  tab.store(:local, "plan", "oops")
+  expect total(tab) == "$416.59"
+  expect warning(tab) == ["{unreadable} the plan that this tab already had. {from_warning}"]
+  tab.click(from_warning)
+  expect downloaded(tab) == ["oops"]
+
+  tab.reload()
+  expect total(tab) == "$561.03" and warning(tab) == ["{unreadable} the example. {from_warning}"]
+}
