@@ -116,3 +116,24 @@ test "a tab whose saved text is damaged keeps its plan, and only calls it the ex
   tab.reload()
   expect total(tab) == "$561.03" and warning(tab) == ["{unreadable} the example. {from_warning}"]
 }
+
+type Event = damage | reload | remove | other_tab_saves | fill_storage | free_storage
+type Events = List<Event> where it.size <= 6
+
+test "whatever has happened, the page calls a plan the example just if it is" (events: Events) {
+  set_time_limit(120s)
+  tab = open_tab("/")
+  for event in events + [Event.damage] {
+    match event {
+      :damage => tab.store(:local, "plan", "oops")
+      :reload => tab.reload()
+      :remove => if tab.count(css(".editor")) > 0 { tab.press_in("Remove", "enter") }
+      :other_tab_saves => tab.store(:local, "plan", write_plan(small_plan()))
+      :fill_storage | :free_storage => tab.set_storage_full(event == :fill_storage)
+    }
+
+    notice = tab.texts(css(".notice")).join("")
+    is_called_so = notice.contains("this is the example") or notice.contains("are made up")
+    expect is_called_so == (total(tab) == "$561.03")
+  }
+}
