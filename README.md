@@ -31,9 +31,11 @@ the same name. If another tab has removed or replaced it, nothing changes, and t
 page can't tell a renamed system from a replaced one, so it refuses then too, unless only the name's
 case or spacing changed. Cancel the form, and make the change again.
 
-If the browser's saved plan can't be read, a warning offers its text to download, exactly as it is.
-The next change, or **Load the example**, sets that text aside. From then on the Plan menu offers it,
-along with any that were set aside before. If there's no room to set it aside, it stays where it is.
+If the browser's saved plan can't be read, a warning offers its text to download, exactly as it is. A
+tab that was already open keeps its plan, one that's opened or reloaded shows the example, and the
+warning says which it is. The next change, or **Load the example**, sets that text aside. From then on
+the Plan menu offers it, along with any that were set aside before. If there's no room to set it
+aside, it stays where it is.
 
 ## Reservations that are already held
 

@@ -43,9 +43,10 @@ view SetAsideItems() {
 // Says so when what's showing isn't the plan that the person saved.
 pub view ExampleNotice() {
   if store.is_unreadable {
+    shown = if store.is_example { "the example" } else { "the plan that this tab already had" }
     <p class="alert warning" role="alert">
       <span>
-        "The plan that's saved in this browser couldn't be read, so this is the example. "
+        "The plan that's saved in this browser couldn't be read, so this is {shown}. "
         <button
           class="link"
           on.click={if store.unreadable_text() is some(text) { download_unreadable(text) }}
