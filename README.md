@@ -152,7 +152,7 @@ The plan, however it was edited or opened (plan.stet, needs.stet, names.stet):
 - **Respelling a team reaches all of its systems, and moves none to another team.** Which edits count as
   a respelling is only tested, and so is that one changes nobody's share.
 - **An edit makes its own change and no other.** Removing a system also removes the needs for it.
-- **A form is saved only to a system with the id and the name that it was opened on.** If the plan has
+- **Edit saves only to a system with the id and the name that its form was opened on.** If the plan has
   none, nothing changes. It's only tested that painting, patterns, needs and Remove check this too,
   that the page says why, and that a stroke reaches just the hours that were pointed at.
 - **A saved plan reads back as it was.** Opening any other can change only names.

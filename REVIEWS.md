@@ -1,5 +1,7 @@
 # Reviews
 
+The four bugs below have since been fixed, and README.md has the owner's decision on each gap.
+
 ## 2027-01-08, of commit 1a55ef9
 
 I drove the built page in Chromium. On 300 generated plans of up to 12 systems, with ties, free

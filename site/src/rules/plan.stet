@@ -233,13 +233,10 @@ pub fn Plan.change_details(edit self, before: System, entered: Details) -> Bool 
       in_known_team(old @systems, wanted, before.id)
     }
 
+    can_save =
+      (old self).still_has(before) and not is_name_taken(old @systems, wanted.name, before.id)
     system.id != before.id
-      or if not (old self).still_has(before)
-          or is_name_taken(old @systems, wanted.name, before.id) {
-            not result
-          } else {
-            result and @systems[at] == System { ..system, details }
-          }
+      or if can_save { result and @systems[at] == System { ..system, details } } else { not result }
   }
 
   if not @still_has(before) { return false }

@@ -29,7 +29,8 @@ pub view Board(budget: Budget, on.add) {
           on.click={open(system.id)}
         >
           <span class="title">
-            <b>{set_apart(system.details.name)}</b>" "<small>{set_apart(system.details.team)}</small>
+            <b>{set_apart(system.details.name)}</b>" "
+            <small>{set_apart(system.details.team)}</small>
           </span>
           <span class="figures">
             "{in_hours(slots_on(timeline))} h · {in_dollars(budget.net_cents[at])}"

@@ -99,12 +99,15 @@ view Brushes() {
 }
 
 view PatternMenu(system: System) {
+  fn use(pattern: Pattern) {
+    id = system.id
+    _ = store.change_systems([system], plan => plan.set_week(id, pattern.week()))
+  }
+
   <menus.Menu class="ghost end">
     view label() { "Use a pattern"<Icon name={icons.chevron_down}/> }
     for pattern in Pattern.all {
-      <menus.MenuItem on.click={_ = store.change_systems([system], plan => plan.set_week(system.id, pattern.week()))}>
-        {pattern.label}
-      </menus.MenuItem>
+      <menus.MenuItem on.click={use(pattern)}>{pattern.label}</menus.MenuItem>
     }
   </menus.Menu>
 }
