@@ -1,9 +1,8 @@
 import test_tabs { css, open_tab, wait }
-import ./driving { drawn, open_with, small_plan, total }
+import ./driving { drawn, open_with, total }
 import ./rules/reserve { Price }
-import ./rules/samples { department, plan_of, sample }
+import ./rules/samples { department, every_hour, plan_of, sample, small_plan }
 import ./rules/system { Details, MachineSize, Machines }
-import ./rules/week { Area }
 
 with test_tabs
 
@@ -23,7 +22,7 @@ test "the summary and the board have the figures that were worked out by hand" {
 }
 
 test "the cost and the two savings add up, even if the schedule loses money" {
-  var system = sample(1, [(Area.of((0, 6), (0, 23)), :small)])
+  var system = sample(1, [(every_hour, :small)])
   system.details.small = Machines { count: 8, size: :four_core }
   tab = open_with(plan_of([system]))
 
@@ -65,7 +64,7 @@ test "every screen fits a phone, and picking a system brings its grid into view"
 }
 
 test "the most machines at the highest price are priced exactly" {
-  var plan = plan_of(List.filled_by(12, id => sample(id, [(Area.of((0, 6), (0, 23)), :full)])))
+  var plan = plan_of(List.filled_by(12, id => sample(id, [(every_hour, :full)])))
   for system in copy plan.systems {
     expect plan.set_details(system.id, Details {
       ..system.details,

@@ -1,28 +1,6 @@
 // What the page tests share.
 import test_tabs { BrowserTab, css, open_tab }
 import ./rules/plan { Plan, write_plan }
-import ./rules/samples { plan_of, sample }
-import ./rules/system { Machines }
-import ./rules/week { Area }
-
-// System 1 is at full size from 09:00 to 19:00 on Monday, and takes 30 minutes to start. It needs
-// System 2, which takes 15 and isn't painted. System 3 is small all week.
-pub fn small_plan() -> Plan {
-  plan_of([
-    sample(1, [(Area.of((0, 0), (9, 18)), :full)], needs: [2], startup: 30),
-    sample(2, startup: 15, team: "Platform"),
-    sample(3, [(Area.of((0, 6), (0, 23)), :small)]),
-  ])
-}
-
-// Its only system has 100 2-core machines when it's full. Its small size is never on.
-pub fn batch_plan(hours: Area) -> Plan {
-  var batch = sample(1, [(hours, :full)])
-  batch.details.name = "Batch"
-  batch.details.small = Machines { count: 1, size: :four_core }
-  batch.details.full = Machines { count: 100, size: :two_core }
-  plan_of([batch])
-}
 
 pub fn open_with(plan: Plan) -> BrowserTab {
   tab = open_tab("/")

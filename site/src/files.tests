@@ -1,8 +1,9 @@
 import test_tabs { css, open_tab }
-import ./driving { open_file, open_with, pick, small_plan, total, use_pattern }
+import ./driving { open_file, open_with, pick, total, use_pattern }
 import ./rules/example { example_plan }
 import ./rules/plan { Plan, write_plan }
 import ./rules/reserve { Price }
+import ./rules/samples { small_plan }
 
 with test_tabs
 

@@ -1,37 +1,16 @@
 // Reservations that are already held.
 import test_tabs { BrowserTab, css, open_tab }
-import ./driving { open_file, open_with, open_report, pick, rows, set_price, total }
+import ./driving { open_file, open_report, open_with, pick, rows, set_price, total }
 import ./rules/example { example_plan }
 import ./rules/plan { Plan, write_plan }
 import ./rules/reserve { Held, Price }
-import ./rules/samples { plan_of, sample }
-import ./rules/system { MachineCount, MachineSize, Machines, Name, System }
+import ./rules/samples { at_half_price, batch_and_portal, four_cores, plain, plan_of, sample }
+import ./rules/system { MachineSize }
 import ./rules/week { Area }
 
 with test_tabs
 
 const refusal = "The number held wasn't changed. Enter a whole number from 0 to 9,999."
-
-fn on_four_cores(id: Int, name: Name, team: Str, count: MachineCount, hours: Area) -> System {
-  var system = sample(id, [(hours, :full)], team: team)
-  system.details.name = name
-  system.details.small = Machines { count, size: :four_core }
-  system.details.full = system.details.small
-  system
-}
-
-fn at_half_price(systems: [System], held: Held) -> Plan {
-  var plan = plan_of(systems)
-  plan.set_price(:four_core, Price { on_demand: 1, reserved: 0.50 })
-  plan.set_held(:four_core, held)
-  plan
-}
-
-fn batch_and_portal(held: Held) -> Plan {
-  batch = on_four_cores(1, "Batch", "Revenue", 4, Area.of((0, 4), (0, 23)))
-  portal = on_four_cores(2, "Portal", "Benefits", 2, Area.of((0, 4), (8, 19)))
-  at_half_price([batch, portal], held)
-}
 
 fn show_size(tab: BrowserTab, size: Str) {
   tab.click("Reserve machines")
@@ -76,7 +55,7 @@ test "the Reserve screen says how many more to reserve, and how many are spare" 
 }
 
 test "a held machine that only breaks even is spare, and no more are recommended" {
-  portal = on_four_cores(1, "Portal", "Benefits", 2, Area.of((0, 6), (8, 19)))
+  portal = plain(1, "Portal", "Benefits", Area.of((0, 6), (8, 19)), machines: four_cores(2))
   tab = open_four_cores(at_half_price([portal], 1))
   expect total(tab) == "$168.00"
   expect advised(tab) == [

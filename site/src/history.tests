@@ -1,5 +1,6 @@
 import test_tabs { css, open_tab }
-import ./driving { open_with, small_plan, total, use_pattern }
+import ./driving { open_with, total, use_pattern }
+import ./rules/samples { small_plan }
 
 with test_tabs
 

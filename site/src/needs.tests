@@ -1,6 +1,7 @@
 import test_tabs { BrowserTab, css, role }
-import ./driving { open_with, small_plan, total }
+import ./driving { open_with, total }
 import ./rules/plan { read_plan }
+import ./rules/samples { small_plan }
 
 with test_tabs
 

@@ -1,6 +1,6 @@
 import test_tabs { BrowserTab, css, open_blank_tab, role, wait }
-import ./driving { drawn, open_with, small_plan, total }
-import ./rules/samples { at_a_dollar, database_and_users, plain }
+import ./driving { drawn, open_with, total }
+import ./rules/samples { at_a_dollar, database_and_users, on_monday, plain, small_plan }
 import ./rules/system { MachineSize }
 import ./rules/week { Area, painted }
 
@@ -180,7 +180,8 @@ test "the open system's charges and the list's costs follow a stroke" {
 
 test "at the end of a list of 60, naming an hour's many causes doesn't move the grid" {
   set_time_limit(120s)
-  var systems = List.filled_by(58, id => plain(id + 3, "Claims test {id}", "Tax", (9, 10), [2]))
+  var systems =
+    List.filled_by(58, id => plain(id + 3, "Claims test {id}", "Tax", on_monday((9, 10)), [2]))
   systems += [plain(2, "Queue", "Messaging", none, [1]), database_and_users(none, none)[0]]
   tab = open_with(at_a_dollar(systems))
   tab.resize(1280, 720)

@@ -1,11 +1,10 @@
-import test_tabs { BrowserTab, css, open_blank_tab, open_tab }
-import ./driving { batch_plan, open_file, open_with, pick, set_price, total }
+import test_tabs { BrowserTab, open_blank_tab, open_tab }
+import ./driving { open_file, open_with, pick, set_price, total }
 import ./rules/plan { write_plan }
+import ./rules/samples { batch_plan, every_hour }
 import ./rules/week { Area }
 
 with test_tabs
-
-const every_hour = Area.of((0, 6), (0, 23))
 
 const refusal = "That price wasn't changed. Enter a number from 0 to 1,000 with up to six decimals, such as 0.067006."
 

@@ -1,10 +1,9 @@
 import test_tabs { BrowserTab, css, open_tab }
 import ./driving { open_file, open_report, pick, rows, total }
-import ./rules/budget { Budget }
 import ./rules/example { example_plan }
 import ./rules/plan { write_plan }
 import ./rules/reserve { Price }
-import ./rules/samples { at_a_dollar, database_and_users, plain, recharging }
+import ./rules/samples { at_a_dollar, database_and_users, on_monday, plain, recharging }
 import ./rules/system { Machines, System }
 import ./rules/week { Area, all_week, painted }
 
@@ -148,7 +147,7 @@ test "a need that the full machines serve isn't charged" {
 }
 
 test "an odd cent goes to one cause, and a team's own recharges aren't among its charges" {
-  backup = plain(4, "Backup", "Platform", (9, 10), [1])
+  backup = plain(4, "Backup", "Platform", on_monday((9, 10)), [1])
   tab = open_report(at_a_dollar(database_and_users((9, 10), (9, 10)) + [backup]))
   expect rows(tab, "recharges") == [
     "Database | Platform | Portal | Benefits | 1 | 0 | $0.34",

@@ -1,10 +1,10 @@
 import test_tabs { BrowserTab, css, open_tab, role }
-import ./driving { open_report, open_with, rows, small_plan }
+import ./driving { open_report, open_with, rows }
 import ./rules/budget { Budget }
 import ./rules/example { example_plan }
 import ./rules/plan { Plan, read_plan, write_plan }
 import ./rules/reserve { Price }
-import ./rules/samples { department, plan_of, recharging, sample }
+import ./rules/samples { department, every_hour, plan_of, recharging, sample, small_plan }
 import ./rules/system { Details, MachineSize, Machines, System }
 import ./rules/timetable { Step, describe_days, timetable }
 import ./rules/week { Area, Day, Level, all_week, day_names }
@@ -28,7 +28,7 @@ test "the costs are those that were worked out by hand" {
 
 test "each size's row has its own number to reserve, and its own price" {
   // Each size has 1, 2, 3 or 4 machines on all week, and 9 for one hour.
-  strokes = [(Area.of((0, 6), (0, 23)), Level.small), (Area.of((0, 0), (9, 9)), Level.full)]
+  strokes = [(every_hour, Level.small), (Area.of((0, 0), (9, 9)), Level.full)]
   systems = MachineSize.all.map(size => {
     var system = sample(Int(size), strokes)
     system.details.small = Machines { count: Int(size) + 1, size }
@@ -112,7 +112,6 @@ test "each day names itself, and what's on as it begins" {
 }
 
 test "the start times name every system that's never switched" {
-  every_hour = Area.of((0, 6), (0, 23))
   var systems: List<System> = [sample(1, [(every_hour, :full)]), sample(2)]
   systems[0].details.name = "A"
   systems[1].details.name = "B"

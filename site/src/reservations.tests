@@ -1,8 +1,7 @@
 import test_tabs { BrowserTab, css }
-import ./driving { open_with, set_price, small_plan, total }
-import ./rules/samples { plan_of, sample }
+import ./driving { open_with, set_price, total }
+import ./rules/samples { every_hour, plan_of, sample, small_plan }
 import ./rules/system { Details, Machines }
-import ./rules/week { Area }
 
 with test_tabs
 
@@ -42,8 +41,7 @@ test "the chart stacks each system on those that are on for longer" {
 }
 
 test "the keys can pick out each system's layer, even where the colors repeat" {
-  all_week = Area.of((0, 6), (0, 23))
-  tab = open_with(plan_of(List.filled_by(10, id => sample(id, [(all_week, :small)]))))
+  tab = open_with(plan_of(List.filled_by(10, id => sample(id, [(every_hour, :small)]))))
   tab.click("Reserve machines")
   tab.focus("Already held")
   for id in 0..10 {

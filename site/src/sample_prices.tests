@@ -1,8 +1,8 @@
 import test_tabs { BrowserTab, css }
-import ./driving { batch_plan, open_with, rows, set_price, total }
+import ./driving { open_with, rows, set_price, total }
 import ./rules/plan { Plan }
 import ./rules/reserve { Price }
-import ./rules/samples { plan_of, sample }
+import ./rules/samples { batch_plan, plan_of, sample }
 import ./rules/system { MachineSize, Machines }
 import ./rules/week { Area }
 

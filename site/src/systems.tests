@@ -1,6 +1,7 @@
 import test_tabs { BrowserTab, css, open_tab }
-import ./driving { open_with, small_plan, total, use_pattern }
+import ./driving { open_with, total, use_pattern }
 import ./rules/plan { Plan, write_plan }
+import ./rules/samples { small_plan }
 
 with test_tabs
 

@@ -1,8 +1,7 @@
 import test_tabs { BrowserTab, css }
 import ./driving { open_with, rows }
 import ./rules/plan { Plan, write_plan }
-import ./rules/samples { plan_of, sample }
-import ./rules/week { Area }
+import ./rules/samples { every_hour, plan_of, sample }
 
 with test_tabs
 
@@ -11,7 +10,7 @@ const notice = "When you save, every system in “tax” takes the spelling “T
 // Each system has one 2-core machine on all week.
 fn with_teams(teams: [Str]) -> Plan {
   plan_of(List.filled_by(teams.size, at => {
-    var system = sample(at, [(Area.of((0, 6), (0, 23)), :small)], team: teams[at])
+    var system = sample(at, [(every_hour, :small)], team: teams[at])
     system.details.name = ["A", "B", "C"][at]
     system
   }))

@@ -1,7 +1,8 @@
 import test_tabs { BrowserTab, css, open_tab }
-import ./driving { open_file, open_with, pick, small_plan, total }
+import ./driving { open_file, open_with, pick, total }
 import ./rules/example { example_plan }
 import ./rules/plan { Plan, write_plan }
+import ./rules/samples { small_plan }
 
 with test_tabs
 

@@ -1,11 +1,9 @@
 import ./money { Dollars, Rate }
 import ./reserve { Held, Price }
-import ./samples { Few, Sketch, from_sketches, plan_of, sample }
+import ./samples { Few, Sketch, every_hour, from_sketches, plan_of, sample }
 import ./system { Details }
 import ./timetable { timetable }
 import ./week { Area, Hour }
-
-const every_hour = Area.of((0, 6), (0, 23))
 
 test "a team pays for its own system's supporting and startup hours" {
   budget = Budget(plan_of([

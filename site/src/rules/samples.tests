@@ -1,9 +1,11 @@
-// Systems for the tests of the rules.
+// Systems and plans for the tests of the rules and of the page.
 import random
 import ./plan { Plan }
-import ./reserve { Price }
-import ./system { Details, MachineSize, Machines, Payer, StartupMinutes, System }
+import ./reserve { Held, Price }
+import ./system { Details, MachineCount, MachineSize, Machines, Payer, StartupMinutes, System }
 import ./week { Area, Day, Hour, Level, all_week, painted }
+
+pub const every_hour = Area.of((0, 6), (0, 23))
 
 // It has one 2-core machine when it's small, and two 4-core ones when it's full.
 pub fn sample(
@@ -113,24 +115,33 @@ pub fn recharging(take plan: Plan, picks: fn(System) -> Bool) -> Plan {
   plan
 }
 
-// It has one 2-core machine at both sizes, and is painted full on Monday from one hour up to
-// another.
-pub fn plain(id: Int, name: Str, team: Str, hours: (Hour, Int)?, needs: [Int] = []) -> System {
+// It has the same machines at both sizes, and is painted full for these hours.
+pub fn plain(
+  id: Int,
+  name: Str,
+  team: Str,
+  hours: Area?,
+  needs: [Int] = [],
+  machines: Machines = Machines { count: 1, size: :two_core },
+) -> System {
   var system = sample(id, needs: needs, team: team)
-  system.details.name = name
-  system.details.full = system.details.small
-  if hours is some((from, to)) {
-    system.week = painted(system.week, Area.of((0, 0), (from, Hour(to - 1))), :full)
-  }
-
+  system.details = Details { ..system.details, name, small: machines, full: machines }
+  if hours is some(area) { system.week = painted(system.week, area, :full) }
   system
 }
 
-// Database recharges, and Portal and Batch need it.
+// From one hour up to another.
+pub fn on_monday(hours: (Hour, Int)) -> Area { Area.of((0, 0), (hours.0, Hour(hours.1 - 1))) }
+
+// Database recharges, and Portal and Batch need it. They run on Monday, for these hours.
 pub fn database_and_users(portal: (Hour, Int)?, batch: (Hour, Int)?) -> List<System> {
   var database = plain(1, "Database", "Platform", none)
   database.details.support_payer = :causes
-  [database, plain(2, "Portal", "Benefits", portal, [1]), plain(3, "Batch", "Revenue", batch, [1])]
+  [
+    database,
+    plain(2, "Portal", "Benefits", portal.map(on_monday), [1]),
+    plain(3, "Batch", "Revenue", batch.map(on_monday), [1]),
+  ]
 }
 
 // Both 2-core prices are $1.
@@ -138,4 +149,38 @@ pub fn at_a_dollar(systems: [System]) -> Plan {
   var plan = plan_of(systems)
   plan.set_price(:two_core, Price { on_demand: 1, reserved: 1 })
   plan
+}
+
+// System 1 is at full size from 09:00 to 19:00 on Monday, and takes 30 minutes to start. It needs
+// System 2, which takes 15 and isn't painted. System 3 is small all week.
+pub fn small_plan() -> Plan {
+  plan_of([
+    sample(1, [(Area.of((0, 0), (9, 18)), :full)], needs: [2], startup: 30),
+    sample(2, startup: 15, team: "Platform"),
+    sample(3, [(every_hour, :small)]),
+  ])
+}
+
+// Its only system has 100 2-core machines when it's full. Its small size is never on.
+pub fn batch_plan(hours: Area) -> Plan {
+  var batch = plain(1, "Batch", "Tax", hours, machines: Machines { count: 100, size: :two_core })
+  batch.details.small = four_cores(1)
+  plan_of([batch])
+}
+
+pub fn four_cores(count: MachineCount) -> Machines { Machines { count, size: :four_core } }
+
+// A 4-core costs $1 on demand and $0.50 reserved, and this many are held.
+pub fn at_half_price(systems: [System], held: Held) -> Plan {
+  var plan = plan_of(systems)
+  plan.set_price(:four_core, Price { on_demand: 1, reserved: 0.50 })
+  plan.set_held(:four_core, held)
+  plan
+}
+
+// On weekdays, Batch has four 4-core machines on all day, and Portal has two on for 12 hours.
+pub fn batch_and_portal(held: Held) -> Plan {
+  batch = plain(1, "Batch", "Revenue", Area.of((0, 4), (0, 23)), machines: four_cores(4))
+  portal = plain(2, "Portal", "Benefits", Area.of((0, 4), (8, 19)), machines: four_cores(2))
+  at_half_price([batch, portal], held)
 }

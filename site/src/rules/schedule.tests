@@ -1,8 +1,7 @@
-import ./samples { Sketch, from_sketches, sample }
+import ./samples { Sketch, every_hour, from_sketches, sample }
 import ./system { Machines }
 import ./week { Area }
 
-const every_hour = Area.of((0, 6), (0, 23))
 const monday_at_nine = Area.of((0, 0), (9, 9))
 
 fn slots_at(track: Track, lineup: Lineup) -> List<Int> {

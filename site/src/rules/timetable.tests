@@ -1,5 +1,5 @@
 import ./plan { Plan }
-import ./samples { Sketch, department, from_sketches, plan_of, sample }
+import ./samples { Sketch, department, every_hour, from_sketches, plan_of, sample }
 import ./system { MachineSize, Machines, StartupMinutes }
 import ./week { Area }
 
@@ -78,7 +78,7 @@ test "a start that's over at midnight or later is ready the next day" {
 }
 
 test "machines of one size are only stopped once those of the other have started" {
-  strokes = [(Area.of((0, 6), (0, 23)), Level.small), (Area.of((0, 0), (9, 16)), Level.full)]
+  strokes = [(every_hour, Level.small), (Area.of((0, 0), (9, 16)), Level.full)]
   expect lines([sample(1, strokes, startup: 60)]) == [
     "Mon 08:00 System 1: Start full too",
     "Mon 09:00 System 1: Keep only full",
