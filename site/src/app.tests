@@ -1,5 +1,5 @@
 import test_tabs { css, open_tab, wait }
-import ./driving { drawn, open_with, total }
+import ./driving { cents_in, drawn, grid, open_with, total }
 import ./rules/reserve { Price }
 import ./rules/samples { department, every_hour, plan_of, sample, small_plan }
 import ./rules/system { Details, MachineSize, Machines }
@@ -33,11 +33,7 @@ test "the cost and the two savings add up, even if the schedule loses money" {
 test "the summary's figures add up for any department" (seed: u32, price: Price) {
   var plan = department(seed, 4)
   plan.set_price(MachineSize.all[seed % 4], price)
-  cents = open_with(plan).texts(css(".summary .amount")).map(amount => {
-    digits = amount.replace("−", "-").replace("$", "").replace(",", "").replace(".", "")
-    digits.to_int() else panic("it's an amount")
-  })
-
+  cents = open_with(plan).texts(css(".summary .amount")).map(cents_in)
   expect cents[..3].sum() == cents[3]
 }
 
@@ -54,8 +50,8 @@ test "every screen fits a phone, and picking a system brings its grid into view"
   tab.resize(360, 740)
   tab.click("Payment run test")
   wait(1s)
-  grid = tab.bounding_box("Week to paint")
-  expect 0.0 <= grid.y <= 740.0 - grid.height
+  box = tab.bounding_box(grid)
+  expect 0.0 <= box.y <= 740.0 - box.height
   for screen in ["Reserve machines", "Costs and start times", "Paint the hours"] {
     tab.click(screen)
     expect not tab.overflows_horizontally(css("html"))

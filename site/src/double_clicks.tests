@@ -1,11 +1,9 @@
 import test_tabs { BrowserTab, css, open_tab, wait }
-import ./driving { drawn, total }
+import ./driving { drawn, grid, point, total }
 import ./rules/plan { write_plan }
 import ./rules/samples { department }
 
 with test_tabs
-
-const grid = "Week to paint"
 
 fn painted_blocks(tab: BrowserTab, name: Str) -> Int {
   tab.count(css(".system[aria-label='{name}'] rect.painted"))
@@ -23,8 +21,7 @@ test "a double click on a pattern paints no hour, and a click a second later doe
   tab.click("Use a pattern")
   tab.double_click("Always off")
   wait(1s)
-  box = tab.bounding_box(grid)
-  tab.point_at(grid, box.width * 22.5 / 24.0, box.height * 3.5 / 7.0)
+  point(tab, 3, 22)
   tab.pointer_down()
   tab.pointer_up()
   expect tab.has_text(css(".readout"), "Thursday 22:00: on at full size, as painted.")
@@ -107,13 +104,12 @@ test "quick presses on the grid all paint, and so does one just after a menu has
   tab = open_tab("/")
   tab.click("Use a pattern")
   tab.click("Always off")
-  hour = tab.bounding_box(grid).width / 24.0
-  tab.point_at(grid, hour * 2.5, 10.0)
+  point(tab, 0, 2)
   tab.pointer_down()
   tab.pointer_up()
   expect drawn(tab, ".day:first-child")[1] == "painted lower 8+4"
   tab.pointer_down()
-  tab.point_at(grid, hour * 5.5, 10.0)
+  point(tab, 0, 5)
   tab.pointer_up()
   expect drawn(tab, ".day:first-child")[1] == "painted lower 8+16"
 }

@@ -1,5 +1,5 @@
 import test_tabs { css, open_tab }
-import ./driving { open_file, open_with, pick, total, use_pattern }
+import ./driving { listed, open_file, open_with, pick, send_to_colleague, total, use_pattern }
 import ./rules/example { example_plan }
 import ./rules/plan { Plan, write_plan }
 import ./rules/reserve { Price }
@@ -9,9 +9,7 @@ with test_tabs
 
 test "a plan that's saved as a file opens in another browser" {
   tab = open_with(small_plan())
-  pick(tab, "Save as a file")
-  other = open_tab("/", browser: "colleague")
-  open_file(other, tab.downloads()[0].body)
+  other = send_to_colleague(tab)
   expect total(other) == "$15.23" and other.count(css("dialog")) == 0
   expect other.is_visible("Opened the plan. Undo brings back the last one.")
 }
@@ -37,7 +35,7 @@ test "a plan that the browser saved with clashing names isn't lost" {
   tab = open_tab("/")
   tab.store(:local, "plan", with_clashing_names())
   tab.reload()
-  expect tab.texts(css(".system .title")) == ["A Tax", "A (2) Tax", "System 3 Tax"]
+  expect listed(tab) == ["A Tax", "A (2) Tax", "System 3 Tax"]
   expect total(tab) == "$15.23"
   expect tab.has_text(css(".notice"), "Some names")
 }

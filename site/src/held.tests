@@ -1,6 +1,9 @@
 // Reservations that are already held.
-import test_tabs { BrowserTab, css, open_tab }
-import ./driving { open_file, open_report, open_with, pick, rows, set_price, total }
+import test_tabs { css, open_tab }
+import ./driving {
+  advised, cents_in, hold, open_file, open_report, open_reservations, print_on_a4, rows,
+  send_to_colleague, set_price, shares, show_size, total,
+}
 import ./rules/example { example_plan }
 import ./rules/plan { Plan, write_plan }
 import ./rules/reserve { Held, Price }
@@ -10,29 +13,10 @@ import ./rules/week { Area }
 
 with test_tabs
 
-const refusal = "The number held wasn't changed. Enter a whole number from 0 to 9,999."
-
-fn show_size(tab: BrowserTab, size: Str) {
-  tab.click("Reserve machines")
-  tab.click(css(".size b", text: size))
-}
-
-fn open_four_cores(plan: Plan) -> BrowserTab {
-  tab = open_with(plan)
-  show_size(tab, "4-core")
-  tab
-}
-
-fn hold(tab: BrowserTab, entry: Str) {
-  tab.type("Already held", entry)
-  tab.press("tab")
-}
-
-// What the Reserve screen says of the open size.
-fn advised(tab: BrowserTab) -> List<Text> { tab.texts(css(".pool h2, .spare")) }
+const held_refusal = "The number held wasn't changed. Enter a whole number from 0 to 9,999."
 
 test "the Reserve screen says how many more to reserve, and how many are spare" {
-  tab = open_four_cores(batch_and_portal(0))
+  tab = open_reservations(batch_and_portal(0), size: "4-core")
   expect advised(tab) == ["Reserve 4 × 4-core"] and total(tab) == "$456.00"
   (held, more, spare, cost) = each(
     (1, 3, "No held machine is spare.", "$456.00"),
@@ -56,7 +40,7 @@ test "the Reserve screen says how many more to reserve, and how many are spare" 
 
 test "a held machine that only breaks even is spare, and no more are recommended" {
   portal = plain(1, "Portal", "Benefits", Area.of((0, 6), (8, 19)), machines: four_cores(2))
-  tab = open_four_cores(at_half_price([portal], 1))
+  tab = open_reservations(at_half_price([portal], 1), size: "4-core")
   expect total(tab) == "$168.00"
   expect advised(tab) == [
     "1 × 4-core held, so reserve 0 more",
@@ -67,14 +51,14 @@ test "a held machine that only breaks even is spare, and no more are recommended
 test "the chart of costs begins at the number held, even past the peak" {
   (held, last, first_cost) =
     each((1, 7, "$564.00"), (5, 7, "$480.00"), (8, 9, "$672.00"), (9999, 10_000, "$839,916.00"))
-  tab = open_four_cores(batch_and_portal(Held(held)))
+  tab = open_reservations(batch_and_portal(Held(held)), size: "4-core")
   expect tab.texts(css(".curve b")) == List.filled_by(last - held + 1, at => "{held + at}")
   expect tab.texts(css(".curve small"))[0] == first_cost
   expect tab.texts(css(".best b")) == ["{max(held, 4)}"]
 }
 
 test "a number that was tried is dropped once more than that are held" {
-  tab = open_four_cores(batch_and_portal(1))
+  tab = open_reservations(batch_and_portal(1), size: "4-core")
   tab.click("Try 3, for $492.00")
   expect tab.is_visible(
     "Reserving 2 more, for 3 in all, would cost $36.00 more a week, so the budget keeps 4 in all."
@@ -84,7 +68,7 @@ test "a number that was tried is dropped once more than that are held" {
 }
 
 test "the Reserve screen says who pays for a held size that no system runs on" {
-  tab = open_four_cores(batch_and_portal(0))
+  tab = open_reservations(batch_and_portal(0), size: "4-core")
   show_size(tab, "16-core")
   hold(tab, "2")
   expect total(tab) == "$587.71"
@@ -95,12 +79,10 @@ test "the Reserve screen says who pays for a held size that no system runs on" {
 }
 
 test "the number held is kept by a reload and by a file" {
-  tab = open_four_cores(batch_and_portal(0))
+  tab = open_reservations(batch_and_portal(0), size: "4-core")
   hold(tab, "5")
   tab.reload()
-  pick(tab, "Save as a file")
-  other = open_tab("/", browser: "colleague")
-  open_file(other, tab.downloads()[0].body)
+  other = send_to_colleague(tab)
   for page in [tab, other] {
     show_size(page, "4-core")
     expect total(page) == "$480.00" and page.value("Already held") == "5"
@@ -112,7 +94,7 @@ test "the number held is kept by a reload and by a file" {
 }
 
 test "entering the number held is one step for Undo" {
-  tab = open_four_cores(batch_and_portal(0))
+  tab = open_reservations(batch_and_portal(0), size: "4-core")
   hold(tab, "5")
   tab.click("Undo")
   expect total(tab) == "$456.00" and tab.value("Already held") == "0" and tab.is_disabled("Undo")
@@ -121,14 +103,16 @@ test "entering the number held is one step for Undo" {
 }
 
 test "any other entry is refused with a reason, and the number stays" {
-  tab = open_four_cores(batch_and_portal(5))
-  expect not tab.is_visible(refusal)
+  tab = open_reservations(batch_and_portal(5), size: "4-core")
+  expect not tab.is_visible(held_refusal)
   hold(tab, each("-1", "−1", "2.5", "10000", "two", ""))
-  expect tab.is_visible(refusal) and tab.value("Already held") == "5" and total(tab) == "$480.00"
+  expect tab.is_visible(held_refusal)
+    and tab.value("Already held") == "5"
+    and total(tab) == "$480.00"
 }
 
 test "one tab can hold machines while another changes their price" {
-  tab = open_four_cores(batch_and_portal(0))
+  tab = open_reservations(batch_and_portal(0), size: "4-core")
   other = open_tab("/")
   show_size(other, "4-core")
   hold(tab, "2")
@@ -141,7 +125,7 @@ test "one tab can hold machines while another changes their price" {
 }
 
 test "reserving can lose money, and then has no part of the summary's bar" {
-  tab = open_four_cores(batch_and_portal(0))
+  tab = open_reservations(batch_and_portal(0), size: "4-core")
   hold(tab, "8")
   expect tab.texts(css(".summary .amount")) == ["$672.00", "−$72.00", "$408.00", "$1,008.00"]
   expect tab.is_visible("8 machines reserved")
@@ -180,16 +164,9 @@ test "an open report that's sorted by the number held follows another tab that c
   expect rows(tab, "machines").has("4-core | 4 | $336.00 | $120.00 | $456.00")
 }
 
-// Each team's share in cents, without the row of totals.
-fn shares(tab: BrowserTab) -> List<Int> {
-  tab.click("Costs and start times")
-  tab.texts(css(".teams tbody tr:not(.totals) td:last-child")).map(amount => {
-    amount.replace("$", "").replace(".", "").to_int() else panic("it's an amount")
-  })
-}
-
 test "buying what the example recommends, and then removing a system, leaves three spare" {
   tab = open_tab("/")
+  tab.click("Costs and start times")
   before = shares(tab)
   if each(false, true) {
     older = write_plan(example_plan()).replace(`,"held":[0,0,0,0]`, "")
@@ -206,6 +183,7 @@ test "buying what the example recommends, and then removing a system, leaves thr
   }
 
   expect tab.texts(css(".size .badge")).all(badge => badge == "Reserve 0 more")
+  tab.click("Costs and start times")
   expect total(tab) == "$561.03" and shares(tab) == before
 
   tab.click("Paint the hours")
@@ -213,21 +191,32 @@ test "buying what the example recommends, and then removing a system, leaves thr
   show_size(tab, "4-core")
   expect total(tab) == "$464.61"
   expect advised(tab)[1] == "3 held machines are spare, and add $48.02 to the week's cost."
-  after = shares(tab)
+  tab.click("Costs and start times")
+  after = shares(tab).map(cents_in)
   for at, share in [14_375, 24_348, 2212, 5525] { expect (after[at] - share).abs() <= 5 }
 }
 
 test "the report's tables add up when a held size is never on, whoever there is to pay" {
-  cases: List<(Plan, List<Int>, Int, Text)> = [
-    (batch_and_portal(0), [47_016, 11_755], 0, "are shared by the painted systems'"),
-    (plan_of([sample(1), sample(2, team: "Roads")]), [6585, 6586], 0, "are shared equally"),
+  cases: List<(Plan, List<Text>, Int, Text)> = [
+    (
+      batch_and_portal(0),
+      ["Revenue $470.16", "Benefits $117.55"],
+      0,
+      "are shared by the painted systems'",
+    ),
+    (
+      plan_of([sample(1), sample(2, team: "Roads")]),
+      ["Tax $65.85", "Roads $65.86"],
+      0,
+      "are shared equally",
+    ),
     (Plan(), [], 2, "have nobody to pay"),
   ]
 
   (plan, shares_paid, unowned, note) = cases[each(0..3)]
-  tab = open_with(plan)
-  show_size(tab, "16-core")
+  tab = open_reservations(plan, size: "16-core")
   hold(tab, "2")
+  tab.click("Costs and start times")
   expect shares(tab) == shares_paid and tab.has_text(css(".teams hgroup"), note)
   expect rows(tab, "machines")[3] == "16-core | 2 | 0 | $131.71 | $0.00 | $131.71"
   expect tab.texts(css(".unowned span")) == List.filled(unowned, "$131.71")
@@ -235,7 +224,7 @@ test "the report's tables add up when a held size is never on, whoever there is 
 }
 
 test "the sizes stay still when a click on another one ends the entry" {
-  tab = open_four_cores(batch_and_portal(0))
+  tab = open_reservations(batch_and_portal(0), size: "4-core")
   before = tab.bounding_boxes(css(".size"))
   tab.type("Already held", "5")
   tab.click(css(".size b", text: "16-core"))
@@ -244,7 +233,7 @@ test "the sizes stay still when a click on another one ends the entry" {
 }
 
 test "held machines fit a phone's Reserve screen" {
-  tab = open_four_cores(batch_and_portal(5))
+  tab = open_reservations(batch_and_portal(5), size: "4-core")
   tab.resize(360, 740)
   expect not tab.overflows_horizontally(css("html"))
   expect not tab.overflows_horizontally(css(".rate:first-child"))
@@ -262,11 +251,7 @@ test "the most that can be held, at the highest price, is priced exactly and fit
   expect total(tab) == "$6,719,328,000.00"
   expect rows(tab, "teams")
     == ["Revenue |  | 1 | $5,375,462,400.00", "Benefits |  | 1 | $1,343,865,600.00"]
-  if each(false, true) {
-    tab.resize(700, 1000)
-    tab.set_printing(true)
-  }
-
+  if each(false, true) { print_on_a4(tab) }
   panel = tab.bounding_box(css(".machines"))
   expect tab.bounding_boxes(css(".machines th"))
     .all(box => box.x + box.width <= panel.x + panel.width)

@@ -1,5 +1,5 @@
 import test_tabs { css, open_tab }
-import ./driving { open_with, total, use_pattern }
+import ./driving { grid, open_with, total, use_pattern }
 import ./rules/samples { small_plan }
 
 with test_tabs
@@ -20,7 +20,7 @@ test "a change is undone and redone, and one that does nothing isn't a step" {
 test "Undo in the middle of a stroke takes back only that stroke" {
   tab = open_with(small_plan())
   use_pattern(tab, "Always off")
-  tab.focus("Week to paint")
+  tab.focus(grid)
   for key in ["down", "shift+down", "ctrl+z"] { tab.press(key) }
   expect total(tab) == "$10.16"
 }

@@ -1,5 +1,5 @@
 import test_tabs { BrowserTab, css, role }
-import ./driving { open_with, total }
+import ./driving { open_with, saved, total }
 import ./rules/plan { read_plan }
 import ./rules/samples { small_plan }
 
@@ -36,7 +36,7 @@ test "picking or dropping one need leaves the others alone" {
 }
 
 fn saved_needs(tab: BrowserTab) -> List<Text> {
-  plan = read_plan(tab.stored(:local, "plan") else "") else panic("a plan is saved")
+  plan = read_plan(saved(tab)) else panic("the saved plan opens")
   plan.systems.map(system => system.needs.map(need => "{need}").join(" "))
 }
 

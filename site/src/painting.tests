@@ -1,24 +1,10 @@
 import test_tabs { BrowserTab, css, open_blank_tab, role, wait }
-import ./driving { drawn, open_with, total }
+import ./driving { drawn, grid, middle_of, open_with, point, readout, total }
 import ./rules/samples { at_a_dollar, database_and_users, on_monday, plain, small_plan }
 import ./rules/system { MachineSize }
 import ./rules/week { Area, painted }
 
 with test_tabs
-
-const grid = "Week to paint"
-
-fn middle_of(tab: BrowserTab, day: Int, hour: Int) -> (F64, F64) {
-  box = tab.bounding_box(grid)
-  (box.width * (F64(hour) + 0.5) / 24.0, box.height * (F64(day) + 0.5) / 7.0)
-}
-
-fn point(tab: BrowserTab, day: Int, hour: Int) {
-  (x, y) = middle_of(tab, day, hour)
-  tab.point_at(grid, x, y)
-}
-
-fn readout(tab: BrowserTab) -> Text { tab.texts(css(".readout")).join("") }
 
 fn day_drawn(tab: BrowserTab, day: Int) -> List<Text> { drawn(tab, ".day:nth-of-type({day + 1})") }
 

@@ -1,33 +1,25 @@
 import test_tabs { BrowserTab, open_blank_tab, open_tab }
-import ./driving { open_file, open_with, pick, set_price, total }
+import ./driving { open_file, open_reservations, send_to_colleague, set_price, total }
 import ./rules/plan { write_plan }
 import ./rules/samples { batch_plan, every_hour }
 import ./rules/week { Area }
 
 with test_tabs
 
-const refusal = "That price wasn't changed. Enter a number from 0 to 1,000 with up to six decimals, such as 0.067006."
-
-fn open_batch(hours: Area) -> BrowserTab {
-  tab = open_with(batch_plan(hours))
-  tab.click("Reserve machines")
-  tab
-}
+const price_refusal = "That price wasn't changed. Enter a number from 0 to 1,000 with up to six decimals, such as 0.067006."
 
 fn entries(tab: BrowserTab) -> List<Text> {
   [tab.value("On demand, $ an hour"), tab.value("Reserved, $ an hour")]
 }
 
 test "prices with six decimals are used exactly, also after a reload and in another browser" {
-  tab = open_batch(every_hour)
+  tab = open_reservations(batch_plan(every_hour))
   set_price(tab, "On demand", "0.067006")
   set_price(tab, "Reserved", "0.042214")
   expect tab.is_visible("Reserve 100 × 2-core") and total(tab) == "$709.20"
 
   tab.reload()
-  pick(tab, "Save as a file")
-  other = open_tab("/", browser: "colleague")
-  open_file(other, tab.downloads()[0].body)
+  other = send_to_colleague(tab)
   for page in [tab, other] {
     page.click("Reserve machines")
     expect page.is_visible("Reserve 100 × 2-core") and total(page) == "$709.20"
@@ -36,7 +28,7 @@ test "prices with six decimals are used exactly, also after a reload and in anot
 }
 
 test "a millionth of a dollar can decide how many to reserve" {
-  tab = open_batch(Area.of((0, 6), (8, 19)))
+  tab = open_reservations(batch_plan(Area.of((0, 6), (8, 19))))
   set_price(tab, "On demand", "0.100002")
   set_price(tab, "Reserved", "0.050001")
   expect tab.is_visible("Reserve 0 × 2-core") and total(tab) == "$840.02"
@@ -47,9 +39,9 @@ test "a millionth of a dollar can decide how many to reserve" {
 test "a plan that was saved with four decimals opens with the same prices and cost" {
   (systems, _) = write_plan(batch_plan(every_hour)).cut_text(`"prices"`)
   prices = List.filled(4, `{"on_demand":999.9999,"reserved":0.0423}`).join(",")
-  saved = systems + `"prices":[` + prices + `]}`
+  older = systems + `"prices":[` + prices + `]}`
   tab = open_tab("/")
-  if each(true, false) { tab.store(:local, "plan", saved) } else { open_file(tab, saved) }
+  if each(true, false) { tab.store(:local, "plan", older) } else { open_file(tab, older) }
   expect not tab.screen().contains("names")
   tab.reload()
   tab.click("Reserve machines")
@@ -58,20 +50,20 @@ test "a plan that was saved with four decimals opens with the same prices and co
 }
 
 test "any other entry keeps the old price, and is told what a price can be" {
-  tab = open_batch(every_hour)
+  tab = open_reservations(batch_plan(every_hour))
   set_price(tab, "On demand", "0.067006")
   set_price(tab, "Reserved", "0.042214")
-  expect not tab.is_visible(refusal)
+  expect not tab.is_visible(price_refusal)
   set_price(tab, each("On demand", "Reserved"), each("0.0670061", "-1", "1000.000001", "cheap", ""))
-  expect tab.is_visible(refusal)
+  expect tab.is_visible(price_refusal)
   expect entries(tab) == ["0.067006", "0.042214"] and total(tab) == "$709.20"
 }
 
 test "the message is still there if a click on another screen ends the entry" {
-  tab = open_batch(every_hour)
+  tab = open_reservations(batch_plan(every_hour))
   tab.type("Reserved, $ an hour", "cheap")
   tab.click("Costs and start times")
-  expect tab.is_visible(refusal) and total(tab) == "$1,016.40"
+  expect tab.is_visible(price_refusal) and total(tab) == "$1,016.40"
 }
 
 test "a price can be typed in the digits and the decimal mark of the person's language" {

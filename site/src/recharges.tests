@@ -1,5 +1,7 @@
 import test_tabs { BrowserTab, css, open_tab }
-import ./driving { open_file, open_report, pick, rows, total }
+import ./driving {
+  a4_width, open_file, open_report, print_on_a4, rows, send_to_colleague, shares, total,
+}
 import ./rules/example { example_plan }
 import ./rules/plan { write_plan }
 import ./rules/reserve { Price }
@@ -8,13 +10,6 @@ import ./rules/system { Machines, System }
 import ./rules/week { Area, all_week, painted }
 
 with test_tabs
-
-// Each team's name and share, without the totals.
-fn shares(tab: BrowserTab) -> List<Text> {
-  rows(tab, "teams")
-    .map(row => "{row.cut(' ').0} {row.cut_last(' ').1 else ""}")
-    .filter(row => not row.starts_with("Total"))
-}
 
 fn set_payer(tab: BrowserTab, system: Str, payer: Str) {
   tab.click("Paint the hours")
@@ -58,9 +53,7 @@ test "the report has the recharges, and each team's and system's cost, on screen
 test "the recharges outlast a reload, and go with a file" {
   tab = open_report(at_a_dollar(day_and_evening()))
   tab.reload()
-  pick(tab, "Save as a file")
-  other = open_tab("/", browser: "colleague")
-  open_file(other, tab.downloads()[0].body)
+  other = send_to_colleague(tab)
   for shown in [tab, other] {
     shown.click("Costs and start times")
     expect shares(shown) == recharged
@@ -182,9 +175,9 @@ test "a reservation's idle hours are recharged with the rest" {
 test "the example has ten recharges" {
   tab = open_tab("/")
   tab.click("Costs and start times")
-  listed = rows(tab, "recharges")
-  expect total(tab) == "$561.03" and listed.size == 10
-  expect listed[4..6] == [
+  recharges = rows(tab, "recharges")
+  expect total(tab) == "$561.03" and recharges.size == 10
+  expect recharges[4..6] == [
     "Records database | Platform | Claims portal test | Benefits | 99 | 21.5 | $52.87",
     "Records database | Platform | Payment run test | Benefits | 26.25 | 26.25 | $29.38",
   ]
@@ -223,11 +216,10 @@ test "a large department's recharges are all printed, and fit the sheet" {
 
   plan.set_price(:two_core, Price { on_demand: 1000, reserved: 1000 })
   tab = open_report(plan)
-  tab.resize(700, 1000)
-  tab.set_printing(true)
+  print_on_a4(tab)
   expect tab.count(css(".recharges td", text: "168")) == 275
   expect tab.count(css(".teams progress")) == 60
   expect tab.texts(css(".totals td"))[3..]
     == ["$10,069,920,000.00", "$839,160,000.00", "$839,160,000.00", "$10,069,920,000.00"]
-  expect tab.bounding_boxes(css(".report th")).all(box => box.x + box.width <= 700.0)
+  expect tab.bounding_boxes(css(".report th")).all(box => box.x + box.width <= F64(a4_width))
 }

@@ -1,5 +1,5 @@
 import test_tabs { BrowserTab, css, open_tab, role }
-import ./driving { open_report, open_with, rows }
+import ./driving { a4_width, grid, open_report, open_with, print_on_a4, rows }
 import ./rules/budget { Budget }
 import ./rules/example { example_plan }
 import ./rules/plan { Plan, read_plan, write_plan }
@@ -180,14 +180,6 @@ test "a right-to-left name is saved, and comes back to its form, just as it was 
   expect tab.value("Name") == name
 }
 
-// Upright A4 is just over this many pixels wide, inside its margins.
-const a4_width = 700
-
-fn print_on_a4(tab: BrowserTab) {
-  tab.resize(a4_width, 1000)
-  tab.set_printing(true)
-}
-
 test "long names are printed whole, and leave each recharge's amount on the sheet" {
   portal = "benefits_claims_portal_preprod_integration_test_region_west_02"
   database = "platform_records_database_preprod_integration_test_region_west_02"
@@ -196,9 +188,9 @@ test "long names are printed whole, and leave each recharge's amount on the shee
     .replace("Records database", database)
   tab = open_report(read_plan(text) else panic("only names have changed"))
   print_on_a4(tab)
-  listed = rows(tab, "recharges")
-  expect listed.size == 10
-  expect listed[4] == "{database} | Platform | {portal} | Benefits | 99 | 21.5 | $52.87"
+  recharges = rows(tab, "recharges")
+  expect recharges.size == 10
+  expect recharges[4] == "{database} | Platform | {portal} | Benefits | 99 | 21.5 | $52.87"
   expect right_edges(tab, ".report table").all(edge => edge <= F64(a4_width))
   expect not tab.overflows_horizontally(css("html, .report td"))
 
@@ -230,7 +222,7 @@ test "a long name doesn't widen the other screens" {
   tab = open_with(named_after("W".repeat(60), is_dearest: false))
   tab.resize(360, 740)
   tab.click(css(".system:last-of-type"))
-  tab.hover("Week to paint")
+  tab.hover(grid)
   expect not tab.overflows_horizontally(css("html, .readout, .needs"))
   tab.click("Reserve machines")
   expect not tab.overflows_horizontally(css("html"))

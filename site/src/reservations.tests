@@ -1,18 +1,12 @@
-import test_tabs { BrowserTab, css }
-import ./driving { open_with, set_price, total }
+import test_tabs { css }
+import ./driving { open_reservations, set_price, total }
 import ./rules/samples { every_hour, plan_of, sample, small_plan }
 import ./rules/system { Details, Machines }
 
 with test_tabs
 
-fn open_reservations() -> BrowserTab {
-  tab = open_with(small_plan())
-  tab.click("Reserve machines")
-  tab
-}
-
 test "each size has its number, its peak and its cost, and the number is explained" {
-  tab = open_reservations()
+  tab = open_reservations(small_plan())
   expect tab.texts(css(".size"))[..3] == [
     "2-core Reserve 1 Peak of 2 · $11.20",
     "4-core Reserve 0 Peak of 2 · $4.03",
@@ -30,7 +24,7 @@ test "each size has its number, its peak and its cost, and the number is explain
 }
 
 test "the chart stacks each system on those that are on for longer" {
-  tab = open_reservations()
+  tab = open_reservations(small_plan())
   expect tab.texts(css(".demand .legend li")) == ["System 3", "System 2"]
   expect tab.attribute(css("path.series-0"), "d") == "M0 0 H0 V1 H672 V0 Z"
   expect tab.attribute(css("path.series-1"), "d") == "M0 0 H0 V1 H33 V2 H76 V1 H672 V0 Z"
@@ -41,8 +35,7 @@ test "the chart stacks each system on those that are on for longer" {
 }
 
 test "the keys can pick out each system's layer, even where the colors repeat" {
-  tab = open_with(plan_of(List.filled_by(10, id => sample(id, [(every_hour, :small)]))))
-  tab.click("Reserve machines")
+  tab = open_reservations(plan_of(List.filled_by(10, id => sample(id, [(every_hour, :small)]))))
   tab.focus("Already held")
   for id in 0..10 {
     tab.press("tab")
@@ -56,7 +49,7 @@ test "the keys can pick out each system's layer, even where the colors repeat" {
 }
 
 test "a new price changes the advice, for that size alone" {
-  tab = open_reservations()
+  tab = open_reservations(small_plan())
   expect tab.count(css(".prices .badge")) == 2
   set_price(tab, "Reserved", "0.005")
   expect tab.count(css(".prices .badge")) == 1 and tab.count(css(".prices > small")) == 1
@@ -68,7 +61,7 @@ test "a new price changes the advice, for that size alone" {
 }
 
 test "what isn't a price is turned down" {
-  tab = open_reservations()
+  tab = open_reservations(small_plan())
   for entry in ["-1", "cheap", "", "1001"] {
     set_price(tab, "Reserved", entry)
     expect total(tab) == "$15.23" and tab.value("Reserved, $ an hour") == "0.0605"
@@ -76,7 +69,7 @@ test "what isn't a price is turned down" {
 }
 
 test "another number can be tried, without changing the budget" {
-  tab = open_reservations()
+  tab = open_reservations(small_plan())
   expect tab.texts(css(".curve small")) == ["$17.16", "$11.20", "$20.33", "$30.49"]
   heights = tab.bounding_boxes(css(".column")).map(box => box.height.round())
   expect heights == [45.0, 29.0, 53.0, 80.0]
@@ -92,8 +85,7 @@ test "a large pool shows the numbers around its best" {
     small: Machines { count: 999, size: :two_core },
   })
 
-  tab = open_with(plan)
-  tab.click("Reserve machines")
+  tab = open_reservations(plan)
 
   // With System 2's machine the peak is 1,000, and the bars go one past it.
   expect tab.texts(css(".curve b")) == List.filled_by(13, at => "{989 + at}")

@@ -8,9 +8,10 @@ import ./rules/week { Area }
 
 with test_tabs
 
-const warning = "This rests on prices that are the same as the sample. The samples are made up."
+const sample_warning =
+  "This rests on prices that are the same as the sample. The samples are made up."
 
-fn is_warned(tab: BrowserTab) -> Bool { tab.has_text(css(".summary .paid"), warning) }
+fn warns_of_samples(tab: BrowserTab) -> Bool { tab.has_text(css(".summary .paid"), sample_warning) }
 
 // Whether the Reserve screen marks the price on demand, and the reserved one.
 fn marked_fields(tab: BrowserTab) -> List<Bool> {
@@ -21,9 +22,9 @@ fn marked_fields(tab: BrowserTab) -> List<Bool> {
 fn reported(tab: BrowserTab) -> (List<Text>, Bool) {
   tab.click("Costs and start times")
   expect tab.is_visible("Hourly prices")
-  on_screen = (rows(tab, "rates"), is_warned(tab))
+  on_screen = (rows(tab, "rates"), warns_of_samples(tab))
   tab.set_printing(true)
-  expect (rows(tab, "rates"), is_warned(tab)) == on_screen
+  expect (rows(tab, "rates"), warns_of_samples(tab)) == on_screen
   tab.set_printing(false)
   tab.click("Reserve machines")
   on_screen

@@ -1,11 +1,9 @@
-import test_tabs { BrowserTab, css, open_tab }
-import ./driving { open_with, total, use_pattern }
+import test_tabs { css, open_tab }
+import ./driving { listed, open_with, total, use_pattern }
 import ./rules/plan { Plan, write_plan }
 import ./rules/samples { small_plan }
 
 with test_tabs
-
-fn listed(tab: BrowserTab) -> List<Text> { tab.texts(css(".system .title")) }
 
 test "a first system is added and painted" {
   tab = open_with(Plan())

@@ -1,5 +1,5 @@
 import test_tabs { BrowserTab, css }
-import ./driving { open_with, rows }
+import ./driving { listed, open_with, rows }
 import ./rules/plan { Plan, write_plan }
 import ./rules/samples { every_hour, plan_of, sample }
 
@@ -16,9 +16,8 @@ fn with_teams(teams: [Str]) -> Plan {
   }))
 }
 
-fn listed(tab: BrowserTab) -> List<Text> { tab.texts(css(".system .title")) }
-
-fn shares(tab: BrowserTab) -> List<Text> {
+// Looks at the report, and comes back.
+fn team_rows(tab: BrowserTab) -> List<Text> {
   tab.click("Costs and start times")
   teams = rows(tab, "teams")
   tab.click("Paint the hours")
@@ -33,13 +32,13 @@ fn type_team(tab: BrowserTab, system: Str, team: Str) {
 
 test "a team is respelled in one step, and a system that moves takes its new team's spelling" {
   tab = open_with(with_teams(["tax", "tax", "Roads"]))
-  expect shares(tab) == ["tax |  | 2 | $20.32", "Roads |  | 1 | $10.17"]
+  expect team_rows(tab) == ["tax |  | 2 | $20.32", "Roads |  | 1 | $10.17"]
 
   type_team(tab, "A", "Tax")
   before_saving = tab.texts(css("form .alert"))
   tab.click("Save")
   expect listed(tab) == ["A Tax", "B Tax", "C Roads"] and before_saving == [notice]
-  expect shares(tab) == ["Tax |  | 2 | $20.32", "Roads |  | 1 | $10.17"]
+  expect team_rows(tab) == ["Tax |  | 2 | $20.32", "Roads |  | 1 | $10.17"]
 
   tab.click("Undo")
   expect listed(tab) == ["A tax", "B tax", "C Roads"] and tab.is_disabled("Undo")
@@ -48,7 +47,7 @@ test "a team is respelled in one step, and a system that moves takes its new tea
   expect tab.count(css("form .alert")) == 0
   tab.click("Save")
   expect listed(tab) == ["A tax", "B tax", "C tax"]
-  expect shares(tab) == ["tax |  | 3 | $30.49"]
+  expect team_rows(tab) == ["tax |  | 3 | $30.49"]
 }
 
 test "a new system takes its team's spelling, and changes no other system" {

@@ -1,5 +1,5 @@
 import test_tabs { BrowserTab, css, open_tab }
-import ./driving { open_file, open_with, pick, total }
+import ./driving { add_system, grid, open_file, open_with, pick, saved, total }
 import ./rules/example { example_plan }
 import ./rules/plan { Plan, write_plan }
 import ./rules/samples { small_plan }
@@ -22,8 +22,6 @@ const prices = [
   ("Reserved, $ an hour", "0.25"),
   ("Already held", "3"),
 ]
-
-fn saved(tab: BrowserTab) -> Text { tab.stored(:local, "plan") else panic("a plan is saved") }
 
 // One tab fills in the field at `own`, while another has saved all the rest. That has to give the
 // same plan as if they had taken turns.
@@ -65,7 +63,7 @@ test "each price, and the number held, can be changed while another tab changes 
 
 test "a stroke is dropped if another tab removes its system" {
   tab = open_with(small_plan())
-  tab.focus("Week to paint")
+  tab.focus(grid)
   for key in ["down", "shift+down"] { tab.press(key) }
   var without = small_plan()
   without.remove(1)
@@ -76,24 +74,17 @@ test "a stroke is dropped if another tab removes its system" {
 const batch_has_gone =
   "This wasn't saved, since Batch has been removed, replaced or renamed in another tab."
 
-fn add_system(tab: BrowserTab, name: Str) {
-  tab.click("Add system")
-  tab.type("Name", name)
-  tab.type("Team that pays", "Revenue")
-  tab.click("Save")
-}
-
 // The plan's only system is Batch.
-fn open_batch() -> BrowserTab {
+fn start_with_batch() -> BrowserTab {
   tab = open_tab("/")
   tab.click("Start your own")
-  add_system(tab, "Batch")
+  add_system(tab, "Batch", "Revenue")
   tab
 }
 
 test "a form isn't saved once another tab has replaced its plan, and says why" {
   set_time_limit(120s)
-  first = open_batch()
+  first = start_with_batch()
   second = open_tab("/")
   first.click("Edit")
   (field, entry) = each(("Machines when full", "20"), ("Team that pays", "Arts"))
@@ -137,7 +128,7 @@ fn begin(tab: BrowserTab, change: Change) {
       tab.type("Machines when full", "20")
     }
     :use_pattern => tab.click("Use a pattern")
-    :paint => for key in ["down", "shift+down"] { tab.press_in("Week to paint", key) }
+    :paint => for key in ["down", "shift+down"] { tab.press_in(grid, key) }
     :add_need => tab.type("Needs running", "3")
     :drop_need | :remove => {}
   }
@@ -192,12 +183,12 @@ test "no need is added or dropped for a system that has taken the place of the o
 }
 
 test "a form isn't saved to a system that's added in the place of its own, whatever its name" {
-  first = open_batch()
+  first = start_with_batch()
   second = open_tab("/")
   first.click("Edit")
   first.type("Machines when full", "20")
   second.click("Remove")
-  add_system(second, each("Batch", "Payroll"))
+  add_system(second, each("Batch", "Payroll"), "Revenue")
   theirs = saved(second)
   first.click("Save")
   expect saved(first) == theirs and first.texts(css("form .alert")) == [batch_has_gone]

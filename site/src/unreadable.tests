@@ -9,7 +9,7 @@ with test_tabs
 const from_warning = "Download the saved text"
 const from_menu = "Download the unreadable plan"
 
-fn is_warned(tab: BrowserTab) -> Bool { tab.screen().contains("couldn't be read") }
+fn warns_of_damage(tab: BrowserTab) -> Bool { tab.screen().contains("couldn't be read") }
 
 fn downloaded(tab: BrowserTab) -> List<Text> { tab.downloads().map(file => file.text()) }
 
@@ -26,14 +26,14 @@ test "an unreadable plan is downloaded from the warning, and from the menu once 
   expect offered(tab).is_empty()
   tab.store(:local, "plan", "damaged")
   tab.reload()
-  expect is_warned(tab) and offered(tab).is_empty()
+  expect warns_of_damage(tab) and offered(tab).is_empty()
   tab.click(from_warning)
   expect downloaded(tab) == ["damaged"]
 
   pick(tab, "Load the example")
-  expect not is_warned(tab) and offered(tab) == [from_menu]
+  expect not warns_of_damage(tab) and offered(tab) == [from_menu]
   tab.reload()
-  expect not is_warned(tab) and total(tab) == "$561.03"
+  expect not warns_of_damage(tab) and total(tab) == "$561.03"
   pick(tab, from_menu)
   expect downloaded(tab) == ["damaged", "damaged"]
 }
@@ -43,7 +43,7 @@ test "loading the example sets an unreadable plan aside" {
   tab.store(:local, "plan", "damaged")
   tab.reload()
   pick(tab, "Load the example")
-  expect not is_warned(tab) and tab.stored(:local, "plan.unread") == "damaged"
+  expect not warns_of_damage(tab) and tab.stored(:local, "plan.unread") == "damaged"
 }
 
 test "however the warning is left, every text that was ever unreadable can be had, byte for byte" {
@@ -67,7 +67,7 @@ test "however the warning is left, every text that was ever unreadable can be ha
       else => pick(tab, way_out)
     }
 
-    expect not is_warned(tab)
+    expect not warns_of_damage(tab)
   }
 
   if is_reloaded { tab.reload() }
@@ -87,7 +87,7 @@ test "a text that there's no room to set aside stays where it is, with its warni
   tab.set_storage_full(false)
   pick(tab, "Load the example")
   pick(tab, from_menu)
-  expect not is_warned(tab) and downloaded(tab) == ["damaged", "damaged"]
+  expect not warns_of_damage(tab) and downloaded(tab) == ["damaged", "damaged"]
 }
 
 test "the menu has what another tab has set aside, oldest first" {
