@@ -44,6 +44,13 @@ pub fn add_system(tab: BrowserTab, name: Str, team: Str) {
   tab.click("Save")
 }
 
+// Leaves the form open.
+pub fn type_team(tab: BrowserTab, system: Str, team: Str) {
+  tab.click(system)
+  tab.click("Edit")
+  tab.type("Team that pays", team)
+}
+
 pub fn use_pattern(tab: BrowserTab, label: Str) {
   tab.click("Use a pattern")
   tab.click(label)

@@ -1,5 +1,5 @@
 import test_tabs { css, open_tab }
-import ./driving { listed, open_file, open_with, pick, send_to_colleague, total, use_pattern }
+import ./driving { listed, open_file, open_with, pick, send_to_colleague, total }
 import ./rules/example { example_plan }
 import ./rules/plan { Plan, write_plan }
 import ./rules/reserve { Price }
@@ -38,13 +38,6 @@ test "a plan that the browser saved with clashing names isn't lost" {
   expect listed(tab) == ["A Tax", "A (2) Tax", "System 3 Tax"]
   expect total(tab) == "$15.23"
   expect tab.has_text(css(".notice"), "Some names")
-}
-
-test "a saved plan with a circle is reported" {
-  tab = open_tab("/")
-  tab.store(:local, "plan", write_plan(small_plan()).replace(`"needs":[]`, `"needs":[1]`))
-  tab.reload()
-  expect tab.has_text(css(".alert"), "couldn't be read")
 }
 
 test "a file that isn't a plan changes nothing" {
@@ -98,30 +91,10 @@ test "however a person's own plan is replaced, it's only after they agree" {
   expect tab.stored(:local, "plan") == write_plan(kept) and tab.count(css("dialog")) == 0
 }
 
-test "a saved plan that's damaged is reported, and isn't erased" {
-  tab = open_tab("/")
-  tab.store(:local, "plan", "damaged")
-  tab.reload()
-  expect tab.has_text(css(".alert"), "couldn't be read")
-  pick(tab, "Start an empty plan")
-  expect tab.stored(:local, "plan.unread") == "damaged"
-}
-
 test "a change that can't be saved is reported" {
   tab = open_with(small_plan())
   tab.set_storage_full(true)
   pick(tab, "Load the example")
   tab.click("Replace it")
   expect tab.is_visible("Your changes couldn't be saved on this device.")
-}
-
-test "there's a warning just while the plan that's shown isn't the one that's saved" {
-  tab = open_tab("/")
-  own = write_plan(small_plan())
-  texts = [own, own.replace("System 2", "system 1"), own.replace("Platform", "TAX"), "damaged"]
-  tab.store(:local, "plan", texts[each(0..4)])
-  if each(false, true) { use_pattern(tab, "Always off") } else { tab.reload() }
-  pick(tab, "Save as a file")
-  is_as_saved = tab.stored(:local, "plan") == tab.downloads()[0].text()
-  expect tab.count(css(".notice .alert")) == if is_as_saved { 0 } else { 1 }
 }

@@ -2,7 +2,7 @@
 import test_tabs { css, open_tab }
 import ./driving {
   advised, cents_in, hold, open_file, open_report, open_reservations, print_on_a4, rows,
-  send_to_colleague, set_price, shares, show_size, total,
+  send_to_colleague, shares, show_size, total,
 }
 import ./rules/example { example_plan }
 import ./rules/plan { Plan, write_plan }
@@ -111,19 +111,6 @@ test "any other entry is refused with a reason, and the number stays" {
     and total(tab) == "$480.00"
 }
 
-test "one tab can hold machines while another changes their price" {
-  tab = open_reservations(batch_and_portal(0), size: "4-core")
-  other = open_tab("/")
-  show_size(other, "4-core")
-  hold(tab, "2")
-  set_price(other, "Reserved", "1.50")
-  for page in [tab, other] {
-    expect page.value("Already held") == "2" and page.value("Reserved, $ an hour") == "1.5000"
-    expect total(page) == "$864.00"
-    expect advised(page)[1] == "2 held machines are spare, and add $264.00 to the week's cost."
-  }
-}
-
 test "reserving can lose money, and then has no part of the summary's bar" {
   tab = open_reservations(batch_and_portal(0), size: "4-core")
   hold(tab, "8")
@@ -154,14 +141,6 @@ test "the report gives the number held and the number more, and each team's shar
     == ["2-core | 0 | 0 | $0.00 | $0.00 | $0.00", "4-core | {machines}"]
   expect rows(tab, "teams") == ["Revenue |  | 1 | {revenue}", "Benefits |  | 1 | {benefits}"]
   expect rows(tab, "times") == times and times.size == 4
-}
-
-test "an open report that's sorted by the number held follows another tab that clears it" {
-  tab = open_report(batch_and_portal(5))
-  tab.click("Held")
-  tab.store(:local, "plan", write_plan(batch_and_portal(0)))
-  expect tab.texts(css(".machines th"))[..3] == ["Size", "Reserve", "Reservations"]
-  expect rows(tab, "machines").has("4-core | 4 | $336.00 | $120.00 | $456.00")
 }
 
 test "buying what the example recommends, and then removing a system, leaves three spare" {

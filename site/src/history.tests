@@ -32,15 +32,3 @@ test "the number keys pick a brush" {
     expect tab.texts(css("[aria-pressed=true]")) == [brush]
   }
 }
-
-test "two tabs keep each other's changes, and neither can undo the other's" {
-  first = open_with(small_plan())
-  second = open_tab("/")
-  use_pattern(first, "Always off")
-  second.click("System 3")
-  use_pattern(second, "Always off")
-  expect total(first) == "$0.00" and total(second) == "$0.00"
-  expect first.is_disabled("Undo")
-  second.click("Undo")
-  expect total(first) == "$10.16"
-}

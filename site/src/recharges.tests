@@ -78,17 +78,6 @@ test "the totals stay last however the teams are sorted" {
   }
 }
 
-test "once nothing recharges, a table can't be sorted by a column of recharges" {
-  plan = at_a_dollar(day_and_evening())
-  tab = open_report(plan)
-  tab.click("Other teams charge it")
-  tab.resize(390, 900)
-  expect tab.texts(css(".report option")).any(choice => choice.contains("charge"))
-  tab.store(:local, "plan", write_plan(recharging(plan, _ => false)))
-  expect not tab.texts(css(".report option")).any(choice => choice.contains("charge"))
-  expect tab.count(css(".teams tbody tr")) == 3
-}
-
 test "a system's own painted hours stay with its team" {
   var systems = day_and_evening()
   systems[0].week = painted(systems[0].week, Area.of((0, 0), (8, 11)), :full)

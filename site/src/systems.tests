@@ -1,6 +1,6 @@
 import test_tabs { css, open_tab }
 import ./driving { listed, open_with, total, use_pattern }
-import ./rules/plan { Plan, write_plan }
+import ./rules/plan { Plan }
 import ./rules/samples { small_plan }
 
 with test_tabs
@@ -105,39 +105,4 @@ test "removing a system says which systems lost their need for it" {
   tab.click(css(".system b", text: name))
   tab.click("Remove")
   expect tab.is_visible("Removed {name}. {losers}Undo brings it back.")
-}
-
-test "removing a system names one that another tab has just made need it" {
-  tab = open_with(small_plan())
-  var theirs = small_plan()
-  expect theirs.add_need(3, 1)
-  tab.store(:local, "plan", write_plan(theirs), is_heard: false)
-  tab.click("Remove")
-  expect tab.is_visible("Removed System 1. System 3 no longer needs it. Undo brings it back.")
-}
-
-test "two tabs can't each add a system with the same name" {
-  (first, second) = (open_with(small_plan()), open_tab("/"))
-  for tab in [first, second] {
-    tab.click("Add system")
-    tab.type("Name", "Grants")
-    tab.type("Team that pays", "Arts")
-  }
-
-  first.click("Save")
-  second.click("Save")
-  expect second.texts(css("form .alert")) == ["Another system has that name."]
-  expect listed(first)[3..] == ["Grants Arts"]
-}
-
-test "saving a form doesn't take back what another tab saved while it was open" {
-  (first, second) = (open_with(small_plan()), open_tab("/"))
-  first.click("Edit")
-  second.click("Edit")
-  second.type("Machines when full", "40")
-  second.click("Save")
-  first.type("Name", "Grants")
-  first.click("Save")
-  expect listed(second)[0] == "Grants Tax"
-  expect second.is_visible("Tax · small is 1 × 2-core · full is 40 × 4-core · starts in 30 min")
 }

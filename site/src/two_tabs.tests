@@ -1,10 +1,106 @@
+// Two tabs at once. `tab.store` stands for a save by another tab.
 import test_tabs { BrowserTab, css, open_tab }
-import ./driving { add_system, grid, open_file, open_with, pick, saved, total }
+import ./driving {
+  add_system, advised, grid, hold, listed, open_file, open_report, open_reservations, open_with,
+  pick, rows, saved, set_price, show_size, total, type_team, use_pattern,
+}
 import ./rules/example { example_plan }
 import ./rules/plan { Plan, write_plan }
-import ./rules/samples { small_plan }
+import ./rules/samples {
+  at_a_dollar, batch_and_portal, database_and_users, recharging, small_plan, with_teams,
+}
 
 with test_tabs
+
+// Changes that both tabs make.
+
+test "two tabs keep each other's changes, and neither can undo the other's" {
+  first = open_with(small_plan())
+  second = open_tab("/")
+  use_pattern(first, "Always off")
+  second.click("System 3")
+  use_pattern(second, "Always off")
+  expect total(first) == "$0.00" and total(second) == "$0.00"
+  expect first.is_disabled("Undo")
+  second.click("Undo")
+  expect total(first) == "$10.16"
+}
+
+test "two tabs can't each add a system with the same name" {
+  (first, second) = (open_with(small_plan()), open_tab("/"))
+  for tab in [first, second] {
+    tab.click("Add system")
+    tab.type("Name", "Grants")
+    tab.type("Team that pays", "Arts")
+  }
+
+  first.click("Save")
+  second.click("Save")
+  expect second.texts(css("form .alert")) == ["Another system has that name."]
+  expect listed(first)[3..] == ["Grants Arts"]
+}
+
+test "saving a form doesn't take back what another tab saved while it was open" {
+  (first, second) = (open_with(small_plan()), open_tab("/"))
+  first.click("Edit")
+  second.click("Edit")
+  second.type("Machines when full", "40")
+  second.click("Save")
+  first.type("Name", "Grants")
+  first.click("Save")
+  expect listed(second)[0] == "Grants Tax"
+  expect second.is_visible("Tax · small is 1 × 2-core · full is 40 × 4-core · starts in 30 min")
+}
+
+test "two tabs' forms for one system both count" {
+  (first, second) = (open_tab("/"), open_tab("/"))
+  for tab in [first, second] { tab.click("Edit") }
+  first.type("Machines when full", "20")
+  second.type("Team that pays", "Arts")
+  for tab in [second, first] { tab.click("Save") }
+  for tab in [first, second] {
+    expect total(tab) == "$658.95"
+    expect tab.is_visible("Arts · small is 2 × 4-core · full is 20 × 4-core · starts in 30 min")
+  }
+}
+
+test "a form does what it said, though another tab has changed the teams" {
+  (typed, theirs, expected) = each(
+    ("Tax", ["Roads", "tax", "Roads"], "A Roads, B Tax, C Roads"),
+    ("ROADS", ["Roads", "tax", "Roads"], "A Roads, B tax, C Roads"),
+    ("tax", ["TAX", "TAX", "Roads"], "A TAX, B TAX, C Roads"),
+  )
+
+  notice = "When you save, every system in “tax” takes the spelling “Tax”."
+  tab = open_with(with_teams(["tax", "tax", "Roads"]))
+  type_team(tab, "A", typed)
+  tab.store(:local, "plan", write_plan(with_teams(theirs)), is_heard: each(true, false))
+  expect tab.is_visible(notice) == (typed == "Tax")
+  tab.click("Save")
+  expect listed(tab).join(", ") == expected
+}
+
+test "removing a system names one that another tab has just made need it" {
+  tab = open_with(small_plan())
+  var theirs = small_plan()
+  expect theirs.add_need(3, 1)
+  tab.store(:local, "plan", write_plan(theirs), is_heard: false)
+  tab.click("Remove")
+  expect tab.is_visible("Removed System 1. System 3 no longer needs it. Undo brings it back.")
+}
+
+test "one tab can hold machines while another changes their price" {
+  tab = open_reservations(batch_and_portal(0), size: "4-core")
+  other = open_tab("/")
+  show_size(other, "4-core")
+  hold(tab, "2")
+  set_price(other, "Reserved", "1.50")
+  for page in [tab, other] {
+    expect page.value("Already held") == "2" and page.value("Reserved, $ an hour") == "1.5000"
+    expect total(page) == "$864.00"
+    expect advised(page)[1] == "2 held machines are spare, and add $264.00 to the week's cost."
+  }
+}
 
 const details = [
   ("Name", "Grants"),
@@ -61,6 +157,29 @@ test "each price, and the number held, can be changed while another tab changes 
   expect_no_loss("Reserve machines", prices, each(0..prices.size), tab => tab.press("tab"))
 }
 
+// A report that's open while another tab changes the plan.
+
+test "an open report that's sorted by the number held follows another tab that clears it" {
+  tab = open_report(batch_and_portal(5))
+  tab.click("Held")
+  tab.store(:local, "plan", write_plan(batch_and_portal(0)))
+  expect tab.texts(css(".machines th"))[..3] == ["Size", "Reserve", "Reservations"]
+  expect rows(tab, "machines").has("4-core | 4 | $336.00 | $120.00 | $456.00")
+}
+
+test "once nothing recharges, a table can't be sorted by a column of recharges" {
+  plan = at_a_dollar(database_and_users((8, 18), (16, 22)))
+  tab = open_report(plan)
+  tab.click("Other teams charge it")
+  tab.resize(390, 900)
+  expect tab.texts(css(".report option")).any(choice => choice.contains("charge"))
+  tab.store(:local, "plan", write_plan(recharging(plan, _ => false)))
+  expect not tab.texts(css(".report option")).any(choice => choice.contains("charge"))
+  expect tab.count(css(".teams tbody tr")) == 3
+}
+
+// Changes to a system that has gone.
+
 test "a stroke is dropped if another tab removes its system" {
   tab = open_with(small_plan())
   tab.focus(grid)
@@ -104,18 +223,6 @@ test "a form isn't saved once another tab has replaced its plan, and says why" {
   }
 
   expect first.texts(css("form .alert")) == [batch_has_gone]
-}
-
-test "two tabs' forms for one system both count" {
-  (first, second) = (open_tab("/"), open_tab("/"))
-  for tab in [first, second] { tab.click("Edit") }
-  first.type("Machines when full", "20")
-  second.type("Team that pays", "Arts")
-  for tab in [second, first] { tab.click("Save") }
-  for tab in [first, second] {
-    expect total(tab) == "$658.95"
-    expect tab.is_visible("Arts · small is 2 × 4-core · full is 20 × 4-core · starts in 30 min")
-  }
 }
 
 // Every way of changing one system.

@@ -1,5 +1,6 @@
+// A saved plan that can't be read, and getting its text back.
 import test_tabs { BrowserTab, css, open_tab }
-import ./driving { open_file, pick, total }
+import ./driving { open_file, pick, total, use_pattern }
 import ./rules/example { example_plan }
 import ./rules/plan { write_plan }
 import ./rules/samples { small_plan }
@@ -19,6 +20,22 @@ fn offered(tab: BrowserTab) -> List<Text> {
   items = tab.texts(css("[role=menuitem]"))
   tab.press("escape")
   items.filter(item => item.starts_with("Download"))
+}
+
+test "a saved plan with a circle is reported" {
+  tab = open_tab("/")
+  tab.store(:local, "plan", write_plan(small_plan()).replace(`"needs":[]`, `"needs":[1]`))
+  tab.reload()
+  expect tab.has_text(css(".alert"), "couldn't be read")
+}
+
+test "a saved plan that's damaged is reported, and isn't erased" {
+  tab = open_tab("/")
+  tab.store(:local, "plan", "damaged")
+  tab.reload()
+  expect tab.has_text(css(".alert"), "couldn't be read")
+  pick(tab, "Start an empty plan")
+  expect tab.stored(:local, "plan.unread") == "damaged"
 }
 
 test "an unreadable plan is downloaded from the warning, and from the menu once it's set aside" {
@@ -137,4 +154,15 @@ test "whatever has happened, the page calls a plan the example just if it is" (e
     is_called_so = notice.contains("this is the example") or notice.contains("are made up")
     expect is_called_so == (total(tab) == "$561.03")
   }
+}
+
+test "there's a warning just while the plan that's shown isn't the one that's saved" {
+  tab = open_tab("/")
+  own = write_plan(small_plan())
+  texts = [own, own.replace("System 2", "system 1"), own.replace("Platform", "TAX"), "damaged"]
+  tab.store(:local, "plan", texts[each(0..4)])
+  if each(false, true) { use_pattern(tab, "Always off") } else { tab.reload() }
+  pick(tab, "Save as a file")
+  is_as_saved = tab.stored(:local, "plan") == tab.downloads()[0].text()
+  expect tab.count(css(".notice .alert")) == if is_as_saved { 0 } else { 1 }
 }

@@ -6,6 +6,27 @@ fn on_for(hours: Int, machines: Size) -> Demand {
   List.filled_by(672, slot => if slot < hours * 4 { machines } else { 0 })
 }
 
+test "a bill is split by machine-hours, and not by hours or by machines" {
+  // One machine is on for 12 hours, and four are on for one. That's 16 hours at $1.
+  uses: List<Demand> = [
+    List.filled_by(672, slot => if slot < 48 { 1 } else { 0 }),
+    List.filled_by(672, slot => if slot < 4 { 4 } else { 0 }),
+  ]
+  expect Pool(uses, Price { on_demand: 1, reserved: 1 }).shares == [1200, 400]
+}
+
+test "a very large bill is shared out exactly" {
+  uses: List<Demand> = List.filled(820, List.filled(672, 999))
+  shares = Pool(uses, Price { on_demand: 1000, reserved: 1000 }).shares
+  expect shares == List.filled(820, 999 * 168 * 100_000)
+}
+
+test "a bill with more ticks than an Int can hold is priced exactly" {
+  machines = 20_000 * 999
+  pool = Pool([List.filled(672, Size(machines))], Price { on_demand: 1000, reserved: 1000 })
+  expect pool.cents == machines * 168 * 100_000 and pool.cents_with(Size(machines)) == pool.cents
+}
+
 test "held machines are topped up to the best number, and any beyond it are spare" {
   (held, more, spare, spare_cents, cents) = each(
     (0, 4, 0, 0, 45_600),

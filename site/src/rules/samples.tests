@@ -184,3 +184,12 @@ pub fn batch_and_portal(held: Held) -> Plan {
   portal = plain(2, "Portal", "Benefits", Area.of((0, 4), (8, 19)), machines: four_cores(2))
   at_half_price([batch, portal], held)
 }
+
+// Each system has one 2-core machine on all week. They're called A, B and C.
+pub fn with_teams(teams: [Str]) -> Plan {
+  plan_of(List.filled_by(teams.size, at => {
+    var system = sample(at, [(every_hour, :small)], team: teams[at])
+    system.details.name = ["A", "B", "C"][at]
+    system
+  }))
+}
