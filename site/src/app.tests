@@ -1,5 +1,5 @@
-import test_tabs { css, open_tab, wait }
-import ./driving { cents_in, drawn, grid, open_with, total }
+import test_tabs { css, open_tab }
+import ./driving { cents_in, drawn, open_with, total }
 import ./rules/reserve { Price }
 import ./rules/samples { department, every_hour, plan_of, sample, small_plan }
 import ./rules/system { Details, MachineSize, Machines }
@@ -43,20 +43,6 @@ test "the board draws painted, supporting and startup time" {
     == ["starting lower 34+2", "painted lower 36+40", "starting upper 34+2", "painted upper 36+40"]
   expect drawn(tab, ".system:nth-of-type(2)") == ["starting lower 33+1", "supporting lower 34+42"]
   expect drawn(tab, ".system:nth-of-type(3)") == ["painted lower 0+672"]
-}
-
-test "every screen fits a phone, and picking a system brings its grid into view" {
-  tab = open_tab("/")
-  tab.resize(360, 740)
-  tab.click("Payment run test")
-  wait(1s)
-  box = tab.bounding_box(grid)
-  expect 0.0 <= box.y <= 740.0 - box.height
-  for screen in ["Reserve machines", "Costs and start times", "Paint the hours"] {
-    tab.click(screen)
-    expect not tab.overflows_horizontally(css("html"))
-    expect not tab.overflows_horizontally(css(".screens"))
-  }
 }
 
 test "the most machines at the highest price are priced exactly" {

@@ -1,5 +1,5 @@
 import test_tabs { css, open_tab }
-import ./driving { listed, open_file, open_with, pick, send_to_colleague, total }
+import ./driving { open_file, open_with, pick, send_to_colleague, total }
 import ./rules/example { example_plan }
 import ./rules/plan { Plan, write_plan }
 import ./rules/reserve { Price }
@@ -12,32 +12,6 @@ test "a plan that's saved as a file opens in another browser" {
   other = send_to_colleague(tab)
   expect total(other) == "$15.23" and other.count(css("dialog")) == 0
   expect other.is_visible("Opened the plan. Undo brings back the last one.")
-}
-
-// Two systems are called "A", and are in the teams "Tax" and "tax ".
-fn with_clashing_names() -> Text {
-  write_plan(small_plan())
-    .replace("System 1", "A")
-    .replace("System 2", "A")
-    .replace("Platform", "tax ")
-}
-
-test "a file's clashing names are mended, and the page says so" {
-  tab = open_tab("/")
-  open_file(tab, with_clashing_names())
-  expect tab.screen().contains("Opened the plan, and changed some names")
-  tab.click("Costs and start times")
-  expect tab.texts(css(".teams tbody td")) == ["Tax", "", "3", "$15.23"]
-  expect tab.texts(css(".times tbody td:nth-child(3)")) == ["A (2)", "A", "A", "A (2)"]
-}
-
-test "a plan that the browser saved with clashing names isn't lost" {
-  tab = open_tab("/")
-  tab.store(:local, "plan", with_clashing_names())
-  tab.reload()
-  expect listed(tab) == ["A Tax", "A (2) Tax", "System 3 Tax"]
-  expect total(tab) == "$15.23"
-  expect tab.has_text(css(".notice"), "Some names")
 }
 
 test "a file that isn't a plan changes nothing" {

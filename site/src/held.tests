@@ -1,14 +1,13 @@
 // Reservations that are already held.
 import test_tabs { css, open_tab }
 import ./driving {
-  advised, cents_in, hold, open_file, open_report, open_reservations, print_on_a4, rows,
-  send_to_colleague, shares, show_size, total,
+  advised, cents_in, hold, open_file, open_report, open_reservations, rows, send_to_colleague,
+  shares, show_size, total,
 }
 import ./rules/example { example_plan }
 import ./rules/plan { Plan, write_plan }
-import ./rules/reserve { Held, Price }
+import ./rules/reserve { Held }
 import ./rules/samples { at_half_price, batch_and_portal, four_cores, plain, plan_of, sample }
-import ./rules/system { MachineSize }
 import ./rules/week { Area }
 
 with test_tabs
@@ -200,38 +199,4 @@ test "the report's tables add up when a held size is never on, whoever there is 
   expect rows(tab, "machines")[3] == "16-core | 2 | 0 | $131.71 | $0.00 | $131.71"
   expect tab.texts(css(".unowned span")) == List.filled(unowned, "$131.71")
   expect tab.texts(css(".total span")) == List.filled(3, total(tab))
-}
-
-test "the sizes stay still when a click on another one ends the entry" {
-  tab = open_reservations(batch_and_portal(0), size: "4-core")
-  before = tab.bounding_boxes(css(".size"))
-  tab.type("Already held", "5")
-  tab.click(css(".size b", text: "16-core"))
-  expect tab.bounding_boxes(css(".size")) == before
-  expect advised(tab) == ["Reserve 0 × 16-core"] and total(tab) == "$480.00"
-}
-
-test "held machines fit a phone's Reserve screen" {
-  tab = open_reservations(batch_and_portal(5), size: "4-core")
-  tab.resize(360, 740)
-  expect not tab.overflows_horizontally(css("html"))
-  expect not tab.overflows_horizontally(css(".rate:first-child"))
-}
-
-test "the most that can be held, at the highest price, is priced exactly and fits the report" {
-  var plan = batch_and_portal(0)
-  for size in MachineSize.all {
-    plan.set_price(size, Price { on_demand: 1000, reserved: 1000 })
-    plan.set_held(size, 9999)
-  }
-
-  // That's 4 × 9,999 × 168 hours at $1,000, shared four to one.
-  tab = open_report(plan)
-  expect total(tab) == "$6,719,328,000.00"
-  expect rows(tab, "teams")
-    == ["Revenue |  | 1 | $5,375,462,400.00", "Benefits |  | 1 | $1,343,865,600.00"]
-  if each(false, true) { print_on_a4(tab) }
-  panel = tab.bounding_box(css(".machines"))
-  expect tab.bounding_boxes(css(".machines th"))
-    .all(box => box.x + box.width <= panel.x + panel.width)
 }

@@ -1,4 +1,4 @@
-import test_tabs { css, open_tab }
+import test_tabs
 import ./driving { grid, open_with, total, use_pattern }
 import ./rules/samples { small_plan }
 
@@ -23,12 +23,4 @@ test "Undo in the middle of a stroke takes back only that stroke" {
   tab.focus(grid)
   for key in ["down", "shift+down", "ctrl+z"] { tab.press(key) }
   expect total(tab) == "$10.16"
-}
-
-test "the number keys pick a brush" {
-  tab = open_tab("/")
-  for (key, brush) in [("1", "Off"), ("2", "Small"), ("3", "Full")] {
-    tab.press(key)
-    expect tab.texts(css("[aria-pressed=true]")) == [brush]
-  }
 }

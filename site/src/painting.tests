@@ -1,4 +1,4 @@
-import test_tabs { BrowserTab, css, open_blank_tab, role, wait }
+import test_tabs { BrowserTab, css, open_blank_tab, open_tab, role, wait }
 import ./driving { drawn, grid, middle_of, open_with, point, readout, total }
 import ./rules/samples { at_a_dollar, database_and_users, on_monday, plain, small_plan }
 import ./rules/system { MachineSize }
@@ -79,6 +79,14 @@ test "a stroke that's cut short by a change of screen isn't in the report" {
   tab.press("end")
   tab.finger_up()
   expect tab.is_visible("Print") and total(tab) == before
+}
+
+test "the number keys pick a brush" {
+  tab = open_tab("/")
+  for (key, brush) in [("1", "Off"), ("2", "Small"), ("3", "Full")] {
+    tab.press(key)
+    expect tab.texts(css("[aria-pressed=true]")) == [brush]
+  }
 }
 
 test "the keys paint an hour or a block" {

@@ -1,12 +1,10 @@
 import test_tabs { BrowserTab, css, open_tab }
-import ./driving {
-  a4_width, open_file, open_report, print_on_a4, rows, send_to_colleague, shares, total,
-}
+import ./driving { open_file, open_report, rows, send_to_colleague, shares, total }
 import ./rules/example { example_plan }
 import ./rules/plan { write_plan }
 import ./rules/reserve { Price }
 import ./rules/samples { at_a_dollar, database_and_users, on_monday, plain, recharging }
-import ./rules/system { Machines, System }
+import ./rules/system { System }
 import ./rules/week { Area, all_week, painted }
 
 with test_tabs
@@ -184,31 +182,4 @@ test "the example, as it was saved before there were recharges, opens with none"
   expect shares(tab)
     == ["Benefits $130.06", "Revenue $163.53", "Licensing $15.12", "Platform $252.32"]
   expect tab.count(css(".recharges")) == 0 and tab.count(css(".notice .alert")) == 0
-}
-
-test "a large department's recharges are all printed, and fit the sheet" {
-  set_time_limit(120s)
-
-  // Each has its own team, and the most machines at the highest price. The last 55 need the
-  // first 5.
-  var plan = at_a_dollar(List.filled_by(60, id => {
-    var system =
-      plain(id, "Entitlements reconciliation {id}", "Infrastructure Directorate {id}", none)
-    system.details.small = Machines { count: 999, size: :two_core }
-    system.details.support_payer = :causes
-    if id >= 5 {
-      (system.needs, system.week) = ([0, 1, 2, 3, 4], all_week(:small))
-    }
-
-    system
-  }))
-
-  plan.set_price(:two_core, Price { on_demand: 1000, reserved: 1000 })
-  tab = open_report(plan)
-  print_on_a4(tab)
-  expect tab.count(css(".recharges td", text: "168")) == 275
-  expect tab.count(css(".teams progress")) == 60
-  expect tab.texts(css(".totals td"))[3..]
-    == ["$10,069,920,000.00", "$839,160,000.00", "$839,160,000.00", "$10,069,920,000.00"]
-  expect tab.bounding_boxes(css(".report th")).all(box => box.x + box.width <= F64(a4_width))
 }

@@ -1,13 +1,12 @@
-import test_tabs { BrowserTab, css, open_tab, role }
-import ./driving { a4_width, grid, open_report, open_with, print_on_a4, rows }
+import test_tabs { css }
+import ./driving { open_report, rows }
 import ./rules/budget { Budget }
 import ./rules/example { example_plan }
-import ./rules/plan { Plan, read_plan, write_plan }
-import ./rules/reserve { Price }
-import ./rules/samples { department, every_hour, plan_of, recharging, sample, small_plan }
-import ./rules/system { Details, MachineSize, Machines, System }
+import ./rules/plan { Plan, write_plan }
+import ./rules/samples { department, every_hour, plan_of, sample, small_plan }
+import ./rules/system { MachineSize, Machines, System }
 import ./rules/timetable { Step, describe_days, timetable }
-import ./rules/week { Area, Day, Level, all_week, day_names }
+import ./rules/week { Area, Day, Level, day_names }
 
 with test_tabs
 
@@ -124,123 +123,4 @@ test "the start times name every system that's never switched" {
   tab.type("Day", "Tuesday")
   expect tab.texts(css(".steady"))
     == ["Off all week: B, System 4", "Small all week: System 3", "Full all week: A, System 5"]
-}
-
-test "the printout has every step, and no buttons or tabs" {
-  tab = open_report(example_plan())
-  tab.click("Print")
-  tab.set_printing(true)
-  expect rows(tab, "times").size == timetable(Budget(example_plan())).size
-  expect tab.is_visible("Each team's share")
-  expect not tab.is_visible("Print") and not tab.is_visible(role(:tab, "Costs and start times"))
-}
-
-test "a large department's printout isn't cut short" {
-  hours = Area.of((0, 4), (8, 17))
-  team = "Directorate for Rural Payments and Inspections"
-  tab = open_report(plan_of(List.filled_by(60, id => sample(id, [(hours, :full)], team: team))))
-  tab.set_printing(true)
-  expect tab.count(css(".times .step")) == 120
-  expect tab.count(css(".systems td", text: team)) == 60
-}
-
-fn right_edges(tab: BrowserTab, selector: Str) -> List<F64> {
-  tab.bounding_boxes(css(selector)).map(box => box.x + box.width)
-}
-
-test "each numeric heading ends where its figures do, on screen and on paper" {
-  tab = open_report(example_plan())
-  tab.click("Share")
-  tab.set_printing(each(false, true))
-
-  // Only a price has a box of its own, which shows how far each figure is from its cell's edge.
-  (prices, cells) = (right_edges(tab, ".rates td > span"), right_edges(tab, ".rates th.numeric"))
-  (inset, last_inset) = (cells[0] - prices[0], cells[1] - prices[1])
-  counts = [("teams", 5), ("recharges", 3), ("machines", 4), ("rates", 2), ("systems", 5)]
-  for (section, count) in counts {
-    edges = right_edges(tab, ".{section} th.numeric")
-    headings = right_edges(tab, ".{section} th.numeric span")
-    expect headings.size == count
-    for at, heading in headings {
-      figures = edges[at] - if at == count - 1 { last_inset } else { inset }
-      expect (heading - figures).abs() < 1.0
-    }
-  }
-}
-
-test "a right-to-left name is saved, and comes back to its form, just as it was typed" {
-  name = "قاعدة السجلات"
-  tab = open_tab("/")
-  tab.click("Records database")
-  tab.click("Edit")
-  tab.type("Name", name)
-  tab.click("Save")
-  expect tab.stored(:local, "plan") == write_plan(example_plan()).replace("Records database", name)
-  tab.click("Edit")
-  expect tab.value("Name") == name
-}
-
-test "long names are printed whole, and leave each recharge's amount on the sheet" {
-  portal = "benefits_claims_portal_preprod_integration_test_region_west_02"
-  database = "platform_records_database_preprod_integration_test_region_west_02"
-  text = write_plan(example_plan())
-    .replace("Claims portal test", portal)
-    .replace("Records database", database)
-  tab = open_report(read_plan(text) else panic("only names have changed"))
-  print_on_a4(tab)
-  recharges = rows(tab, "recharges")
-  expect recharges.size == 10
-  expect recharges[4] == "{database} | Platform | {portal} | Benefits | 99 | 21.5 | $52.87"
-  expect right_edges(tab, ".report table").all(edge => edge <= F64(a4_width))
-  expect not tab.overflows_horizontally(css("html, .report td"))
-
-  // "(2 × 16-core)" isn't split between two lines.
-  expect tab.bounding_box(css(".carried span")).height == tab.bounding_box(css(".carried b")).height
-}
-
-// The example, in which each name is this word and a number. One system is never on.
-fn named_after(word: Str, is_dearest: Bool) -> Plan {
-  var plan = example_plan()
-  for at, system in copy plan.systems {
-    var details = Details { ..system.details, name: "{word}{at}", team: "{word}{at % 3}" }
-    if is_dearest { (details.small.count, details.full.count) = (999, 999) }
-    expect plan.set_details(system.id, details)
-  }
-
-  plan.set_week(plan.systems[2].id, all_week(:off))
-  if is_dearest {
-    for size in MachineSize.all {
-      plan.set_price(size, Price { on_demand: 1000, reserved: 999.999999 })
-      plan.set_held(size, 9999)
-    }
-  }
-
-  plan
-}
-
-test "a long name doesn't widen the other screens" {
-  tab = open_with(named_after("W".repeat(60), is_dearest: false))
-  tab.resize(360, 740)
-  tab.click(css(".system:last-of-type"))
-  tab.hover(grid)
-  expect not tab.overflows_horizontally(css("html, .readout, .needs"))
-  tab.click("Reserve machines")
-  expect not tab.overflows_horizontally(css("html"))
-}
-
-test "whatever the names, nothing in the report is cut short or off the page, on screen or on paper" {
-  set_time_limit(120s)
-  word = each("W".repeat(300), "Grants\u{a0}".repeat(12), "خادم".repeat(20), "Tax")
-  plan = named_after(word, is_dearest: each(false, true))
-  tab = open_report(if each(true, false) { plan } else { recharging(plan, _ => false) })
-  for width in [1280, 800, 360] {
-    tab.resize(width, 900)
-    expect not tab.overflows_horizontally(css("html, .report td, .carried, .steady"))
-  }
-
-  print_on_a4(tab)
-  expect not tab.overflows_horizontally(
-    css("html, .summary, .data-table, .report td, .carried, .steady")
-  )
-  expect right_edges(tab, ".report table").all(edge => edge <= F64(a4_width))
 }

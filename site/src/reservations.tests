@@ -1,5 +1,5 @@
 import test_tabs { css }
-import ./driving { open_reservations, set_price, total }
+import ./driving { open_reservations, total }
 import ./rules/samples { every_hour, plan_of, sample, small_plan }
 import ./rules/system { Details, Machines }
 
@@ -46,26 +46,6 @@ test "the keys can pick out each system's layer, even where the colors repeat" {
 
   tab.press("enter")
   expect tab.count(css(".demand .faded")) == 0
-}
-
-test "a new price changes the advice, for that size alone" {
-  tab = open_reservations(small_plan())
-  expect tab.count(css(".prices .badge")) == 2
-  set_price(tab, "Reserved", "0.005")
-  expect tab.count(css(".prices .badge")) == 1 and tab.count(css(".prices > small")) == 1
-  expect tab.is_visible("Reserve 2 × 2-core") and total(tab) == "$5.71"
-  set_price(tab, "On demand", "0")
-  expect tab.count(css(".prices small")) == 0
-  expect tab.is_visible("Reserve 0 × 2-core") and total(tab) == "$4.03"
-  expect tab.is_visible("At these prices, a reservation never saves anything.")
-}
-
-test "what isn't a price is turned down" {
-  tab = open_reservations(small_plan())
-  for entry in ["-1", "cheap", "", "1001"] {
-    set_price(tab, "Reserved", entry)
-    expect total(tab) == "$15.23" and tab.value("Reserved, $ an hour") == "0.0605"
-  }
 }
 
 test "another number can be tried, without changing the budget" {

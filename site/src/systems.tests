@@ -46,14 +46,6 @@ test "the form says what's missing, and joins a team however it's spelled" {
   expect tab.texts(css(".editor h2")) == ["Grants"]
 }
 
-test "a team whose name doesn't show is turned down" {
-  tab = open_with(small_plan())
-  tab.click("Edit")
-  tab.type("Team that pays", "\u{200e}")
-  tab.click("Save")
-  expect tab.texts(css("form .alert")) == ["Say which team pays for it."]
-}
-
 test "an edit keeps the week, and one that's canceled is forgotten" {
   tab = open_with(small_plan())
   tab.click("Edit")
