@@ -1,5 +1,7 @@
 import test_tabs { css, open_tab }
-import ./driving { cents_in, drawn, open_with, total }
+import ./driving {
+  add_system, cents_in, drawn, open_with, pick_need, rows, shares, total, use_pattern,
+}
 import ./rules/reserve { Price }
 import ./rules/samples { department, every_hour, plan_of, sample, small_plan }
 import ./rules/system { Details, MachineSize, Machines }
@@ -7,6 +9,27 @@ import ./rules/system { Details, MachineSize, Machines }
 with test_tabs
 
 test "a first visit opens with the example" { expect open_tab("/").count(css(".system")) == 8 }
+
+test "the example in README.md runs as it's shown" {
+  tab = open_tab("/")
+  tab.click("Start your own")
+  add_system(tab, "Database", "Platform")
+  add_system(tab, "Portal", "Benefits")
+  use_pattern(tab, "Office hours, 08:00 to 18:00")
+  pick_need(tab, "Database")
+  expect total(tab) == "$49.44"
+
+  tab.click("Reserve machines")
+  expect tab.texts(css(".size .badge")) == List.filled(4, "Reserve 0")
+  tab.click("Costs and start times")
+  expect shares(tab) == ["Platform $10.08", "Benefits $39.36"]
+  expect rows(tab, "times") == [
+    "07:30 | Mon–Fri | Database | Start small | 1 × 4-core | 07:45",
+    "07:45 | Mon–Fri | Portal | Start full | 4 × 4-core | 08:00",
+    "18:00 | Mon–Fri | Portal | Switch off |  | ",
+    "18:00 | Mon–Fri | Database | Switch off |  | ",
+  ]
+}
 
 test "the summary and the board have the figures that were worked out by hand" {
   tab = open_with(small_plan())

@@ -1,5 +1,5 @@
 // What the page tests share.
-import test_tabs { BrowserTab, css, open_tab }
+import test_tabs { BrowserTab, css, open_tab, role }
 import ./rules/plan { Plan, write_plan }
 
 pub const grid = "Week to paint"
@@ -54,6 +54,11 @@ pub fn type_team(tab: BrowserTab, system: Str, team: Str) {
 pub fn use_pattern(tab: BrowserTab, label: Str) {
   tab.click("Use a pattern")
   tab.click(label)
+}
+
+pub fn pick_need(tab: BrowserTab, name: Str) {
+  tab.type("Needs running", name)
+  tab.click(role(:option, name))
 }
 
 // Where an hour is, from the top left of the grid.

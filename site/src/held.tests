@@ -92,6 +92,16 @@ test "the number held is kept by a reload and by a file" {
   }
 }
 
+test "a number that's typed counts once Enter is pressed" {
+  tab = open_tab("/")
+  show_size(tab, "4-core")
+  tab.type("Already held", "5")
+  expect total(tab) == "$561.03"
+  tab.press("enter")
+  expect total(tab) == "$565.97"
+  expect advised(tab)[1] == "2 held machines are spare, and add $4.94 to the week's cost."
+}
+
 test "entering the number held is one step for Undo" {
   tab = open_reservations(batch_and_portal(0), size: "4-core")
   hold(tab, "5")

@@ -1,6 +1,6 @@
 // The names of systems and teams: their spelling, and those that clash.
 import test_tabs { BrowserTab, css, open_tab }
-import ./driving { listed, open_file, open_with, rows, total, type_team }
+import ./driving { listed, open_file, open_with, rows, shares, total, type_team }
 import ./rules/example { example_plan }
 import ./rules/plan { write_plan }
 import ./rules/samples { small_plan, with_teams }
@@ -56,6 +56,16 @@ test "a respelling is saved with the form's other changes, or not at all" {
   tab.type("Name", "Grants")
   tab.press_in("Team that pays", "enter")
   expect listed(tab) == ["A Tax", "Grants Tax"]
+}
+
+test "teams that differ by a straight or a curly apostrophe each have their own share" {
+  tab = open_tab("/")
+  type_team(tab, "Claims portal test", "Children's Services")
+  tab.click("Save")
+  type_team(tab, "Payment run test", "Children’s Services")
+  tab.click("Save")
+  tab.click("Costs and start times")
+  expect shares(tab)[..2] == ["Children's Services $198.21", "Children’s Services $90.76"]
 }
 
 test "a team whose name doesn't show is turned down" {

@@ -1,14 +1,9 @@
-import test_tabs { BrowserTab, css, role }
-import ./driving { open_with, saved, total }
+import test_tabs { BrowserTab, css, open_tab }
+import ./driving { open_with, pick_need, saved, total }
 import ./rules/plan { read_plan }
 import ./rules/samples { small_plan }
 
 with test_tabs
-
-fn pick_need(tab: BrowserTab, name: Str) {
-  tab.type("Needs running", name)
-  tab.click(role(:option, name))
-}
 
 test "a need keeps a system on, and so all that it needs in turn" {
   tab = open_with(small_plan())
@@ -38,6 +33,16 @@ test "picking or dropping one need leaves the others alone" {
 fn saved_needs(tab: BrowserTab) -> List<Text> {
   plan = read_plan(saved(tab)) else panic("the saved plan opens")
   plan.systems.map(system => system.needs.map(need => "{need}").join(" "))
+}
+
+test "Backspace in the empty field drops the last need, and Undo brings it back" {
+  tab = open_tab("/")
+  tab.click("Needs running")
+  tab.press("backspace")
+  expect tab.texts(css(".chip")) == ["Citizen sign-in ×"] and total(tab) == "$509.31"
+  tab.click("Undo")
+  expect tab.texts(css(".chip")) == ["Citizen sign-in ×", "Message queue ×"]
+    and total(tab) == "$561.03"
 }
 
 test "a circle is refused, with the reason" {

@@ -51,6 +51,17 @@ test "a drag that ends outside the grid paints up to its edge" {
   expect day_drawn(tab, 0)[..2] == ["starting lower 70+2", "painted lower 72+4"]
 }
 
+test "a tap paints its hour" {
+  tab = open_blank_tab()
+  tab.add_touch_screen()
+  tab.visit("/")
+  tab.click("Records database")
+  (x, y) = middle_of(tab, 0, 10)
+  tab.finger_down(grid, x, y)
+  tab.finger_up()
+  expect readout(tab) == "Monday 10:00: on at full size, as painted." and total(tab) == "$563.72"
+}
+
 test "a second finger is ignored, and a touch that's canceled paints nothing" {
   tab = open_blank_tab()
   tab.add_touch_screen()

@@ -1,5 +1,5 @@
 import test_tabs { BrowserTab, css, open_tab }
-import ./driving { open_file, open_report, rows, send_to_colleague, shares, total }
+import ./driving { cents_in, open_file, open_report, rows, send_to_colleague, shares, total }
 import ./rules/example { example_plan }
 import ./rules/plan { write_plan }
 import ./rules/reserve { Price }
@@ -170,6 +170,18 @@ test "the example has ten recharges" {
   ]
   expect shares(tab)
     == ["Benefits $288.97", "Revenue $206.50", "Licensing $19.82", "Platform $45.74"]
+}
+
+test "the recharges are sorted by their values, and not by their text" {
+  tab = open_report(example_plan())
+  tab.click("Amount")
+  amounts = tab.texts(css(".recharges td:nth-child(7)"))
+  expect amounts[..3] == ["$0.36", "$4.70", "$12.10"] and amounts.last() == "$52.87"
+  expect amounts == amounts.sorted_by(amount => cents_in(amount))
+
+  tab.click("Hours caused")
+  hours = tab.texts(css(".recharges td:nth-child(5)"))
+  expect hours[..3] == ["2.5", "18.75", "22.5"] and hours.last() == "99"
 }
 
 test "the example, as it was saved before there were recharges, opens with none" {

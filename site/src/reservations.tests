@@ -1,5 +1,5 @@
-import test_tabs { css }
-import ./driving { open_reservations, total }
+import test_tabs { css, open_tab, wait }
+import ./driving { add_system, advised, open_reservations, point, set_price, show_size, total }
 import ./rules/samples { every_hour, plan_of, sample, small_plan }
 import ./rules/system { Details, Machines }
 
@@ -56,6 +56,28 @@ test "another number can be tried, without changing the budget" {
   tab.click("Try 2, for $20.33")
   expect tab.is_visible("Reserving 2 would cost $9.13 more a week, so the budget keeps 1.")
   expect tab.is_visible("2 reserved") and total(tab) == "$15.23"
+}
+
+test "a number that would cost the same isn't reserved" {
+  tab = open_tab("/")
+  tab.click("Start your own")
+  add_system(tab, "Portal", "Benefits")
+  tab.click("Edit")
+  tab.type("Startup time", "0 minutes")
+  tab.click("Save")
+  wait(1s)
+  point(tab, 0, 8)
+  tab.pointer_down()
+  point(tab, 6, 19)
+  tab.pointer_up()
+  expect tab.texts(css(".editor header > p"))[0].ends_with("starts at once")
+
+  show_size(tab, "4-core")
+  set_price(tab, "On demand", "1")
+  set_price(tab, "Reserved", "0.50")
+  expect advised(tab) == ["Reserve 0 × 4-core"] and total(tab) == "$336.00"
+  tab.click("Try 4, for $336.00")
+  expect tab.is_visible("Reserving 4 would cost the same, so the budget keeps 0.")
 }
 
 test "a large pool shows the numbers around its best" {

@@ -40,6 +40,16 @@ test "two tabs can't each add a system with the same name" {
   expect listed(first)[3..] == ["Grants Arts"]
 }
 
+test "a form is told that its name is taken, even if its tab hadn't heard of that" {
+  theirs = write_plan(small_plan()).replace("System 3", "Grants")
+  tab = open_with(small_plan())
+  tab.click("Edit")
+  tab.type("Name", "Grants")
+  tab.store(:local, "plan", theirs, is_heard: false)
+  tab.click("Save")
+  expect tab.texts(css("form .alert")) == ["Another system has that name."] and saved(tab) == theirs
+}
+
 test "saving a form doesn't take back what another tab saved while it was open" {
   (first, second) = (open_with(small_plan()), open_tab("/"))
   first.click("Edit")
@@ -223,6 +233,20 @@ test "a form isn't saved once another tab has replaced its plan, and says why" {
   }
 
   expect first.texts(css("form .alert")) == [batch_has_gone]
+}
+
+test "a form whose system was renamed says only that, though it has a mistake of its own" {
+  (first, second) = (open_tab("/"), open_tab("/"))
+  for tab in [first, second] { tab.click("Edit") }
+  first.type("Machines when full", "20")
+  second.type("Name", "Claims portal")
+  second.click("Save")
+  first.type("Name", "")
+  first.click("Save")
+  expect first.texts(css("form .alert")) == [
+    "This wasn't saved, since Claims portal test has been removed, replaced or renamed in another tab.",
+  ]
+  expect first.value("Machines when full") == "20" and total(first) == "$561.03"
 }
 
 // Every way of changing one system.

@@ -61,6 +61,8 @@ test "loading the example sets an unreadable plan aside" {
   tab.reload()
   pick(tab, "Load the example")
   expect not warns_of_damage(tab) and tab.stored(:local, "plan.unread") == "damaged"
+  expect tab.is_visible("Loaded the example. The Plan menu has the unreadable one.")
+  expect tab.is_disabled("Undo")
 }
 
 test "however the warning is left, every text that was ever unreadable can be had, byte for byte" {
