@@ -201,12 +201,12 @@ test "the report's tables add up when a held size is never on, whoever there is 
     (Plan(), [], 2, "have nobody to pay"),
   ]
 
-  (plan, shares_paid, unowned, note) = cases[each(0..3)]
+  (plan, shares_paid, no_payer_lines, note) = cases[each(0..3)]
   tab = open_reservations(plan, size: "16-core")
   hold(tab, "2")
   tab.click("Costs and start times")
   expect shares(tab) == shares_paid and tab.has_text(css(".teams hgroup"), note)
   expect rows(tab, "machines")[3] == "16-core | 2 | 0 | $131.71 | $0.00 | $131.71"
-  expect tab.texts(css(".unowned span")) == List.filled(unowned, "$131.71")
+  expect tab.texts(css(".no-payer span")) == List.filled(no_payer_lines, "$131.71")
   expect tab.texts(css(".total span")) == List.filled(3, total(tab))
 }

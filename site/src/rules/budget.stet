@@ -13,20 +13,23 @@ import ./slots { slots_in_week }
 import ./system { MachineSize, System }
 import ./unused { share_unused }
 
-// `timelines` has an item for each system, and `pools` one for each machine size. A system's cost
-// is in `system_cents` before recharges, and in `net_cents` after them. `teams` has each team's
-// share, in the order in which the plan first names them. `unowned_cents` is what held machines
-// cost while there's no system, and so no team, to pay for them.
+// `timelines` has an item for each system, and `pools` one for each machine size. The amounts have
+// these names wherever they appear:
+// - `own_cents` is a cost before recharges, and `net_cents` is that cost after them.
+// - `unused_shares` are the systems' parts of the bills for held sizes that none of them runs on.
+// - `no_payer_cents` is what held machines cost while the plan has no system to pay for them.
+// `teams` has each team's net cost, in the order in which the plan first names them, and `cents` is
+// the week's cost.
 pub type Budget {
   pub readonly plan: Plan,
   pub readonly timelines: List<Timeline>,
   pub readonly pools: List<Pool>,
   pub readonly unused_shares: List<Int>,
-  pub readonly system_cents: List<Int>,
+  pub readonly own_cents: List<Int>,
   pub readonly recharges: List<Recharge>,
   pub readonly net_cents: List<Int>,
   pub readonly teams: Map<Text, Int>,
-  pub readonly unowned_cents: Int,
+  pub readonly no_payer_cents: Int,
   pub readonly cents: Int,
 }
   claim @timelines.size == @plan.systems.size and meets_every_need(@plan.systems, @timelines)
@@ -36,25 +39,25 @@ pub type Budget {
   claim every index, size in MachineSize.all { is_pool_for(size, @pools[index], @plan, @timelines) }
   // A system pays its share of each size's bill, and of any for held sizes that no system uses.
   claim every pool in @pools { pool.shares.size == @plan.systems.size }
-  claim @system_cents.size == @plan.systems.size and @unused_shares.size == @plan.systems.size
-  claim every at, cents in @system_cents {
+  claim @own_cents.size == @plan.systems.size and @unused_shares.size == @plan.systems.size
+  claim every at, cents in @own_cents {
     cents == @pools.sum(pool => pool.shares[at]) + @unused_shares[at]
   }
   claim @unused_shares.all(share => share >= 0)
   claim @pools.any(pool => pool.unused_cents > 0) or @unused_shares.all(share => share == 0)
   claim @cents == @pools.sum(pool => pool.cents)
-  claim @cents == @system_cents.sum() + @unowned_cents
-  claim @unowned_cents == 0 or (@plan.systems.is_empty() and @plan.holds_any())
+  claim @cents == @own_cents.sum() + @no_payer_cents
+  claim @no_payer_cents == 0 or (@plan.systems.is_empty() and @plan.holds_any())
   // Every cent that's passed on is charged to one system.
-  claim @net_cents.size == @plan.systems.size and @cents == @net_cents.sum() + @unowned_cents
+  claim @net_cents.size == @plan.systems.size and @cents == @net_cents.sum() + @no_payer_cents
   claim every at, cents in @net_cents {
-    cents == @system_cents[at] + charged_to(@recharges, at) - passed_on_by(@recharges, at)
+    cents == @own_cents[at] + charged_to(@recharges, at) - passed_on_by(@recharges, at)
   }
   claim every recharge in @recharges { is_warranted(recharge, @plan.systems) }
   // No system passes on more than its own cost, so none is paid to run.
-  claim every at, cents in @system_cents { passed_on_by(@recharges, at) <= cents }
+  claim every at, cents in @own_cents { passed_on_by(@recharges, at) <= cents }
   claim @net_cents.all(cents => cents >= 0)
-  claim @cents == @teams.values().sum() + @unowned_cents
+  claim @cents == @teams.values().sum() + @no_payer_cents
   // A team pays what its own systems cost after recharges, and nothing else.
   claim every team: Text {
     @teams.has(team) == @plan.systems.any(it => it.details.team == team)
@@ -79,11 +82,11 @@ pub fn Budget.new(plan: Plan) -> Budget {
   timelines = schedule(plan.systems)
   pools = MachineSize.all.map(size => pool_for(size, plan, timelines))
   unused_shares = share_unused(plan.systems, pools)
-  system_cents = by_system(pools, unused_shares)
+  own_cents = by_system(pools, unused_shares)
   recharges = all_recharges(plan.systems, timelines, pools)
-  proof each_share_is_within_the_cost(pools, unused_shares, system_cents)
-  net_cents = after_recharges(system_cents, recharges)
-  prove every at, own in system_cents { passed_on_by(recharges, at) <= own }
+  proof each_share_is_within_the_cost(pools, unused_shares, own_cents)
+  net_cents = after_recharges(own_cents, recharges)
+  prove every at, own in own_cents { passed_on_by(recharges, at) <= own }
   prove every at in 0..net_cents.size { charged_to(recharges, at) >= 0 and net_cents[at] >= 0 }
   teams = by_team(plan.systems, net_cents)
   cents = pools.sum(pool => pool.cents)
@@ -91,31 +94,31 @@ pub fn Budget.new(plan: Plan) -> Budget {
     every at, pool in pools { pool.cents == 0 or plan.held[at] > 0 }
   }
 
-  unowned_cents = if plan.systems.is_empty() { cents } else { 0 }
+  no_payer_cents = if plan.systems.is_empty() { cents } else { 0 }
   Budget {
     plan,
     timelines,
     pools,
     unused_shares,
-    system_cents,
+    own_cents,
     recharges,
     net_cents,
     teams,
-    unowned_cents,
+    no_payer_cents,
     cents,
   }
 }
 
 // So a system that passes on its share of one size's bill passes on no more than its own cost.
-proof fn each_share_is_within_the_cost(pools: [Pool], unused_shares: [Int], system_cents: [Int]) {
-  require pools.size == 4 and unused_shares.size == system_cents.size
+proof fn each_share_is_within_the_cost(pools: [Pool], unused_shares: [Int], own_cents: [Int]) {
+  require pools.size == 4 and unused_shares.size == own_cents.size
   require unused_shares.all(share => share >= 0)
-  require every pool in pools { pool.shares.size == system_cents.size }
-  require every at, cents in system_cents {
+  require every pool in pools { pool.shares.size == own_cents.size }
+  require every at, cents in own_cents {
     cents == pools.sum(pool => pool.shares[at]) + unused_shares[at]
   }
 
-  claim every at, cents in system_cents {
+  claim every at, cents in own_cents {
     every pool in pools { pool.shares[at] <= cents }
   }
 }
@@ -199,24 +202,25 @@ fn by_system(pools: [Pool], unused_shares: [Int]) -> List<Int> {
   cents
 }
 
-pub fn by_team(systems: [System], system_cents: [Int]) -> Map<Text, Int> {
-  require systems.size == system_cents.size
-  claim result.values().sum() == system_cents.sum()
+// Adds up the systems' costs for each team. They may be from before recharges or after them.
+pub fn by_team(systems: [System], costs: [Int]) -> Map<Text, Int> {
+  require systems.size == costs.size
+  claim result.values().sum() == costs.sum()
   claim every team: Text {
     result.has(team) == systems.any(it => it.details.team == team)
   }
 
   claim every team: Text {
-    (result.get(team) else 0) == owed_by(team, systems, system_cents, system_cents.size)
+    (result.get(team) else 0) == owed_by(team, systems, costs, costs.size)
   }
 
   var teams = Map<Text, Int>()
-  for at, cents in system_cents {
+  for at, cost in costs {
     invariant every team: Text {
-      (teams.get(team) else 0) == owed_by(team, systems, system_cents, at)
+      (teams.get(team) else 0) == owed_by(team, systems, costs, at)
     }
 
-    teams.get_or_insert(systems[at].details.team, 0) += cents
+    teams.get_or_insert(systems[at].details.team, 0) += cost
   }
 
   teams

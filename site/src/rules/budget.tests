@@ -134,5 +134,5 @@ test "respelling a team changes nobody's share" (sketches: List<Sketch>, first: 
   after = Budget(plan)
   expect after.teams.keys()
     == before.teams.keys().map(name => name.replace(system.details.team, team))
-  expect after.teams.values() == before.teams.values() and after.system_cents == before.system_cents
+  expect after.teams.values() == before.teams.values() and after.own_cents == before.own_cents
 }

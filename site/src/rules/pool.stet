@@ -8,7 +8,8 @@ import ./slots { slots_in_week }
 pub type Demand = List<Size> where it.size == slots_in_week
 
 // `uses` and `shares` have an item for each system. `reserved` counts the machines that are `held`,
-// and `ideal` is what it would be if none were.
+// and `ideal` is what it would be if none were. `unused_cents` is the whole bill if no system runs
+// on this size, and otherwise 0. unused.stet shares that out.
 pub type Pool {
   pub readonly price: Price,
   pub readonly uses: List<Demand>,

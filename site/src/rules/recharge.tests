@@ -17,7 +17,7 @@ test "the causes share each quarter hour that they have in common" {
     Recharge { from: 0, to: 1, slots: 40, sole_slots: 32, cents: 900 },
     Recharge { from: 0, to: 2, slots: 24, sole_slots: 16, cents: 500 },
   ]
-  expect budget.system_cents == [1400, 1000, 600] and budget.teams.values() == [0, 1900, 1100]
+  expect budget.own_cents == [1400, 1000, 600] and budget.teams.values() == [0, 1900, 1100]
 }
 
 test "full machines of the same size stay with the team, while small ones start beside them" {
@@ -50,7 +50,7 @@ test "the example's Platform systems recharge" {
 fn expect_the_rules(plan: Plan) {
   budget = Budget(plan)
   systems = plan.systems
-  var net = copy budget.system_cents
+  var net = copy budget.own_cents
   for from, system in systems {
     made = budget.recharges.filter(recharge => recharge.from == from)
     if system.details.support_payer == :own_team {
@@ -97,7 +97,7 @@ fn expect_the_rules(plan: Plan) {
   unmoved = Budget(recharging(plan, _ => false))
   expect budget.timelines == unmoved.timelines and timetable(budget) == timetable(unmoved)
   expect budget.pools == unmoved.pools and budget.cents == unmoved.cents
-  expect budget.system_cents == unmoved.net_cents
+  expect budget.own_cents == unmoved.net_cents
 }
 
 test "the recharges are those of a plain model" (sketches: List<Sketch>, price: Price) {

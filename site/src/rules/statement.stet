@@ -12,7 +12,7 @@ import ./slots { slots_in_hour, slots_in_week }
 import ./system { MachineSize, System }
 import ./week { Level }
 
-// `cents` is the team's share. Other teams charge it `charged_cents`, and it charges them
+// `net_cents` is the team's share. Other teams charge it `charged_cents`, and it charges them
 // `passed_on_cents`.
 pub data TeamCost {
   team: Text,
@@ -20,47 +20,47 @@ pub data TeamCost {
   own_cents: Int,
   charged_cents: Int,
   passed_on_cents: Int,
-  cents: Int,
+  net_cents: Int,
 }
 
 pub TeamCost is fields.Fields
 
 pub fn team_costs(budget: Budget) -> List<TeamCost> {
-  claim result.sum(row => row.cents) + budget.unowned_cents == budget.cents
+  claim result.sum(row => row.net_cents) + budget.no_payer_cents == budget.cents
 
   // Each team that has a system has one row, with what its own systems cost after recharges.
   spec systems = budget.plan.systems
   claim result.all_distinct(row => row.team)
   claim every system in systems { result.any(row => row.team == system.details.team) }
   claim every row in result {
-    row.cents == owed_by(row.team, systems, budget.net_cents, systems.size)
+    row.net_cents == owed_by(row.team, systems, budget.net_cents, systems.size)
       and row.systems == systems.count(it => it.details.team == row.team)
       and row.systems > 0
-      and row.cents >= 0
+      and row.net_cents >= 0
   }
 
   // The columns add up to the share, though those for charges leave out any within the team.
   claim every row in result {
-    row.own_cents == owed_by(row.team, systems, budget.system_cents, systems.size)
+    row.own_cents == owed_by(row.team, systems, budget.own_cents, systems.size)
       and row.charged_cents == crossing(budget.recharges, systems, row.team, true)
       and row.passed_on_cents == crossing(budget.recharges, systems, row.team, false)
-      and row.cents == row.own_cents + row.charged_cents - row.passed_on_cents
+      and row.net_cents == row.own_cents + row.charged_cents - row.passed_on_cents
   }
 
-  own = by_team(budget.plan.systems, budget.system_cents)
-  rows = budget.teams.map((team, cents) => TeamCost {
+  own = by_team(budget.plan.systems, budget.own_cents)
+  rows = budget.teams.map((team, net_cents) => TeamCost {
     team,
     systems: budget.plan.systems.count(it => it.details.team == team),
     own_cents: own[team],
     charged_cents: crossing_cents(budget, team, true),
     passed_on_cents: crossing_cents(budget, team, false),
-    cents,
+    net_cents,
   })
 
   prove every system in systems { budget.teams.has(system.details.team) }
   prove budget.net_cents.all(each => each >= 0)
   prove every row in rows {
-    row.cents == row.own_cents + row.charged_cents - row.passed_on_cents
+    row.net_cents == row.own_cents + row.charged_cents - row.passed_on_cents
   } by {
     share_in_parts(budget, row.team)
   }
@@ -101,7 +101,7 @@ spec fn moved_to(team: Str, systems: [System], recharges: [Recharge], count: Int
 proof fn share_in_parts(budget: Budget, team: Str) {
   spec systems = budget.plan.systems
   claim owed_by(team, systems, budget.net_cents, systems.size)
-    == owed_by(team, systems, budget.system_cents, systems.size)
+    == owed_by(team, systems, budget.own_cents, systems.size)
       + crossing(budget.recharges, systems, team, true)
       - crossing(budget.recharges, systems, team, false)
 
@@ -115,7 +115,7 @@ proof fn costs_move(budget: Budget, team: Str, count: Size) {
   require count <= systems.size
 
   claim owed_by(team, systems, budget.net_cents, count)
-    == owed_by(team, systems, budget.system_cents, count)
+    == owed_by(team, systems, budget.own_cents, count)
       + moved_to(team, systems, budget.recharges, count)
 
   if count > 0 {
@@ -150,7 +150,7 @@ pub fn team_totals(rows: [TeamCost]) -> TeamCost {
     own_cents: rows.sum(row => row.own_cents),
     charged_cents: rows.sum(row => row.charged_cents),
     passed_on_cents: rows.sum(row => row.passed_on_cents),
-    cents: rows.sum(row => row.cents),
+    net_cents: rows.sum(row => row.net_cents),
   }
 }
 
@@ -301,7 +301,6 @@ spec fn shares_a_rate(a: Price, b: Price) -> Bool {
 }
 
 // The added slots are those in which a system is on only to support another, or to start up.
-// `net_cents` is its cost after recharges.
 pub data SystemCost {
   id: Int,
   name: Text,
@@ -309,7 +308,7 @@ pub data SystemCost {
   painted_slots: Int,
   added_slots: Int,
   off_slots: Int,
-  cents: Int,
+  own_cents: Int,
   net_cents: Int,
 }
 
@@ -317,17 +316,17 @@ pub SystemCost is fields.Fields
 
 pub fn system_costs(budget: Budget) -> List<SystemCost> {
   claim result.size == budget.plan.systems.size
-  claim result.sum(row => row.cents) + budget.unowned_cents == budget.cents
+  claim result.sum(row => row.own_cents) + budget.no_payer_cents == budget.cents
   claim every at, row in result {
     system = budget.plan.systems[at]
     row.id == system.id
       and row.name == system.details.name
       and row.team == system.details.team
-      and row.cents == budget.pools.sum(pool => pool.shares[at]) + budget.unused_shares[at]
+      and row.own_cents == budget.pools.sum(pool => pool.shares[at]) + budget.unused_shares[at]
       and row.net_cents == budget.net_cents[at]
   }
 
-  claim result.sum(row => row.net_cents) + budget.unowned_cents == budget.cents
+  claim result.sum(row => row.net_cents) + budget.no_payer_cents == budget.cents
 
   // The three kinds of hours make up the week.
   claim every at, row in result {
@@ -355,7 +354,7 @@ pub fn system_costs(budget: Budget) -> List<SystemCost> {
       painted_slots,
       added_slots: on - painted_slots,
       off_slots: slots_in_week - on,
-      cents: budget.system_cents[at],
+      own_cents: budget.own_cents[at],
       net_cents: budget.net_cents[at],
     }
   })

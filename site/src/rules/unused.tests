@@ -15,7 +15,7 @@ test "the painted systems pay for an unused size, by their machine-hours of all 
   var systems = database_and_users((8, 18), (16, 22))
   (systems[2].details.full.count, systems[2].details.full.size) = (5, :four_core)
   budget = with_one_unused(at_a_dollar(systems))
-  expect budget.unused_shares == [0, 2100, 6300] and budget.unowned_cents == 0
+  expect budget.unused_shares == [0, 2100, 6300] and budget.no_payer_cents == 0
   expect budget.recharges == Budget(at_a_dollar(systems)).recharges
   expect budget.teams.values() == [0, 1900 + 2100, 1076 + 6300] and budget.cents == 11_376
 }
@@ -34,5 +34,5 @@ test "if nothing is painted, all the systems share it equally" {
 
 test "with no systems, it's still in the week's cost" {
   budget = with_one_unused(Plan())
-  expect (budget.cents, budget.unowned_cents) == (8400, 8400)
+  expect (budget.cents, budget.no_payer_cents) == (8400, 8400)
 }

@@ -32,12 +32,12 @@ pub live can_redo = @history.can_redo()
 pub live open_at: Size = @plan.systems.find_where(system => system.id == @chosen_id) else 0
 
 fn read_saved(text: Str) -> SavedPlan? {
-  held = try json.try_decode<SavedPlan>(text)
-  if held.opened() is none { none } else { held }
+  stored = try json.try_decode<SavedPlan>(text)
+  if stored.opened() is none { none } else { stored }
 }
 
-fn opened(held: SavedPlan) -> Plan {
-  held.opened() else panic("the slot only holds a plan that opens")
+fn opened(stored: SavedPlan) -> Plan {
+  stored.opened() else panic("the slot only holds a plan that opens")
 }
 
 // Whether the newest saved plan has anything that a person entered.
@@ -78,10 +78,10 @@ pub fn choose(id: Int) { @chosen_id = id }
 pub fn change<R: Owned>(make_change: pure fn(edit Plan) -> R) -> R {
   @saved.read_again()
   before = copy @plan
-  outcome = @saved.change(held => {
-    var changed = opened(held)
+  outcome = @saved.change(stored => {
+    var changed = opened(stored)
     answer = make_change(edit changed)
-    held = changed.saved()
+    stored = changed.saved()
     answer
   })
 

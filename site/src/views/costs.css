@@ -1,4 +1,4 @@
-.total, .unowned {
+.total, .no-payer {
   display: flex;
   justify-content: space-between;
   margin: 0;
@@ -10,5 +10,5 @@
 progress { width: 100% }
 
 @media print {
-  .total, .unowned { padding: 0.5rem 0.375rem 0; break-before: avoid }
+  .total, .no-payer { padding: 0.5rem 0.375rem 0; break-before: avoid }
 }

@@ -8,8 +8,8 @@ import ../rules/statement {
 }
 import ../rules/unused { describe_unused }
 
-// A table has these columns only if some system recharges.
-const recharge_fields: List<Text> = ["own_cents", "charged_cents", "passed_on_cents", "net_cents"]
+// The teams' table has these columns only if some system recharges.
+const recharge_fields: List<Text> = ["own_cents", "charged_cents", "passed_on_cents"]
 
 pub view TeamCosts(budget: Budget) {
   live has_recharging = budget.plan.has_recharging()
@@ -20,7 +20,7 @@ pub view TeamCosts(budget: Budget) {
     column("own_cents", "Its own systems"),
     column("charged_cents", "Other teams charge it"),
     column("passed_on_cents", "It charges them"),
-    column("cents", "Share"),
+    column("net_cents", "Share"),
   ].filter(it => @has_recharging or not recharge_fields.has(it.field))
   live rows = team_costs(budget)
   live table = data_table.table(@rows, row => row.team, @columns, is_paged: false)
@@ -45,7 +45,7 @@ pub view TeamCosts(budget: Budget) {
                 if field == "part" {
                   <progress
                     aria-label="{team.team}'s part"
-                    value={team.cents}
+                    value={team.net_cents}
                     max={max(budget.cents, 1)}
                   ></progress>
                 } else {
@@ -69,7 +69,7 @@ pub view TeamCosts(budget: Budget) {
         }
       }
     </data_table.Table>
-    <Unowned cents={budget.unowned_cents}/>
+    <NoPayer cents={budget.no_payer_cents}/>
     if not @has_recharging { <Total cents={budget.cents}/> }
   </section>
 }
@@ -81,7 +81,7 @@ fn team_cell(row: TeamCost, field: Str) -> Text {
     "own_cents" => in_dollars(row.own_cents)
     "charged_cents" => in_dollars(row.charged_cents)
     "passed_on_cents" => in_dollars(row.passed_on_cents)
-    "cents" => in_dollars(row.cents)
+    "net_cents" => in_dollars(row.net_cents)
     else => ""
   }
 }
@@ -191,9 +191,9 @@ pub view SystemCosts(budget: Budget) {
     column("painted_slots", "Hours painted"),
     column("added_slots", "Hours added"),
     column("off_slots", "Hours off"),
-    column("cents", "Cost"),
+    column("own_cents", "Cost"),
     column("net_cents", "After recharges"),
-  ].filter(it => budget.plan.has_recharging() or not recharge_fields.has(it.field))
+  ].filter(it => budget.plan.has_recharging() or it.field != "net_cents")
   live table = data_table.table(system_costs(budget), row => "{row.id}", @columns, is_paged: false)
 
   <section class="panel systems">
@@ -208,19 +208,19 @@ pub view SystemCosts(budget: Budget) {
           "added_slots" => "{in_hours(row.added_slots)}"
           "off_slots" => "{in_hours(row.off_slots)}"
           "net_cents" => "{in_dollars(row.net_cents)}"
-          "cents" => "{in_dollars(row.cents)}"
+          "own_cents" => "{in_dollars(row.own_cents)}"
           else => "{@table.cell_text(row, field)}"
         }
       }
     </data_table.Table>
-    <Unowned cents={budget.unowned_cents}/>
+    <NoPayer cents={budget.no_payer_cents}/>
     <Total cents={budget.cents}/>
   </section>
 }
 
-view Unowned(cents: Int) {
+view NoPayer(cents: Int) {
   if cents > 0 {
-    <p class="unowned">
+    <p class="no-payer">
       "Held machines, with no system to pay for them " <span>{in_dollars(cents)}</span>
     </p>
   }

@@ -51,7 +51,7 @@ pub view Editor(budget: Budget, at: Size, on.edit) {
 // It's below the grid, so that figures that grow during a stroke can't move that.
 view Charges(budget: Budget, at: Size) {
   <dl class="charges">
-    <div><dt>"Own cost"</dt><dd>{in_dollars(budget.system_cents[at])}</dd></div>
+    <div><dt>"Own cost"</dt><dd>{in_dollars(budget.own_cents[at])}</dd></div>
     <div><dt>"Charged"</dt><dd>{in_dollars(budget.charged_cents(at))}</dd></div>
     <div><dt>"Passes on"</dt><dd>{in_dollars(budget.passed_on_cents(at))}</dd></div>
     <div><dt>"After recharges"</dt><dd>{in_dollars(budget.net_cents[at])}</dd></div>

@@ -39,10 +39,10 @@ pub view Grid(system: System, timeline: Timeline) {
 
 view Surface(system: System, children: view()) {
   // The pointer that's painting. Any other, such as a second finger, is ignored.
-  var held: Int? = none
+  var pointer_id: Int? = none
 
   fn let_go() {
-    @held = none
+    @pointer_id = none
     painting.cancel()
   }
 
@@ -59,23 +59,23 @@ view Surface(system: System, children: view()) {
     aria-describedby="grid-keys"
     tabindex="0"
     on.pointerdown={
-      if event.button != 0 or @held is not none { return }
-      @held = event.id
+      if event.button != 0 or @pointer_id is not none { return }
+      @pointer_id = event.id
       painting.begin(system, cell_under(event))
     }
     on.pointermove={
-      if @held == event.id {
+      if @pointer_id == event.id {
         painting.extend_to(cell_under(event))
       } else if painting.stroke is none {
         painting.point_at(cell_under(event))
       }
     }
     on.pointerup={
-      if @held != event.id { return }
-      @held = none
+      if @pointer_id != event.id { return }
+      @pointer_id = none
       painting.finish()
     }
-    on.pointercancel={if @held == event.id { let_go() }}
+    on.pointercancel={if @pointer_id == event.id { let_go() }}
     on.pointerleave={if painting.stroke is none and not event.touch { painting.point_at(none) }}
     on.blur={
       let_go()
