@@ -1,15 +1,15 @@
 // The rows of the report's tables of costs.
 import fields
+import ./between_teams { crossing, crossing_cents, share_in_parts }
 import ./budget { Budget, by_team, owed_by }
 import ./lineup { Lineup }
 import ./money { Rate }
 import ./plan { sample_prices }
 import ./pool { invoice_cents, is_cheapest }
 import ./reasons { slots_on }
-import ./recharge { Recharge, charged_to, passed_on_by }
 import ./reserve { Price }
 import ./slots { slots_in_hour, slots_in_week }
-import ./system { MachineSize, System }
+import ./system { MachineSize }
 import ./week { Level }
 
 // `net_cents` is the team's share. Other teams charge it `charged_cents`, and it charges them
@@ -42,8 +42,8 @@ pub fn team_costs(budget: Budget) -> List<TeamCost> {
   // The columns add up to the share, though those for charges leave out any within the team.
   claim every row in result {
     row.own_cents == owed_by(row.team, systems, budget.own_cents, systems.size)
-      and row.charged_cents == crossing(budget.recharges, systems, row.team, true)
-      and row.passed_on_cents == crossing(budget.recharges, systems, row.team, false)
+      and row.charged_cents == crossing(budget.recharges, systems, row.team, :inward)
+      and row.passed_on_cents == crossing(budget.recharges, systems, row.team, :outward)
       and row.net_cents == row.own_cents + row.charged_cents - row.passed_on_cents
   }
 
@@ -52,8 +52,8 @@ pub fn team_costs(budget: Budget) -> List<TeamCost> {
     team,
     systems: budget.plan.systems.count(it => it.details.team == team),
     own_cents: own[team],
-    charged_cents: crossing_cents(budget, team, true),
-    passed_on_cents: crossing_cents(budget, team, false),
+    charged_cents: crossing_cents(budget, team, :inward),
+    passed_on_cents: crossing_cents(budget, team, :outward),
     net_cents,
   })
 
@@ -66,80 +66,6 @@ pub fn team_costs(budget: Budget) -> List<TeamCost> {
   }
 
   rows
-}
-
-// What other teams charge this one, or else what it charges them.
-fn crossing_cents(budget: Budget, team: Str, is_inward: Bool) -> Int {
-  claim result == crossing(budget.recharges, budget.plan.systems, team, is_inward)
-
-  budget.recharges.sum(recharge => {
-    is_from_team = budget.plan.systems[recharge.from].details.team == team
-    is_to_team = budget.plan.systems[recharge.to].details.team == team
-    if is_from_team != is_to_team and is_to_team == is_inward { recharge.cents } else { 0 }
-  })
-}
-
-spec fn crossing(recharges: [Recharge], systems: [System], team: Str, is_inward: Bool) -> Int {
-  recharges.sum(it => {
-    (inside, outside) = if is_inward { (it.to, it.from) } else { (it.from, it.to) }
-    if is_in(team, systems, inside) and not is_in(team, systems, outside) { it.cents } else { 0 }
-  })
-}
-
-spec fn is_in(team: Str, systems: [System], at: Int) -> Bool {
-  0 <= at < systems.size and systems[at].details.team == team
-}
-
-// What recharges add to the cost of a team's systems, among the first `count`.
-spec fn moved_to(team: Str, systems: [System], recharges: [Recharge], count: Int) -> Int {
-  recharges.sum(it => {
-    (if it.to < count and is_in(team, systems, it.to) { it.cents } else { 0 })
-      - if it.from < count and is_in(team, systems, it.from) { it.cents } else { 0 }
-  })
-}
-
-proof fn share_in_parts(budget: Budget, team: Str) {
-  spec systems = budget.plan.systems
-  claim owed_by(team, systems, budget.net_cents, systems.size)
-    == owed_by(team, systems, budget.own_cents, systems.size)
-      + crossing(budget.recharges, systems, team, true)
-      - crossing(budget.recharges, systems, team, false)
-
-  costs_move(budget, team, systems.size)
-  inner_recharges_cancel(team, systems, budget.recharges)
-}
-
-proof fn costs_move(budget: Budget, team: Str, count: Size) {
-  spec systems = budget.plan.systems
-
-  require count <= systems.size
-
-  claim owed_by(team, systems, budget.net_cents, count)
-    == owed_by(team, systems, budget.own_cents, count)
-      + moved_to(team, systems, budget.recharges, count)
-
-  if count > 0 {
-    costs_move(budget, team, count - 1)
-    one_more_system(team, systems, budget.recharges, count - 1)
-  }
-}
-
-proof fn one_more_system(team: Str, systems: [System], recharges: [Recharge], at: Size) {
-  claim moved_to(team, systems, recharges, at + 1) - moved_to(team, systems, recharges, at)
-    == if is_in(team, systems, at) {
-      charged_to(recharges, at) - passed_on_by(recharges, at)
-    } else {
-      0
-    }
-
-  if recharges.size > 0 { one_more_system(team, systems, recharges[1..], at) }
-}
-
-proof fn inner_recharges_cancel(team: Str, systems: [System], recharges: [Recharge]) {
-  claim moved_to(team, systems, recharges, systems.size)
-    == crossing(recharges, systems, team, true) - crossing(recharges, systems, team, false)
-
-  if recharges.size > 0 { inner_recharges_cancel(team, systems, recharges[1..]) }
 }
 
 // The row at the foot of the teams' table.
