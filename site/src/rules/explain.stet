@@ -1,10 +1,10 @@
 // Says in words what a system is doing in some hour, for whom, and who pays.
 import ./budget { Budget }
 import ./causes { Tracer }
-import ./names { in_a_list, set_apart }
 import ./reasons { reason_at }
 import ./slots { slots_in_hour, time_of_day }
 import ./week { Cell, day_names }
+import ./wording { in_a_list, set_apart }
 
 pub fn explain_hour(budget: Budget, at: Size, cell: Cell) -> Text {
   first = cell.hour_of_week() * slots_in_hour

@@ -1,7 +1,8 @@
 // All that a person enters. Everything else on the page is worked out from it.
 import json { Json }
+import ./identity { is_same_system }
 import ./names {
-  has_clear_names, identity, in_known_team, is_name_taken, is_renaming, is_respelling, key_of,
+  has_clear_names, in_known_team, is_name_taken, is_renaming, is_respelling, key_of,
   with_clear_names, with_team_spelled,
 }
 import ./needs {
@@ -116,7 +117,7 @@ pub fn Plan.still_has(self, seen: System) -> Bool {
     it.id == seen.id and key_of(it.details.name) == key_of(seen.details.name)
   }
 
-  @systems.any(system => system.id == seen.id and identity(system) == identity(seen))
+  @systems.any(system => is_same_system(system, seen))
 }
 
 pub fn Plan.price(self, size: MachineSize) -> Price { @prices[Int(size)] }

@@ -4,7 +4,7 @@ import storage
 import extra/undo
 import widgets/toasts
 import ../rules/example { example_plan }
-import ../rules/names { describe_gone }
+import ../rules/identity { describe_gone }
 import ../rules/plan { Plan, SavedPlan }
 import ../rules/system { Details, System }
 

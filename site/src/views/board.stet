@@ -2,10 +2,10 @@
 import icons { Icon }
 import ../rules/budget { Budget }
 import ../rules/money { in_dollars }
-import ../rules/names { set_apart }
 import ../rules/reasons { slots_on }
 import ../rules/slots { in_hours, slots_in_week }
 import ../rules/week { hours_in_week, short_day_name }
+import ../rules/wording { set_apart }
 import ../state/painting
 import ../state/store
 import ./strip { Strip }

@@ -4,10 +4,11 @@ import widgets/menus
 import widgets/toasts
 import ../rules/budget { Budget }
 import ../rules/explain { explain_hour }
+import ../rules/identity { identity }
 import ../rules/money { in_dollars }
-import ../rules/names { identity, in_a_list, set_apart }
 import ../rules/system { Details, System }
 import ../rules/week { Area, Level, Pattern, day_names }
+import ../rules/wording { in_a_list, set_apart }
 import ../state/painting
 import ../state/store
 import ./grid { Grid }

@@ -1,9 +1,9 @@
 // What the open system needs running, and what needs it.
 import text_search
 import widgets/combobox { Option }
-import ../rules/names { set_apart }
 import ../rules/needs { all_needs }
 import ../rules/system { System }
+import ../rules/wording { set_apart }
 import ../state/store
 
 pub view Needs(system: System) {

@@ -1,9 +1,9 @@
 import extra/data_table { column }
 import ../rules/budget { Budget }
 import ../rules/lineup { Lineup }
-import ../rules/names { set_apart }
 import ../rules/timetable { describe_days, never_switched, on_before, timetable }
 import ../rules/week { Day, day_names }
+import ../rules/wording { set_apart }
 
 pub view StartTimes(budget: Budget) {
   var day: Day? = none

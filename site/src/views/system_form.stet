@@ -2,11 +2,13 @@
 import text_search
 import widgets/combobox
 import widgets/dialog
-import ../rules/names { describe_gone, is_name_taken, is_respelling, read_name, set_apart }
+import ../rules/identity { describe_gone }
+import ../rules/names { is_name_taken, is_respelling, read_name }
 import ../rules/slots { minutes_in_slot }
 import ../rules/system {
   Details, MachineCount, MachineSize, Machines, Name, Payer, StartupMinutes, System,
 }
+import ../rules/wording { set_apart }
 import ../state/store
 
 // `system` is as it was when the form opened, or none for a new one.
