@@ -3,7 +3,7 @@ import ./driving {
   add_system, cents_in, drawn, open_with, pick_need, rows, shares, total, use_pattern,
 }
 import ./rules/reserve { Price }
-import ./rules/samples { department, every_hour, plan_of, sample, small_plan }
+import ./rules/samples { department, every_hour, four_cores, plan_of, sample, small_plan }
 import ./rules/system { Details, MachineSize, Machines }
 
 with test_tabs
@@ -71,10 +71,7 @@ test "the board draws painted, supporting and startup time" {
 test "the most machines at the highest price are priced exactly" {
   var plan = plan_of(List.filled_by(12, id => sample(id, [(every_hour, :full)])))
   for system in copy plan.systems {
-    expect plan.set_details(system.id, Details {
-      ..system.details,
-      full: Machines { count: 999, size: :four_core },
-    })
+    expect plan.save_form(system, Details { ..system.details, full: four_cores(999) }) == :saved
   }
 
   // That's 12 × 999 × 168 hours at $999.9999.

@@ -155,7 +155,7 @@ fn named_after(word: Str, is_dearest: Bool) -> Plan {
   for at, system in copy plan.systems {
     var details = Details { ..system.details, name: "{word}{at}", team: "{word}{at % 3}" }
     if is_dearest { (details.small.count, details.full.count) = (999, 999) }
-    expect plan.set_details(system.id, details)
+    expect plan.save_form(system, details) == :saved
   }
 
   plan.set_week(plan.systems[2].id, all_week(:off))

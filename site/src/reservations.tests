@@ -82,10 +82,9 @@ test "a number that would cost the same isn't reserved" {
 
 test "a large pool shows the numbers around its best" {
   var plan = small_plan()
-  expect plan.set_details(3, Details {
-    ..plan.systems[2].details,
-    small: Machines { count: 999, size: :two_core },
-  })
+  system = copy plan.systems[2]
+  small = Machines { count: 999, size: :two_core }
+  expect plan.save_form(system, Details { ..system.details, small }) == :saved
 
   tab = open_reservations(plan)
 

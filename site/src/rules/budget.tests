@@ -129,7 +129,7 @@ test "respelling a team changes nobody's share" (sketches: List<Sketch>, first: 
   before = Budget(plan)
   system = copy plan.systems[at % plan.systems.size]
   team = system.details.team.upper_ascii()
-  expect plan.change_details(system, Details { ..system.details, team })
+  expect plan.save_form(system, Details { ..system.details, team }) == :saved
 
   after = Budget(plan)
   expect after.teams.keys()

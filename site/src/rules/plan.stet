@@ -178,36 +178,19 @@ pub fn Plan.add(edit self, entered: Details, least_id: Int = 1) -> Int? {
   id
 }
 
-// Returns false if another system has the name. The team is spelled as the other systems have it.
-pub fn Plan.set_details(edit self, id: Int, entered: Details) -> Bool {
-  claim result == not is_name_taken(old @systems, entered.name, id)
-  claim if result {
-    details = in_known_team(old @systems, entered, id)
-    @is_edit_of(old self, id, system => System { ..system, details })
-  } else {
-    self == old self
-  }
-
-  if is_name_taken(@systems, entered.name, id) { return false }
-  details = in_known_team(@systems, entered, id)
-  if @position(id) is some(at) { @systems[at].details = details }
-  proof no_new_need_no_new_circle(old @systems, @systems)
-  true
-}
+pub type FormOutcome = saved | system_gone | name_taken
 
 // Saves a form that was opened on `before`. Only the details that differ from that are changed,
-// since another tab may have changed the rest. Returns false if the system has gone, or if the name
-// is taken.
-pub fn Plan.change_details(edit self, before: System, entered: Details) -> Bool {
-  spec respells = result and is_respelling(before.details.team, entered.team)
-  claim result or self == old self
+// since another tab may have changed the rest.
+pub fn Plan.save_form(edit self, before: System, entered: Details) -> FormOutcome {
+  spec is_saved = result == :saved
+  spec respells = is_saved and is_respelling(before.details.team, entered.team)
+  claim is_saved or self == old self
   claim @prices == old @prices and @held == old @held and @systems.size == (old @systems).size
 
   // A form is never saved unless the plan has the system that it names, whatever has its id.
-  claim if result {
-    any it in old @systems {
-      it.id == before.id and key_of(it.details.name) == key_of(before.details.name)
-    }
+  claim (result != :system_gone) == any it in old @systems {
+    it.id == before.id and key_of(it.details.name) == key_of(before.details.name)
   }
 
   // A respelling reaches every system in the team, and moves none to another.
@@ -237,21 +220,42 @@ pub fn Plan.change_details(edit self, before: System, entered: Details) -> Bool 
     can_save =
       (old self).still_has(before) and not is_name_taken(old @systems, wanted.name, before.id)
     system.id != before.id
-      or if can_save { result and @systems[at] == System { ..system, details } } else { not result }
+      or if can_save {
+        is_saved and @systems[at] == System { ..system, details }
+      } else {
+        not is_saved
+      }
   }
 
-  if not @still_has(before) { return false }
+  if not @still_has(before) { return :system_gone }
   at = @position(before.id) else panic("the plan still has it")
   details = @systems[at].details.with_changes(before.details, entered)
   if not is_respelling(before.details.team, entered.team) {
-    return @set_details(before.id, details)
+    return if @overwrite_details(before.id, details) { :saved } else { :name_taken }
   }
 
-  if is_name_taken(@systems, details.name, before.id) { return false }
+  if is_name_taken(@systems, details.name, before.id) { return :name_taken }
 
   // The system stays in its team, even if another tab has just moved it.
   @systems[at].details = Details { ..details, team: @systems[at].details.team }
   @systems = with_team_spelled(@systems, entered.team)
+  proof no_new_need_no_new_circle(old @systems, @systems)
+  :saved
+}
+
+// Returns false if another system has the name. The team is spelled as the other systems have it.
+fn Plan.overwrite_details(edit self, id: Int, entered: Details) -> Bool {
+  claim result == not is_name_taken(old @systems, entered.name, id)
+  claim if result {
+    details = in_known_team(old @systems, entered, id)
+    @is_edit_of(old self, id, system => System { ..system, details })
+  } else {
+    self == old self
+  }
+
+  if is_name_taken(@systems, entered.name, id) { return false }
+  details = in_known_team(@systems, entered, id)
+  if @position(id) is some(at) { @systems[at].details = details }
   proof no_new_need_no_new_circle(old @systems, @systems)
   true
 }

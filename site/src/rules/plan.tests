@@ -35,9 +35,9 @@ test "a plan refuses a name that's taken, and joins a team however it's spelled"
   var plan = chain()
   taken = Details { ..sample(4).details, name: " system  2" }
   expect plan.add(taken) is none
-  expect not plan.set_details(1, taken)
+  expect not plan.overwrite_details(1, taken)
   expect plan == chain()
-  expect plan.set_details(2, Details { ..taken, team: "tax " })
+  expect plan.overwrite_details(2, Details { ..taken, team: "tax " })
   expect plan.add(sample(4, team: "TAX").details) == 4
   expect plan.systems.all(system => system.details.team == "Tax")
 }
@@ -45,8 +45,17 @@ test "a plan refuses a name that's taken, and joins a team however it's spelled"
 test "a team's only system can respell it" {
   var plan = Plan()
   expect plan.add(sample(1, team: "tax").details) == 1
-  expect plan.set_details(1, sample(1, team: "Tax").details)
+  expect plan.overwrite_details(1, sample(1, team: "Tax").details)
   expect plan.systems[0].details.team == "Tax"
+}
+
+test "a form that isn't saved is told why, and a system that has gone comes first" {
+  var plan = chain()
+  first = copy plan.systems[0]
+  taken = Details { ..first.details, name: "system 2", team: each("Tax", "TAX") }
+  expect plan.save_form(first, taken) == :name_taken and plan == chain()
+  expect plan.save_form(first, Details { ..first.details, name: "Grants" }) == :saved
+  expect plan.save_form(first, taken) == :system_gone
 }
 
 // There are few ids, so that edits often name the same system.

@@ -109,7 +109,7 @@ pub fn department(seed: u32, size: Size) -> Plan {
 pub fn recharging(take plan: Plan, picks: fn(System) -> Bool) -> Plan {
   for system in copy plan.systems {
     support_payer = if picks(system) { Payer.causes } else { :own_team }
-    expect plan.set_details(system.id, Details { ..system.details, support_payer })
+    expect plan.save_form(system, Details { ..system.details, support_payer }) == :saved
   }
 
   plan

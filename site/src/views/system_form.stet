@@ -28,42 +28,47 @@ pub view SystemForm(system: System?, on.close) {
   live teams = Set.of(@others.map(other => other.details.team)).keys()
 
   fn entered() -> Details {
-    own_name = read_name(@name) else fail Problem.no_name
-    if is_name_taken(store.plan.systems, own_name, system?.id) { fail Problem.taken }
+    own_name = read_name(@name) else fail Mistake.no_name
+    if is_name_taken(store.plan.systems, own_name, system?.id) { fail Mistake.name_taken }
     Details {
       name: own_name,
-      team: read_name(@team) else fail Problem.no_team,
-      small: Machines { count: @small_count else fail Problem.no_count, size: @small_size },
-      full: Machines { count: @full_count else fail Problem.no_count, size: @full_size },
+      team: read_name(@team) else fail Mistake.no_team,
+      small: Machines { count: @small_count else fail Mistake.no_count, size: @small_size },
+      full: Machines { count: @full_count else fail Mistake.no_count, size: @full_size },
       startup_minutes: @startup_minutes,
       support_payer: @support_payer,
     }
   }
 
-  fn save() {
-    details = entered() catch found { return refuse(found) }
-    is_saved = if system is some(before) {
-      store.change(plan => plan.change_details(before, details))
-    } else {
-      store.add(details)
+  fn add_system() {
+    details = entered() catch mistake { return refuse(mistake.advice) }
+    if store.add(details) { on.close() } else { refuse(Mistake.name_taken.advice) }
+  }
+
+  fn save_changes(before: System) {
+    details = entered() catch mistake {
+      // No advice would help once the system has gone.
+      return refuse(
+        if store.plan.still_has(before) { mistake.advice } else { describe_gone(before) }
+      )
     }
 
     // Another tab may have just taken the name, or the system.
-    if is_saved { on.close() } else { refuse(:taken) }
-  }
-
-  // No advice would help once the system has gone.
-  fn refuse(found: Problem) {
-    @problem = if system is some(before) and not store.plan.still_has(before) {
-      describe_gone(before)
-    } else {
-      found.advice
+    match store.change(plan => plan.save_form(before, details)) {
+      :saved => on.close()
+      :name_taken => refuse(Mistake.name_taken.advice)
+      :system_gone => refuse(describe_gone(before))
     }
   }
 
+  fn refuse(reason: Str) { @problem = reason }
+
   // A stray click outside mustn't lose what's been typed.
   <dialog.AlertDialog aria-label={@title} on.close={on.close()}>
-    <form on.submit={save()} on.input={@problem = ""}>
+    <form
+      on.submit={if system is some(before) { save_changes(before) } else { add_system() }}
+      on.input={@problem = ""}
+    >
       <h2>{@title}</h2>
       <label>"Name" <input autofocus autocomplete="off" value={edit @name}/></label>
       <TeamField team={edit @team} known={@teams}/>
@@ -100,9 +105,9 @@ pub view SystemForm(system: System?, on.close) {
   </dialog.AlertDialog>
 }
 
-table Problem | advice: Str {
+table Mistake | advice: Str {
   no_name     | "Give the system a name."
-  taken       | "Another system has that name."
+  name_taken  | "Another system has that name."
   no_team     | "Say which team pays for it."
   no_count    | "Each size needs from 1 to 999 machines."
 }
