@@ -137,7 +137,7 @@ test "long names are printed whole, and leave each recharge's amount on the shee
   text = write_plan(example_plan())
     .replace("Claims portal test", portal)
     .replace("Records database", database)
-  tab = open_report(read_plan(text) else panic("only names have changed"))
+  tab = open_report(read_plan(text)?.plan else panic("only names have changed"))
   print_on_a4(tab)
   recharges = rows(tab, "recharges")
   expect recharges.size == 10

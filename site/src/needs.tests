@@ -31,7 +31,7 @@ test "picking or dropping one need leaves the others alone" {
 }
 
 fn saved_needs(tab: BrowserTab) -> List<Text> {
-  plan = read_plan(saved(tab)) else panic("the saved plan opens")
+  plan = read_plan(saved(tab))?.plan else panic("the saved plan opens")
   plan.systems.map(system => system.needs.map(need => "{need}").join(" "))
 }
 

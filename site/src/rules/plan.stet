@@ -96,18 +96,24 @@ fn has_repeat(ids: [Int]) -> Bool {
 }
 
 pub fn write_plan(plan: Plan) -> Text {
-  claim read_plan(result) == plan
+  claim read_plan(result)?.plan == plan
 
   json.encode(plan.saved())
 }
 
-// Returns none unless the text is a plan that keeps its type's rules.
-pub fn read_plan(text: Str) -> Plan? { (try json.try_decode<SavedPlan>(text)).opened() }
+// What a text has, and the plan that it opens as.
+pub data Reading { saved: SavedPlan, plan: Plan }
 
-// Whether `read_plan` had to change a name in this text, to make this plan.
-pub fn Plan.was_mended_from(self, text: Str) -> Bool {
-  json.try_decode<SavedPlan>(text) != @saved()
+// Reads a file, or what the browser has saved. Returns none unless it's a plan that keeps its
+// type's rules.
+pub fn read_plan(text: Str) -> Reading? {
+  saved = try json.try_decode<SavedPlan>(text)
+  plan = try saved.opened()
+  Reading { saved, plan }
 }
+
+// Whether a name had to be changed, to open `saved` as this plan.
+pub fn Plan.was_mended_from(self, saved: SavedPlan) -> Bool { @saved() != saved }
 
 pub fn Plan.position(self, id: Int) -> Size? { @systems.find_where(system => system.id == id) }
 

@@ -94,11 +94,11 @@ test "after any edits, the needs are those of a plain list of pairs" (edits: Lis
       == needs.sorted()
   }
 
-  expect read_plan(write_plan(plan)) == plan
+  expect read_plan(write_plan(plan))?.plan == plan
 }
 
 test "a plan reads back as it was written" {
-  expect read_plan(write_plan(example_plan())) == example_plan()
+  expect read_plan(write_plan(example_plan()))?.plan == example_plan()
 }
 
 test "each size keeps its own number held, and a plan starts with none" {
@@ -106,7 +106,7 @@ test "each size keeps its own number held, and a plan starts with none" {
   expect plan.held == [0, 0, 0, 0] and Plan().held == [0, 0, 0, 0]
   plan.set_held(:four_core, 3)
   plan.set_held(:sixteen_core, 9999)
-  expect plan.held == [0, 3, 0, 9999] and read_plan(write_plan(plan)) == plan
+  expect plan.held == [0, 3, 0, 9999] and read_plan(write_plan(plan))?.plan == plan
 }
 
 test "a file from the first release is read, and written back with six decimals and its own team paying" {
@@ -119,7 +119,7 @@ test "a file from the first release is read, and written back with six decimals 
   text = systems
     + `"prices":[{"on_demand":0.0960,"reserved":0.0605},{"on_demand":0.1920,"reserved":0.1210},`
     + `{"on_demand":0.3840,"reserved":0.2150},{"on_demand":0.7680,"reserved":0.3920}]}`
-  expect read_plan(text).map(write_plan)
+  expect read_plan(text).map(found => write_plan(found.plan))
     == systems.replace(`:15}`, `:15,"support_payer":"own_team"}`)
       + `"prices":[{"stet_version":2,"on_demand":0.096000,"reserved":0.060500},`
       + `{"stet_version":2,"on_demand":0.192000,"reserved":0.121000},`

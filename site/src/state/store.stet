@@ -1,11 +1,10 @@
 // The saved plan, its history, and which of its systems is open.
-import json
 import storage
 import extra/undo
 import widgets/toasts
 import ../rules/example { example_plan }
 import ../rules/identity { describe_gone }
-import ../rules/plan { Plan, SavedPlan }
+import ../rules/plan { Plan, SavedPlan, read_plan }
 import ../rules/system { Details, System }
 
 const plan_key = "plan"
@@ -23,7 +22,7 @@ var chosen_id: Int? = none
 
 pub live plan: Plan = opened(@saved.value)
 pub live is_unreadable = @saved.is_unreadable
-pub live is_mended = @plan.saved() != @saved.value
+pub live is_mended = @plan.was_mended_from(@saved.value)
 pub live is_example = @plan == example_plan()
 pub live can_undo = @history.can_undo()
 pub live can_redo = @history.can_redo()
@@ -31,10 +30,7 @@ pub live can_redo = @history.can_redo()
 // The position of the open system. If the chosen one has gone, the first takes its place.
 pub live open_at: Size = @plan.systems.find_where(system => system.id == @chosen_id) else 0
 
-fn read_saved(text: Str) -> SavedPlan? {
-  stored = try json.try_decode<SavedPlan>(text)
-  if stored.opened() is none { none } else { stored }
-}
+fn read_saved(text: Str) -> SavedPlan? { read_plan(text)?.saved }
 
 fn opened(stored: SavedPlan) -> Plan {
   stored.opened() else panic("the slot only holds a plan that opens")

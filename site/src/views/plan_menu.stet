@@ -77,11 +77,9 @@ view OpenDialog(on.close) {
     skip if running
 
     text = await Files.read_text(file) else ""
-    if read_plan(text) is some(plan) {
-      await switch_to(
-        plan,
-        if plan.was_mended_from(text) { mended_news } else { "Opened the plan." },
-      )
+    if read_plan(text) is some(found) {
+      is_mended = found.plan.was_mended_from(found.saved)
+      await switch_to(found.plan, if is_mended { mended_news } else { "Opened the plan." })
       await on.close()
     } else {
       @problem = "That file isn't a plan from this page, or it's damaged. Nothing has changed."
