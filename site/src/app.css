@@ -22,6 +22,7 @@ h1 {
 
 main { display: grid; grid-template-columns: minmax(0, 1fr); gap: 1rem }
 .screens, .screen { margin: 0; padding: 0 }
+.notice :global(.link) { font-size: inherit }
 
 @media screen and (max-width: 56rem) {
   .notice { order: 1; width: 100% }
@@ -37,5 +38,5 @@ main { display: grid; grid-template-columns: minmax(0, 1fr); gap: 1rem }
 }
 
 @media print {
-  .screens { display: none }
+  .screens, .notice :global(.link) { display: none }
 }

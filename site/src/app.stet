@@ -8,7 +8,7 @@ import ./state/keys
 import ./state/painting
 import ./state/store
 import ./views/hours { Hours }
-import ./views/plan_menu { ExampleNotice }
+import ./views/notice { PlanNotice }
 import ./views/report { Report }
 import ./views/reservations { Reservations }
 import ./views/summary { Summary }
@@ -33,7 +33,7 @@ view Page() {
   <div class="page" on.mount={double_clicks.listen()} on.keydown={keys.press(event)}>
     <header>
       <h1><Icon name={icons.server}/>"Server Hours Budget"</h1>
-      <div class="notice"><ExampleNotice/></div>
+      <div class="notice"><PlanNotice/></div>
       <Toolbar/>
     </header>
     <main>

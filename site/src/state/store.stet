@@ -7,7 +7,7 @@ import ../rules/identity { describe_gone }
 import ../rules/plan { Plan, SavedPlan, read_plan }
 import ../rules/system { Details, System }
 
-const plan_key = "plan"
+pub const plan_key = "plan"
 
 // Once another tab has changed the plan, Undo would erase its work.
 live saved = storage.slot(
@@ -36,36 +36,15 @@ fn opened(stored: SavedPlan) -> Plan {
   stored.opened() else panic("the slot only holds a plan that opens")
 }
 
-// Whether the newest saved plan has anything that a person entered.
-pub fn has_own_work() -> Bool {
-  @saved.read_again()
-  not @is_example and @plan != Plan()
-}
+// Takes in a save by another tab that this one hasn't heard of yet.
+pub fn read_again() { @saved.read_again() }
 
-// The saved text, exactly as it is, if it can't be read.
-pub fn unreadable_text() -> Text? {
-  @saved.read_again()
-  if @is_unreadable { Storage.get(:local, plan_key) } else { none }
-}
-
-// Before the slot saves over text that it can't read, it copies that to "plan.unread", or else to
-// "plan.unread.2" and so on. This returns those texts, oldest first.
-pub fn texts_set_aside() -> List<Text> {
-  Storage.keys(:local)
-    .filter(key => key.starts_with("{plan_key}.unread"))
-    .sorted_by(key => key.size)
-    .filter_map(key => Storage.get(:local, key))
-}
-
-// Saves the plan that's showing in place of any unreadable text, and returns whether it did.
-pub fn set_unreadable_aside() -> Bool {
-  if unreadable_text() is none { return false }
-
-  // The slot doesn't save the value that it already has, so it's given another first.
+// Saves the plan as it is. The slot doesn't save the value that it already has, so it's given
+// another first.
+pub fn save_again() {
   shown = copy @plan
   @saved.set((if shown == Plan() { example_plan() } else { Plan() }).saved())
   @saved.set(shown.saved())
-  not @is_unreadable
 }
 
 pub fn choose(id: Int) { @chosen_id = id }

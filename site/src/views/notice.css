@@ -1,0 +1,1 @@
+.example { margin: 0; font-size: 0.8125rem }
