@@ -1,18 +1,18 @@
 .report { display: grid; grid-template-columns: minmax(0, 1fr); gap: 1rem }
 
-.pair {
+.overview {
   display: grid;
   grid-template-columns: repeat(auto-fit, minmax(min(34rem, 100%), 1fr));
   gap: 1rem;
 }
 
 /* Recharges make tables of seven columns, which need the whole width, and headings that wrap. */
-.recharging .pair { grid-template-columns: minmax(0, 1fr) }
+.recharging .overview { grid-template-columns: minmax(0, 1fr) }
 .recharging :global(:is(th, th *)) { white-space: normal }
 .recharging :global(th.numeric span) { text-align: end }
 
 /* With a column for those held, the table of sizes needs the whole width too. */
-.holding .pair { grid-template-columns: minmax(0, 1fr) }
+.holding .overview { grid-template-columns: minmax(0, 1fr) }
 
 /* On screen a long table's columns are all as wide, and would end what doesn't fit in "…". */
 @media screen {
@@ -21,7 +21,7 @@
 
 @media print {
   .buttons { display: none }
-  .report, .pair { display: block }
+  .report, .overview { display: block }
 
   /* A table that's wider than the sheet would lose its last columns. */
   .recharging :global(.wrap) { min-width: 5rem }

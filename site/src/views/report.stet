@@ -11,7 +11,7 @@ pub view Report(budget: Budget) {
     <div class="row buttons">
       <button class="primary" on.click={Window.print()}><Icon name={icons.printer}/>"Print"</button>
     </div>
-    <div class="pair">
+    <div class="overview">
       <TeamCosts budget={budget}/>
       if has_recharging { <Recharges budget={budget}/> }
       <SizeCosts budget={budget}/>
