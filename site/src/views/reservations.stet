@@ -112,13 +112,48 @@ view Prices(size: MachineSize, price: Price, held: Held) {
   </div>
 }
 
-const refusal = "That price wasn't changed. Enter a number from 0 to 1,000 with up to six decimals, such as 0.067006."
+const price_refusal = "That price wasn't changed. Enter a number from 0 to 1,000 with up to six decimals, such as 0.067006."
+const held_refusal = "The number held wasn't changed. Enter a whole number from 0 to 9,999."
 
-// The field holds text, since one that held a Rate would always show six decimals, and would refuse
-// an entry without saying why.
 view RateField(kind: Str, rate: Rate, sample: Rate, on.enter: Rate) {
-  fn read(typed: Str) {
-    if read_rate(typed, own_decimal_mark()) is some(entered) {
+  <div class="rate">
+    <NumberField
+      label="{kind}, $ an hour"
+      inputmode="decimal"
+      shown={write_rate(rate)}
+      read={read_rate}
+      refusal={price_refusal}
+      on.enter={on.enter(value)}
+    />
+    if rate == sample { <small class="badge warning">"same as the sample"</small> }
+  </div>
+}
+
+view HeldField(held: Held, on.enter: Held) {
+  <div>
+    <NumberField
+      label="Already held"
+      inputmode="numeric"
+      shown="{held}"
+      read={read_held}
+      refusal={held_refusal}
+      on.enter={on.enter(value)}
+    />
+  </div>
+}
+
+// The field holds text, since one that held a number would refuse an entry without saying why, and
+// would always show a Rate with six decimals.
+view NumberField<T: Owned + Copy>(
+  label: Str,
+  shown: Str,
+  read: fn(typed: Str, decimal_mark: Str) -> T?,
+  refusal: Str,
+  on.enter: T,
+  ...input,
+) {
+  fn enter(typed: Str) {
+    if read(typed, own_decimal_mark()) is some(entered) {
       on.enter(entered)
     } else {
       // A toast is still seen if the click that ended the entry also took this field away.
@@ -126,32 +161,7 @@ view RateField(kind: Str, rate: Rate, sample: Rate, on.enter: Rate) {
     }
   }
 
-  <div class="rate">
-    <label>
-      "{kind}, $ an hour"
-      <input inputmode="decimal" value={write_rate(rate)} on.change={read(value)}/>
-    </label>
-    if rate == sample { <small class="badge warning">"same as the sample"</small> }
-  </div>
-}
-
-const held_refusal = "The number held wasn't changed. Enter a whole number from 0 to 9,999."
-
-// It holds text too, so that it can say why it refuses an entry.
-view HeldField(held: Held, on.enter: Held) {
-  fn read(typed: Str) {
-    if read_held(typed, own_decimal_mark()) is some(entered) {
-      on.enter(entered)
-    } else {
-      toasts.show(held_refusal, kind: :error, duration: 10s)
-    }
-  }
-
-  <div>
-    <label>
-      "Already held" <input inputmode="numeric" value="{held}" on.change={read(value)}/>
-    </label>
-  </div>
+  <label>{label}<input value={shown} on.change={enter(value)} .../></label>
 }
 
 // `locale.decimal_mark` would give that of the page's language, which is always English.
