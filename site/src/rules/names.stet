@@ -57,6 +57,8 @@ pub fn in_known_team(systems: [System], details: Details, own: Int?) -> Details 
 
 // Gives this spelling to every system in the team.
 pub fn with_team_spelled(systems: [System], team: Name) -> List<System> {
+  claim if has_clear_names(systems) { has_clear_names(result) }
+
   wanted = key_of(team)
   systems.map(system => if key_of(system.details.team) == wanted {
     System { ..system, details: Details { ..system.details, team } }

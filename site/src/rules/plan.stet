@@ -244,6 +244,7 @@ pub fn Plan.save_form(edit self, before: System, entered: Details) -> FormOutcom
 
   // The system stays in its team, even if another tab has just moved it.
   @systems[at].details = Details { ..details, team: @systems[at].details.team }
+  prove has_clear_names(@systems)
   @systems = with_team_spelled(@systems, entered.team)
   proof no_new_need_no_new_circle(old @systems, @systems)
   :saved
